@@ -1,0 +1,14 @@
+// Carries out a command. Nothing here waits, so each command takes effect all at once.
+import ./protocol { Command }
+import ./reply { Reply }
+import ./state { State }
+
+pub fn run(edit state: State, command: Command) -> Reply {
+  edit recorder = state.recorder
+  match command {
+    :status => return reply.status(recorder)
+    :arm(tracks) => recorder.arm(tracks)
+  }
+
+  :ok
+}

@@ -1,0 +1,51 @@
+// These tests run the real main on a simulated network and clock, so a wait takes no time and a
+// race can be repeated.
+import server/scenarios { checkpoint, send_sigterm, write_bytes }
+
+fn with_server(scenario: fn()) {
+  scenarios.run(main, settings: ["--listen", "127.0.0.1:8090"], scenario)
+}
+
+// Sends a line on the named connection, which stays open, and returns the reply.
+fn ask(line: Str, connection: Str = "app") -> Text {
+  write_bytes(connection, "{line}\n", 1s).bytes().utf8_lossy().trim_suffix("\n")
+}
+
+// Returns the value of one field of the reply to STATUS.
+fn status(name: Str) -> Text {
+  reply = ask("STATUS")
+  field = reply.words().first_where(word => word.starts_with("{name}="))
+    else panic("no {name} in {reply}")
+  field.trim_prefix("{name}=")
+}
+
+test "every client sees the tracks that one of them armed" with scenarios {
+  with_server(() => {
+    expect status("tracks") == "none"
+    expect ask("ARM 2,1", "other") == "OK"
+    expect status("tracks") == "1,2"
+    expect ask("ARM 9") == "ERR bad_argument"
+    expect status("tracks") == "1,2"
+  })
+}
+
+test "a line that isn't a command closes the connection" with scenarios {
+  with_server(() => {
+    reply = write_bytes("stranger", "HELO\nARM 1\n", 1s)
+    expect reply.bytes() == "ERR unknown_command\n"
+    expect reply.is_closed()
+    expect ask("ARM {"1,".repeat(200)}1", "chatty") == "ERR line_too_long"
+    expect status("tracks") == "none"
+  })
+}
+
+test "a shutdown doesn't wait for an idle client" with scenarios {
+  with_server(() => {
+    expect ask("ARM 1") == "OK"
+    since = checkpoint()
+    send_sigterm()
+    expect since.exit_codes() == [0]
+    elapsed_ms = checkpoint().at - since.at
+    expect elapsed_ms < 1000
+  })
+}

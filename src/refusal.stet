@@ -1,0 +1,4 @@
+// Why a command was refused. The client gets "ERR" and the case's name, and nothing has changed.
+pub type Refusal =
+  | unknown_command
+  | bad_argument  // An argument is missing, extra, malformed or out of range.

@@ -1,0 +1,52 @@
+// Handles one connection: it reads each line, runs it, and sends the reply.
+import net
+import shared_state
+import server/listener
+import ./commands
+import ./protocol
+import ./reply { Reply }
+import ./state { Shared }
+
+const max_line_size = 256
+
+pub const options: listener.Options = listener.Options {
+  files_per_connection: 0,
+  shutdown_timeout: 4s,
+}
+
+pub fn handle_connection(edit connection: listener.Connection) {
+  loop {
+    connection.mark_idle()  // A shutdown doesn't wait for a connection that is between requests.
+    line = connection.read_line(max_line_size)
+    answer = run_line(line) catch refusal {
+      connection.send("ERR {refusal.name}\n")
+
+      // The client may be speaking another protocol, so its later lines mustn't run as commands.
+      if refusal is :unknown_command { return }
+      continue
+    }
+
+    send_reply(edit connection, answer)
+  }
+}
+
+fn run_line(line: [u8]) -> Reply {
+  command = protocol.parse(line)
+  shared_state.change(Shared, (state, _) => commands.run(edit state, command))
+}
+
+fn send_reply(edit connection: listener.Connection, answer: Reply) {
+  match answer {
+    :ok => connection.send("OK\n")
+    :fields(fields) => connection.send("OK {fields}\n")
+  }
+}
+
+// The listener calls this whenever a connection ends, unless handle_connection returned normally.
+pub fn send_goodbye(socket: net.Conn, reason: listener.EndReason) {
+  match reason {
+    :full => _ = Net.write(socket, "ERR server_full\n")
+    :too_long => _ = Net.write(socket, "ERR line_too_long\n")
+    :draining | :idle | :stopped(_) | :closed | :aborted => {}
+  }
+}
