@@ -3,11 +3,16 @@ import ./protocol { Command }
 import ./reply { Reply }
 import ./state { State }
 
-pub fn run(edit state: State, command: Command) -> Reply {
+pub fn run(edit state: State, command: Command, now: MonotonicTime) -> Reply {
+  state.catch_up(now)
   edit recorder = state.recorder
   match command {
     :status => return reply.status(recorder)
     :arm(tracks) => recorder.arm(tracks)
+    :wait(count) => {
+      state.timeline.skip(count)
+      state.catch_up(now)
+    }
   }
 
   :ok

@@ -1,4 +1,4 @@
-// recorder --listen HOST:PORT
+// recorder --listen HOST:PORT [--manual-time]
 //
 // Stands in for a field recorder. README.md describes the protocol.
 import cli
@@ -7,15 +7,18 @@ import tasks
 import server/listener
 import ./state { Shared }
 import ./talk
+import ./timeline { Timeline }
 
 data Options is cli.Cli {
   listen: net.Address,  // where clients connect
+  manual_time: Bool,    // hold time still, except for SIM WAIT
 }
 
 // The exit code is 2 for a bad option, and 1 for any other failure.
 fn main() {
-  Options { listen: address } = cli.read<Options>("recorder")
-  with Shared = state.new() {
+  Options { listen: address, manual_time } = cli.read<Options>("recorder")
+  timeline = if manual_time { Timeline.manual() } else { Timeline.real(Clock.monotonic()) }
+  with Shared = state.new(timeline) {
     has_listened = listener.serve(
       address.host,
       address.port,

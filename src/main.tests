@@ -1,14 +1,27 @@
 // These tests run the real main on a simulated network and clock, so a wait takes no time and a
 // race can be repeated.
-import server/scenarios { checkpoint, send_sigterm, write_bytes }
+import server/scenarios { checkpoint, send_sigterm, wait, write_bytes }
 
+// The recorder's time only moves by SIM WAIT, so every sample is exact.
 fn with_server(scenario: fn()) {
+  scenarios.run(main, settings: ["--listen", "127.0.0.1:8090", "--manual-time"], scenario)
+}
+
+fn with_real_time_server(scenario: fn()) {
   scenarios.run(main, settings: ["--listen", "127.0.0.1:8090"], scenario)
 }
 
 // Sends a line on the named connection, which stays open, and returns the reply.
 fn ask(line: Str, connection: Str = "app") -> Text {
   write_bytes(connection, "{line}\n", 1s).bytes().utf8_lossy().trim_suffix("\n")
+}
+
+// Runs commands that have to succeed.
+fn run(lines: [Str]) {
+  for line in lines {
+    reply = ask(line)
+    if not reply.starts_with("OK") { panic("{line} got {reply}") }
+  }
 }
 
 // Returns the value of one field of the reply to STATUS.
@@ -47,5 +60,32 @@ test "a shutdown doesn't wait for an idle client" with scenarios {
     expect since.exit_codes() == [0]
     elapsed_ms = checkpoint().at - since.at
     expect elapsed_ms < 1000
+  })
+}
+
+// ## Time
+
+fn sample() -> Int {
+  status("sample").to_int() else panic("the sample isn't a number")
+}
+
+test "manual time only moves when it's told to" with scenarios {
+  with_server(() => {
+    wait(10s)
+    expect sample() == 0
+    run(["SIM WAIT 2s", "SIM WAIT 7"])
+    expect sample() == 96_007
+  })
+}
+
+test "real time passes by itself, and can be skipped too" with scenarios {
+  with_real_time_server(() => {
+    first = sample()
+    since = checkpoint()
+    wait(10s)
+    run(["SIM WAIT 1m"])
+    last = sample()
+    elapsed_ms = checkpoint().at - since.at
+    expect last - first == (60_000 + elapsed_ms) * 48
   })
 }

@@ -1,8 +1,11 @@
 // Parses a line into a command. README.md lists the commands.
+import time
 import ./refusal { Refusal }
+import ./samples
+import ./timeline { Skip }
 import ./tracks { Tracks }
 
-pub type Command = status | arm(Tracks)
+pub type Command = status | arm(Tracks) | wait(Skip)
 
 pub fn parse(line: [u8]) -> Command {
   text = line.utf8() else fail Refusal.unknown_command
@@ -17,8 +20,23 @@ fn parse_arguments(verb: Str, rest: Str) -> Command? {
   match verb {
     "STATUS" => if words.is_empty() { :status } else { none }
     "ARM" => :arm(try tracks.parse(try only(words)))
+    "SIM" => parse_simulation(words)
     else => fail Refusal.unknown_command
   }
+}
+
+// These commands play the part of the world around the recorder.
+fn parse_simulation(words: [Str]) -> Command? {
+  match words {
+    ["WAIT", length] => :wait(try parse_skip(length))
+    else => none
+  }
+}
+
+// Reads a number of samples, or a duration such as "250ms" or "1h30m".
+fn parse_skip(word: Str) -> Skip? {
+  if word.parse_digits(10) is some(count) { return Skip.of(count) }
+  Skip.of(samples.in_duration(try time.parse_duration(word)))
 }
 
 fn only(words: [Str]) -> Str? {
@@ -27,6 +45,8 @@ fn only(words: [Str]) -> Str? {
 
 expect parse("  STATUS ") == :status
 expect parse(each("STATUS now", "ARM", "ARM 1 2", "ARM 9")) fails :bad_argument
+expect parse(each("SIM WAIT 72000", "SIM WAIT 1.5s", "SIM WAIT 1s500ms")) == :wait(72_000)
+expect parse("SIM WAIT {each("-1s", "24h1s", "soon", "9".repeat(30))}") fails :bad_argument
 expect parse(each("", "status", "EAT pears")) fails :unknown_command
 
 test "any line is parsed or refused" (line: List<u8>) {

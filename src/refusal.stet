@@ -2,3 +2,4 @@
 pub type Refusal =
   | unknown_command
   | bad_argument  // An argument is missing, extra, malformed or out of range.
+  | end_of_time   // SIM WAIT has skipped a century.

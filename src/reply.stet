@@ -3,4 +3,6 @@ import ./recorder { Recorder }
 
 pub type Reply = ok | fields(Text)
 
-pub fn status(recorder: Recorder) -> Reply { :fields("tracks={recorder.tracks}") }
+pub fn status(recorder: Recorder) -> Reply {
+  :fields("sample={recorder.now} tracks={recorder.tracks}")
+}

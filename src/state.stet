@@ -2,9 +2,17 @@
 // state stays as it was and the other connections carry on.
 import shared_state { SharedState }
 import ./recorder { Recorder }
+import ./timeline { Timeline }
 
 pub shared port Shared = SharedState<State>
 
-pub type State { pub recorder: Recorder }
+pub type State { pub recorder: Recorder, pub timeline: Timeline }
 
-pub fn new() -> SharedState<State> { shared_state.new(State { recorder: Recorder() }) }
+pub fn new(timeline: Timeline) -> SharedState<State> {
+  shared_state.new(State { recorder: Recorder(), timeline })
+}
+
+// Has the recorder do all that it would have done since it was last looked at.
+pub fn State.catch_up(edit self, now: MonotonicTime) {
+  @recorder.advance_to(@timeline.position(now))
+}

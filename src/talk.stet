@@ -32,7 +32,7 @@ pub fn handle_connection(edit connection: listener.Connection) {
 
 fn run_line(line: [u8]) -> Reply {
   command = protocol.parse(line)
-  shared_state.change(Shared, (state, _) => commands.run(edit state, command))
+  shared_state.change(Shared, (state, _) => commands.run(edit state, command, Clock.monotonic()))
 }
 
 fn send_reply(edit connection: listener.Connection, answer: Reply) {
