@@ -9,6 +9,7 @@ pub fn run(edit state: State, command: Command, now: MonotonicTime) -> Reply {
   match command {
     :status => return reply.status(recorder)
     :arm(tracks) => recorder.arm(tracks)
+    :set_clock(timecode) => recorder.set_clock(timecode)
     :wait(count) => {
       state.timeline.skip(count)
       state.catch_up(now)

@@ -89,3 +89,14 @@ test "real time passes by itself, and can be skipped too" with scenarios {
     expect last - first == (60_000 + elapsed_ms) * 48
   })
 }
+
+test "the clock runs on from where it was set" with scenarios {
+  with_server(() => {
+    run(["SIM WAIT 3s"])
+    expect status("timecode") == "00:00:03:00" and status("rate") == "25"
+    run(["CLOCK 14:00:59;00 29.97df", "SIM WAIT 1001ms"])
+    expect status("timecode") == "14:01:00;02" and status("rate") == "29.97df"
+    expect ask("CLOCK 14:00:00:24 24") == "ERR bad_argument"
+    expect ask("CLOCK 14:00:00:00 26") == "ERR bad_argument"
+  })
+}

@@ -2,10 +2,11 @@
 import time
 import ./refusal { Refusal }
 import ./samples
+import ./timecode { Timecode }
 import ./timeline { Skip }
 import ./tracks { Tracks }
 
-pub type Command = status | arm(Tracks) | wait(Skip)
+pub type Command = status | arm(Tracks) | set_clock(Timecode) | wait(Skip)
 
 pub fn parse(line: [u8]) -> Command {
   text = line.utf8() else fail Refusal.unknown_command
@@ -20,6 +21,10 @@ fn parse_arguments(verb: Str, rest: Str) -> Command? {
   match verb {
     "STATUS" => if words.is_empty() { :status } else { none }
     "ARM" => :arm(try tracks.parse(try only(words)))
+    "CLOCK" => {
+      [time, rate] = words else return none
+      :set_clock(try timecode.parse(time, try timecode.parse_rate(rate)))
+    }
     "SIM" => parse_simulation(words)
     else => fail Refusal.unknown_command
   }

@@ -4,5 +4,12 @@ import ./recorder { Recorder }
 pub type Reply = ok | fields(Text)
 
 pub fn status(recorder: Recorder) -> Reply {
-  :fields("sample={recorder.now} tracks={recorder.tracks}")
+  fields: List<Text> = [
+    "sample={recorder.now}",
+    "timecode={recorder.generator.timecode_at(recorder.now)}",
+    "rate={recorder.generator.rate().label}",
+    "tracks={recorder.tracks}",
+  ]
+
+  :fields(fields.join(" "))
 }
