@@ -10,6 +10,14 @@ pub fn run(edit state: State, command: Command, now: MonotonicTime) -> Reply {
     :status => return reply.status(recorder)
     :arm(tracks) => recorder.arm(tracks)
     :set_clock(timecode) => recorder.set_clock(timecode)
+    :insert_new(slot, capacity) =>
+      return reply.card_number(recorder.slots.insert_new(slot, capacity))
+    :reinsert(slot, number) => {
+      recorder.slots.reinsert(slot, number)
+      return reply.card_number(number)
+    }
+    :eject(slot) => return reply.card_number(recorder.slots.eject(slot))
+    :list_cards => return reply.cards(recorder)
     :wait(count) => {
       state.timeline.skip(count)
       state.catch_up(now)

@@ -1,5 +1,6 @@
 // These tests run the real main on a simulated network and clock, so a wait takes no time and a
 // race can be repeated.
+import tasks
 import server/scenarios { checkpoint, send_sigterm, wait, write_bytes }
 
 // The recorder's time only moves by SIM WAIT, so every sample is exact.
@@ -22,6 +23,14 @@ fn run(lines: [Str]) {
     reply = ask(line)
     if not reply.starts_with("OK") { panic("{line} got {reply}") }
   }
+}
+
+// Returns the lines of a listing.
+fn list(line: Str) -> List<Text> {
+  reply = ask(line)
+  lines = reply.lines()
+  expect lines[0] == "OK {lines.size - 1}"
+  lines[1..].map(each => "{each}")
 }
 
 // Returns the value of one field of the reply to STATUS.
@@ -98,5 +107,39 @@ test "the clock runs on from where it was set" with scenarios {
     expect status("timecode") == "14:01:00;02" and status("rate") == "29.97df"
     expect ask("CLOCK 14:00:00:24 24") == "ERR bad_argument"
     expect ask("CLOCK 14:00:00:00 26") == "ERR bad_argument"
+  })
+}
+
+// ## Cards
+
+test "cards can be swapped between the slots" with scenarios {
+  with_server(() => {
+    expect list("CARDS").is_empty()
+    expect ask("INSERT A NEW 32GB") == "OK card=1"
+    expect ask("INSERT A NEW 1GB") == "ERR slot_occupied"
+    expect ask("INSERT B 1") == "ERR card_already_inserted"
+    expect ask("INSERT B 2") == "ERR no_such_card"
+    expect ask("EJECT B") == "ERR slot_empty"
+    expect ask("EJECT A") == "OK card=1"
+    expect ask("INSERT B 1") == "OK card=1"
+    run(["INSERT A NEW 5MB", "EJECT A"])
+    expect ask("INSERT B 2") == "ERR slot_occupied"
+    expect list("CARDS") == [
+      "card=1 slot=B capacity=32000000000 free=32000000000",
+      "card=2 slot=none capacity=5000000 free=5000000",
+    ]
+  })
+}
+
+// Sends each line from its own client at the same time, and returns the replies in sorted order.
+// `simulate` runs this many times, and changes the order of the server's tasks.
+fn race(lines: [Str]) -> List<Text> {
+  simulate(only: [], () => tasks.map_index(lines.size, i => ask(lines[i], "client-{i}"))).sorted()
+}
+
+test "clients can't put one card in both slots at once" with scenarios {
+  with_server(() => {
+    run(["INSERT A NEW 1GB", "EJECT A"])
+    expect race(["INSERT A 1", "INSERT B 1"]) == ["ERR card_already_inserted", "OK card=1"]
   })
 }

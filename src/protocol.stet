@@ -1,12 +1,22 @@
 // Parses a line into a command. README.md lists the commands.
 import time
+import ./card { Bytes }
 import ./refusal { Refusal }
 import ./samples
+import ./slots { Slot }
 import ./timecode { Timecode }
 import ./timeline { Skip }
 import ./tracks { Tracks }
 
-pub type Command = status | arm(Tracks) | set_clock(Timecode) | wait(Skip)
+pub type Command =
+  | status
+  | arm(Tracks)
+  | set_clock(Timecode)
+  | insert_new(Slot, capacity: Bytes)
+  | reinsert(Slot, card: Int)
+  | eject(Slot)
+  | list_cards
+  | wait(Skip)
 
 pub fn parse(line: [u8]) -> Command {
   text = line.utf8() else fail Refusal.unknown_command
@@ -19,12 +29,19 @@ pub fn parse(line: [u8]) -> Command {
 fn parse_arguments(verb: Str, rest: Str) -> Command? {
   words = rest.words().list()
   match verb {
-    "STATUS" => if words.is_empty() { :status } else { none }
+    "STATUS" => without_arguments(:status, words)
     "ARM" => :arm(try tracks.parse(try only(words)))
     "CLOCK" => {
       [time, rate] = words else return none
       :set_clock(try timecode.parse(time, try timecode.parse_rate(rate)))
     }
+    "INSERT" => match words {
+      [slot, "NEW", capacity] => :insert_new(try parse_slot(slot), try parse_bytes(capacity))
+      [slot, card] => :reinsert(try parse_slot(slot), try card.parse_digits(10))
+      else => none
+    }
+    "EJECT" => :eject(try parse_slot(try only(words)))
+    "CARDS" => without_arguments(:list_cards, words)
     "SIM" => parse_simulation(words)
     else => fail Refusal.unknown_command
   }
@@ -44,6 +61,28 @@ fn parse_skip(word: Str) -> Skip? {
   Skip.of(samples.in_duration(try time.parse_duration(word)))
 }
 
+fn parse_slot(word: Str) -> Slot? { Slot.all.first_where(slot => slot.label == word) }
+
+// These are powers of ten, as on a card's label.
+table Unit | suffix: Str | bytes: Int {
+  kilobyte | "kB"        | 1_000
+  megabyte | "MB"        | 1_000_000
+  gigabyte | "GB"        | 1_000_000_000
+  terabyte | "TB"        | 1_000_000_000_000
+}
+
+// Reads a number of bytes, such as "4096" or "32GB".
+fn parse_bytes(word: Str) -> Bytes? {
+  unit = Unit.all.first_where(each => word.ends_with(each.suffix))
+    else return Bytes.of(try word.parse_digits(10))
+  count = try word.trim_suffix(unit.suffix).parse_digits(10)
+  Bytes.of(try count.checked_mul(unit.bytes))
+}
+
+fn without_arguments(command: Command, words: [Str]) -> Command? {
+  if words.is_empty() { command } else { none }
+}
+
 fn only(words: [Str]) -> Str? {
   if words is [word] { word } else { none }
 }
@@ -52,6 +91,8 @@ expect parse("  STATUS ") == :status
 expect parse(each("STATUS now", "ARM", "ARM 1 2", "ARM 9")) fails :bad_argument
 expect parse(each("SIM WAIT 72000", "SIM WAIT 1.5s", "SIM WAIT 1s500ms")) == :wait(72_000)
 expect parse("SIM WAIT {each("-1s", "24h1s", "soon", "9".repeat(30))}") fails :bad_argument
+expect parse("INSERT B NEW {each("2000000", "2000kB", "2MB")}") == :insert_new(:b, 2_000_000)
+expect parse("INSERT A NEW {each("GB", "-1", "1.5GB", "1001TB", "99999999TB")}") fails :bad_argument
 expect parse(each("", "status", "EAT pears")) fails :unknown_command
 
 test "any line is parsed or refused" (line: List<u8>) {

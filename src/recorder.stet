@@ -1,5 +1,6 @@
 // The recorder and its rules.
 import ./samples { Sample }
+import ./slots { Slots }
 import ./timecode { Generator, Timecode }
 import ./tracks { Tracks }
 
@@ -7,6 +8,7 @@ pub type Recorder {
   pub readonly now: Sample = 0,  // The next sample that the microphones will deliver.
   pub readonly tracks: Tracks = Tracks.empty(),
   pub readonly generator: Generator = Generator.at_power_on(),
+  pub slots: Slots = Slots(),
 }
 
 pub fn Recorder.new() -> Recorder { Recorder {} }

@@ -3,3 +3,8 @@ pub type Refusal =
   | unknown_command
   | bad_argument  // An argument is missing, extra, malformed or out of range.
   | end_of_time   // SIM WAIT has skipped a century.
+  | slot_occupied
+  | slot_empty
+  | no_such_card
+  | card_already_inserted
+  | too_many_cards

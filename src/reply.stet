@@ -1,7 +1,7 @@
 // The wording of replies.
 import ./recorder { Recorder }
 
-pub type Reply = ok | fields(Text)
+pub type Reply = ok | fields(Text) | listing(List<Text>)
 
 pub fn status(recorder: Recorder) -> Reply {
   fields: List<Text> = [
@@ -12,4 +12,16 @@ pub fn status(recorder: Recorder) -> Reply {
   ]
 
   :fields(fields.join(" "))
+}
+
+pub fn card_number(number: Int) -> Reply { :fields("card={number}") }
+
+pub fn cards(recorder: Recorder) -> Reply {
+  :listing(List.filled_by(recorder.slots.card_count, index => card_line(recorder, index + 1)))
+}
+
+fn card_line(recorder: Recorder, number: Int) -> Text {
+  card = recorder.slots.card(number) else panic("a card is never forgotten")
+  slot = recorder.slots.slot_of(number)?.label else "none"
+  "card={number} slot={slot} capacity={card.capacity} free={card.free()}"
 }

@@ -39,6 +39,10 @@ fn send_reply(edit connection: listener.Connection, answer: Reply) {
   match answer {
     :ok => connection.send("OK\n")
     :fields(fields) => connection.send("OK {fields}\n")
+    :listing(lines) => {
+      connection.send("OK {lines.size}\n")
+      for line in lines { connection.send("{line}\n") }
+    }
   }
 }
 
