@@ -12,3 +12,9 @@ pub type Card {
 pub fn Card.new(number: Int, capacity: Bytes) -> Card { Card { number, capacity } }
 
 pub fn Card.free(self) -> Bytes { @capacity - @used }
+
+pub fn Card.write(edit self, bytes: Bytes) {
+  require bytes <= @free()
+
+  @used += bytes
+}

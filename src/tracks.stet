@@ -1,6 +1,9 @@
 // Which of the recorder's tracks are armed.
 
 const track_count = 8
+const bytes_per_track = 3  // Samples have 24 bits.
+
+pub const max_sample_size = track_count * bytes_per_track
 
 type TrackNumber = Int where 1 <= it <= track_count
 
@@ -8,6 +11,13 @@ type TrackNumber = Int where 1 <= it <= track_count
 pub type Tracks { is_armed: [Bool; 8] }
 
 pub fn Tracks.empty() -> Tracks { Tracks { is_armed: [false; 8] } }
+
+// The bytes that one sample takes, across all of these tracks.
+pub fn Tracks.sample_size(self) -> Int {
+  claim 0 <= result <= max_sample_size
+
+  @is_armed.count(is_armed => is_armed) * bytes_per_track
+}
 
 // Reads "none", or a list such as "1,2,5".
 pub fn parse(word: Str) -> Tracks? {
@@ -33,6 +43,7 @@ pub Tracks is Shown {
 }
 
 expect parse("8,1,1")?.text() == "1,8"
+expect parse("8,1,1")?.sample_size() == 6
 expect parse(each("", "0", "9", "1,", "-1", "1,none")) is none
 
 test "tracks read back as they're shown" (tracks: Tracks) { expect parse(tracks.text()) == tracks }

@@ -1,0 +1,83 @@
+// One take, and the account of where each of its samples went.
+import ./card { Bytes, Card }
+import ./samples { Sample }
+import ./timecode { Generator }
+import ./tracks { Tracks }
+
+pub type Place = on_card(number: Int) | in_buffer
+
+// The samples from `from` up to, but not including, `to`.
+pub data Piece { from: Sample, to: Sample, place: Place }
+
+// The pieces run from `start` to `end`, with no gap, no overlap and none that's empty.
+pub spec fn meet_exactly(pieces: [Piece], start: Int, end: Int) -> Bool {
+  if pieces.size == 0 { return start == end }
+  pieces[0].from == start
+    and pieces[pieces.size - 1].to == end
+    and (every piece in pieces { piece.from < piece.to })
+    and every i in 1..pieces.size { pieces[i - 1].to == pieces[i].from }
+}
+
+// Samples leave the buffer in order. Those before `settled` have left it, and are in `history`.
+pub type Take {
+  pub readonly number: Int,
+  pub readonly tracks: Tracks,
+  pub readonly generator: Generator,
+  pub readonly start: Sample,
+  pub readonly settled: Sample,
+  pub readonly end: Sample,
+  history: List<Piece> = [],
+}
+  claim @start <= @settled <= @end and @tracks.sample_size() > 0
+  claim meet_exactly(@history, @start, @settled)
+
+  // A take keeps its start, and its timecodes keep their meaning.
+  claim every method { @start == old @start and @generator == old @generator }
+
+pub fn Take.new(number: Int, tracks: Tracks, generator: Generator, start: Sample) -> Take {
+  require tracks.sample_size() > 0
+
+  Take { number, tracks, generator, start, settled: start, end: start }
+}
+
+// How many of its samples are still in the buffer.
+pub fn Take.buffered(self) -> Int { @end - @settled }
+
+pub fn Take.pieces(self) -> List<Piece> {
+  claim meet_exactly(result, @start, @end)
+
+  if @buffered() == 0 { return @history }
+  @history + [Piece { from: @settled, to: @end, place: :in_buffer }]
+}
+
+pub fn Take.record_until(edit self, end: Sample) {
+  require end >= @end
+
+  @end = end
+}
+
+// Moves as many whole samples to the card as it has space for and `budget` allows.
+pub fn Take.write_to(edit self, edit card: Card, edit budget: Bytes) {
+  // The card is charged for exactly the samples that left the buffer.
+  claim card.used - old card.used == (@settled - old @settled) * @tracks.sample_size()
+
+  sample_size = @tracks.sample_size()
+  count = min(@buffered(), min(budget, card.free()) / sample_size)
+  card.write(count * sample_size)
+  budget -= count * sample_size
+  @settle(count, :on_card(card.number))
+}
+
+// Records where the oldest `count` buffered samples went.
+fn Take.settle(edit self, count: Int, place: Place) {
+  require 0 <= count <= @buffered()
+
+  if count == 0 { return }
+  from = @settled
+  @settled += count
+  if edit @history.last() is some(last) and last.place == place {
+    last.to = @settled
+  } else {
+    @history.push(Piece { from, to: @settled, place })
+  }
+}

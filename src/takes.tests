@@ -1,0 +1,28 @@
+// A stereo take, whose samples are 6 bytes each.
+fn stereo_take(start: Sample, end: Sample) -> Take {
+  stereo = tracks.parse("1,2") else panic("bad tracks")
+  var recording = Take(1, stereo, Generator.at_power_on(), start)
+  recording.record_until(end)
+  recording
+}
+
+fn Take.write_bytes(edit self, edit card: Card, allowed: Bytes) {
+  var budget: Bytes = allowed
+  @write_to(edit card, edit budget)
+}
+
+test "an empty take has no pieces" { expect stereo_take(5, 5).pieces().is_empty() }
+
+test "writes to one card make one piece, and a sample is never split between cards" {
+  var recording = stereo_take(100, 200), first = Card(1, 65), second = Card(2, 1000)
+  recording.write_bytes(edit first, 20)
+  recording.write_bytes(edit first, 1000)
+  recording.write_bytes(edit second, 5)
+  recording.write_bytes(edit second, 30)
+  expect first.free() == 5 and second.used == 30
+  expect recording.pieces() == [
+    Piece { from: 100, to: 110, place: :on_card(1) },
+    Piece { from: 110, to: 115, place: :on_card(2) },
+    Piece { from: 115, to: 200, place: :in_buffer },
+  ]
+}
