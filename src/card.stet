@@ -1,4 +1,7 @@
 // One memory card. It only counts bytes, since the takes say what's on it.
+import ./tracks
+
+pub const writes_per_second = 10
 
 pub type Bytes = Int where 0 <= it <= 1_000_000_000_000_000
 
@@ -6,12 +9,18 @@ pub type Card {
   pub readonly number: Int,
   pub readonly capacity: Bytes,
   pub readonly used: Bytes = 0,
+  pub readonly bytes_per_second: Bytes = 20_000_000,
 }
   claim @used <= @capacity
 
 pub fn Card.new(number: Int, capacity: Bytes) -> Card { Card { number, capacity } }
 
 pub fn Card.free(self) -> Bytes { @capacity - @used }
+
+// A card is full once a sample of every track wouldn't fit, so a writable one suits any take.
+pub fn Card.is_writable(self) -> Bool { @free() >= tracks.max_sample_size }
+
+pub fn Card.bytes_per_write(self) -> Bytes { @bytes_per_second / writes_per_second }
 
 pub fn Card.write(edit self, bytes: Bytes) {
   require bytes <= @free()

@@ -10,6 +10,8 @@ pub fn run(edit state: State, command: Command, now: MonotonicTime) -> Reply {
     :status => return reply.status(recorder)
     :arm(tracks) => recorder.arm(tracks)
     :set_clock(timecode) => recorder.set_clock(timecode)
+    :roll => return reply.take_number(recorder.roll())
+    :stop => return reply.take_number(recorder.stop())
     :insert_new(slot, capacity) =>
       return reply.card_number(recorder.slots.insert_new(slot, capacity))
     :reinsert(slot, number) => {

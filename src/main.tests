@@ -143,3 +143,32 @@ test "clients can't put one card in both slots at once" with scenarios {
     expect race(["INSERT A 1", "INSERT B 1"]) == ["ERR card_already_inserted", "OK card=1"]
   })
 }
+
+// ## Takes
+
+test "a take needs a track and a card, and keeps its settings while it rolls" with scenarios {
+  with_server(() => {
+    expect ask("STOP") == "ERR not_rolling"
+    expect ask("ROLL") == "ERR no_tracks"
+    run(["ARM 1,2"])
+    expect ask("ROLL") == "ERR no_card"
+    run(["INSERT B NEW 1MB"])
+    expect ask("ROLL") == "OK take=1"
+    expect status("state") == "rolling" and status("writing") == "B"
+    for line in ["ROLL", "ARM 1", "CLOCK 01:00:00:00 25"] { expect ask(line) == "ERR rolling" }
+
+    run(["SIM WAIT 1050ms"])
+    expect ask("STOP") == "OK take=1"
+    expect status("state") == "draining" and status("buffered") == "2400"
+    run(["SIM WAIT 50ms"])
+    expect status("state") == "idle" and status("writing") == "none"
+    expect list("CARDS") == ["card=1 slot=B capacity=1000000 free=697600"]
+  })
+}
+
+test "clients that press the button together start one take" with scenarios {
+  with_server(() => {
+    run(["ARM 1", "INSERT A NEW 1GB"])
+    expect race(["ROLL", "ROLL", "ROLL"]) == ["ERR rolling", "ERR rolling", "OK take=1"]
+  })
+}

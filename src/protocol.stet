@@ -12,6 +12,8 @@ pub type Command =
   | status
   | arm(Tracks)
   | set_clock(Timecode)
+  | roll
+  | stop
   | insert_new(Slot, capacity: Bytes)
   | reinsert(Slot, card: Int)
   | eject(Slot)
@@ -35,6 +37,8 @@ fn parse_arguments(verb: Str, rest: Str) -> Command? {
       [time, rate] = words else return none
       :set_clock(try timecode.parse(time, try timecode.parse_rate(rate)))
     }
+    "ROLL" => without_arguments(:roll, words)
+    "STOP" => without_arguments(:stop, words)
     "INSERT" => match words {
       [slot, "NEW", capacity] => :insert_new(try parse_slot(slot), try parse_bytes(capacity))
       [slot, card] => :reinsert(try parse_slot(slot), try card.parse_digits(10))

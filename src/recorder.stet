@@ -1,27 +1,90 @@
 // The recorder and its rules.
+import shared_state { Visitor }
+import ./card
+import ./reel { Reel }
+import ./refusal { Refusal }
 import ./samples { Sample }
-import ./slots { Slots }
+import ./slots { Slot, Slots }
 import ./timecode { Generator, Timecode }
 import ./tracks { Tracks }
+
+// The buffer is written out at fixed positions, so what happens to a take doesn't depend on how
+// often anyone looks at the recorder.
+const write_interval = samples.per_second / card.writes_per_second
 
 pub type Recorder {
   pub readonly now: Sample = 0,  // The next sample that the microphones will deliver.
   pub readonly tracks: Tracks = Tracks.empty(),
   pub readonly generator: Generator = Generator.at_power_on(),
   pub slots: Slots = Slots(),
+  pub readonly reel: Reel = Reel(),
 }
+  // No sample is dropped on the way to the buffer.
+  claim if @reel.rolling is some(recording) { recording.end == @now }
+  claim @reel.last_stop <= @now
 
 pub fn Recorder.new() -> Recorder { Recorder {} }
 
+pub fn Recorder.visit_tables(edit self, edit visitor: Visitor) { @reel.visit_tables(edit visitor) }
+
+// ## Settings
+
+fn Recorder.check_not_rolling(self) {
+  if @reel.rolling is not none { fail Refusal.rolling }
+}
+
 // Arms exactly these tracks.
-pub fn Recorder.arm(edit self, tracks: Tracks) { @tracks = tracks }
+pub fn Recorder.arm(edit self, tracks: Tracks) {
+  @check_not_rolling()
+  @tracks = tracks
+}
 
 pub fn Recorder.set_clock(edit self, timecode: Timecode) {
+  @check_not_rolling()
   @generator = Generator { set_at: @now, set_to: timecode }
 }
+
+// ## Takes
+
+// Returns the new take's number.
+pub fn Recorder.roll(edit self) -> Int {
+  @check_not_rolling()
+  if @tracks.sample_size() == 0 { fail Refusal.no_tracks }
+  if @slots.target() is none { fail Refusal.no_card }
+  @reel.roll(@tracks, @generator, @now)
+}
+
+// Returns the take's number. Its last samples may still be in the buffer.
+pub fn Recorder.stop(edit self) -> Int { @reel.stop() }
+
+// ## Cards
+
+pub fn Recorder.slot_being_written(self) -> Slot? {
+  if @reel.is_busy() { @slots.target() } else { none }
+}
+
+// ## Time
 
 pub fn Recorder.advance_to(edit self, to: Sample) {
   require to >= @now
 
-  @now = to
+  claim @now == to
+
+  while @reel.is_busy() {
+    next_write = (@now / write_interval + 1) * write_interval
+    if next_write > to { break }
+    @listen_until(next_write)
+    @write_buffer()
+  }
+
+  @listen_until(to)
 }
+
+fn Recorder.listen_until(edit self, to: Sample) {
+  require to >= @now
+
+  @now = to
+  @reel.record_until(to)
+}
+
+fn Recorder.write_buffer(edit self) { @slots.write_from(edit @reel) }

@@ -8,3 +8,7 @@ pub type Refusal =
   | no_such_card
   | card_already_inserted
   | too_many_cards
+  | rolling  // That can't be done during a take.
+  | not_rolling
+  | no_tracks  // No track is armed.
+  | no_card    // Neither slot has a card that can be written.

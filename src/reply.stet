@@ -5,14 +5,25 @@ pub type Reply = ok | fields(Text) | listing(List<Text>)
 
 pub fn status(recorder: Recorder) -> Reply {
   fields: List<Text> = [
+    "state={state_name(recorder)}",
+    "take={recorder.reel.count()}",
     "sample={recorder.now}",
     "timecode={recorder.generator.timecode_at(recorder.now)}",
     "rate={recorder.generator.rate().label}",
     "tracks={recorder.tracks}",
+    "writing={recorder.slot_being_written()?.label else "none"}",
+    "buffered={recorder.reel.buffered()}",
   ]
 
   :fields(fields.join(" "))
 }
+
+fn state_name(recorder: Recorder) -> Str {
+  if recorder.reel.rolling is not none { return "rolling" }
+  if recorder.reel.is_busy() { "draining" } else { "idle" }
+}
+
+pub fn take_number(number: Int) -> Reply { :fields("take={number}") }
 
 pub fn card_number(number: Int) -> Reply { :fields("card={number}") }
 

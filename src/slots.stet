@@ -1,5 +1,6 @@
 // The recorder's two card slots, and the cards that have been taken out of them.
 import ./card { Bytes, Card }
+import ./reel { Reel }
 import ./refusal { Refusal }
 
 const max_cards = 999
@@ -9,10 +10,15 @@ pub table Slot | label: Str {
   b            | "B"
 }
 
+fn Slot.other(self) -> Slot {
+  if self is :a { :b } else { :a }
+}
+
 // Cards are numbered from 1, in the order that they were first inserted.
 pub type Slots {
   a: Card? = none,
   b: Card? = none,
+  current: Slot = :a,  // Writing stays in this slot for as long as it can.
   ejected: Map<Int, Card> = Map(),
   pub readonly card_count: Size = 0,
 }
@@ -35,6 +41,8 @@ pub fn Slots.slot_of(self, number: Int) -> Slot? {
 pub fn Slots.card(self, number: Int) -> Card? {
   if @slot_of(number) is some(slot) { @card_in(slot) } else { @ejected.get(number) }
 }
+
+// ## Swapping
 
 // Inserts a blank card, and returns its number.
 pub fn Slots.insert_new(edit self, slot: Slot, capacity: Bytes) -> Int {
@@ -59,6 +67,32 @@ pub fn Slots.eject(edit self, slot: Slot) -> Int {
   @put(slot, none)
   @ejected[card.number] = card
   card.number
+}
+
+// ## Writing
+
+fn Slots.is_writable(self, slot: Slot) -> Bool {
+  @card_in(slot) is some(card) and card.is_writable()
+}
+
+// The slot that the next write goes to.
+pub fn Slots.target(self) -> Slot? {
+  if @is_writable(@current) { return @current }
+  if @is_writable(@current.other()) { @current.other() } else { none }
+}
+
+// Makes one write from the buffer. If that fills its card, the other card takes over at once.
+pub fn Slots.write_from(edit self, edit reel: Reel) {
+  first = @target() else return
+  @write_to(first, edit reel)
+  if @target() is some(second) and second != first { @write_to(second, edit reel) }
+}
+
+fn Slots.write_to(edit self, slot: Slot, edit reel: Reel) {
+  var card = @card_in(slot) else panic("the target slot has a card")
+  reel.write_to(edit card, card.bytes_per_write())
+  @put(slot, card)
+  @current = slot
 }
 
 test "there's a quota of cards" {

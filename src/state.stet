@@ -1,6 +1,6 @@
 // The state that all connections share. A change runs on a draft, so if it fails or panics, the
 // state stays as it was and the other connections carry on.
-import shared_state { SharedState }
+import shared_state { SharedState, Visitor }
 import ./recorder { Recorder }
 import ./timeline { Timeline }
 
@@ -8,8 +8,10 @@ pub shared port Shared = SharedState<State>
 
 pub type State { pub recorder: Recorder, pub timeline: Timeline }
 
+fn State.visit_tables(edit self, edit visitor: Visitor) { @recorder.visit_tables(edit visitor) }
+
 pub fn new(timeline: Timeline) -> SharedState<State> {
-  shared_state.new(State { recorder: Recorder(), timeline })
+  shared_state.new(State { recorder: Recorder(), timeline }, State.visit_tables)
 }
 
 // Has the recorder do all that it would have done since it was last looked at.

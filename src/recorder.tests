@@ -1,0 +1,65 @@
+import ./card { Bytes }
+import ./takes { Piece, Place }
+
+const second = samples.per_second
+const mono_second = 3 * second  // in bytes
+
+fn Recorder.arm_tracks(edit self, word: Str) { @arm(tracks.parse(word) else panic("bad tracks")) }
+
+fn Recorder.wait(edit self, duration: Duration) {
+  @advance_to(@now + samples.in_duration(duration))
+}
+
+fn Recorder.pieces(self, number: Int) -> List<Piece> {
+  @reel.get(number)?.pieces() else panic("no such take")
+}
+
+// One track is armed, and cards of these sizes are in slots A and B.
+fn mono_recorder(capacities: [Bytes]) -> Recorder {
+  var recorder = Recorder()
+  recorder.arm_tracks("1")
+  for index, capacity in capacities { _ = recorder.slots.insert_new(Slot.all[index], capacity) }
+  recorder
+}
+
+// A piece between two whole seconds.
+fn piece(from: Int, to: Int, place: Place) -> Piece {
+  Piece { from: from * second, to: to * second, place }
+}
+
+test "a take continues on the second card at the sample where the first one fills" {
+  var recorder = mono_recorder([3 * 100_001 + 2, 60 * mono_second])
+  _ = recorder.roll()
+  recorder.wait(10s)
+  expect recorder.pieces(1) == [
+    Piece { from: 0, to: 100_001, place: :on_card(1) },
+    Piece { from: 100_001, to: 10 * second, place: :on_card(2) },
+  ]
+}
+
+test "a take stays on the second card until it fills, though the first was replaced" {
+  var recorder = mono_recorder([2 * mono_second, 5 * mono_second])
+  _ = recorder.roll()
+  recorder.wait(3s)
+  _ = recorder.slots.eject(:a)
+  _ = recorder.slots.insert_new(:a, 60 * mono_second)
+  recorder.wait(7s)
+  expect recorder.pieces(1)
+    == [piece(0, 2, :on_card(1)), piece(2, 7, :on_card(2)), piece(7, 10, :on_card(3))]
+}
+
+test "the buffer bridges a swap of the only card, even after the take has stopped" {
+  var recorder = mono_recorder([60 * mono_second])
+  _ = recorder.roll()
+  recorder.wait(2s)
+  _ = recorder.slots.eject(:a)
+  recorder.wait(8s)
+  _ = recorder.stop()
+  recorder.wait(1h)
+  expect recorder.pieces(1) == [piece(0, 2, :on_card(1)), piece(2, 10, :in_buffer)]
+
+  _ = recorder.slots.insert_new(:b, 60 * mono_second)
+  recorder.wait(100ms)
+  expect recorder.pieces(1) == [piece(0, 2, :on_card(1)), piece(2, 10, :on_card(2))]
+  expect not recorder.reel.is_busy()
+}

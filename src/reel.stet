@@ -1,0 +1,84 @@
+// All of the takes, in order. The newest ones still have sound in the buffer, which is written to
+// the cards oldest first.
+import shared_state { Table, Visitor }
+import ./card { Bytes, Card }
+import ./refusal { Refusal }
+import ./samples { Sample }
+import ./takes { Take }
+import ./timecode { Generator }
+import ./tracks { Tracks }
+
+// Takes are numbered from 1, and move from `rolling` to `draining` to `finished`. Finished takes
+// never change, and are in a Table so that each command doesn't copy them.
+pub type Reel {
+  finished: Table<Int, Take> = Table(),
+  finished_count: Size = 0,
+  pub readonly draining: List<Take> = [],
+  pub readonly rolling: Take? = none,
+  pub readonly last_stop: Sample = 0,
+}
+
+pub fn Reel.new() -> Reel { Reel {} }
+
+pub fn Reel.visit_tables(edit self, edit visitor: Visitor) { @finished.visit(edit visitor) }
+
+pub fn Reel.count(self) -> Int { @finished_count + @draining.size + Int(@rolling is not none) }
+
+pub fn Reel.get(self, number: Int) -> read Take? {
+  if number < 1 or number > @count() { return none }
+  if number <= @finished_count { return @finished.get(number) }
+  if @draining.get(number - @finished_count - 1) is some(recording) { return recording }
+  if @rolling is some(recording) { recording } else { none }
+}
+
+// Whether there's sound to write, now or as it arrives.
+pub fn Reel.is_busy(self) -> Bool { @rolling is not none or not @draining.is_empty() }
+
+// How many samples are in the buffer.
+pub fn Reel.buffered(self) -> Int {
+  @draining.sum(recording => recording.buffered()) + (@rolling?.buffered() else 0)
+}
+
+// Returns the new take's number.
+pub fn Reel.roll(edit self, tracks: Tracks, generator: Generator, start: Sample) -> Int {
+  require @rolling is none and tracks.sample_size() > 0 and start >= @last_stop
+
+  number = @count() + 1
+  @rolling = Take(number, tracks, generator, start)
+  number
+}
+
+pub fn Reel.record_until(edit self, end: Sample) {
+  if edit @rolling is some(recording) { recording.record_until(end) }
+}
+
+// Returns the number of the take that was rolling.
+pub fn Reel.stop(edit self) -> Int {
+  recording = @rolling.take() else fail Refusal.not_rolling
+  number = recording.number
+  @last_stop = recording.end
+  @draining.push(recording)
+  @finish_drained()
+  number
+}
+
+// Writes up to `allowed` bytes.
+pub fn Reel.write_to(edit self, edit card: Card, allowed: Bytes) {
+  var budget: Bytes = allowed
+  for edit recording in @draining {
+    recording.write_to(edit card, edit budget)
+    if recording.buffered() > 0 { break }
+  }
+
+  @finish_drained()
+  if @draining.is_empty() and edit @rolling is some(recording) {
+    recording.write_to(edit card, edit budget)
+  }
+}
+
+fn Reel.finish_drained(edit self) {
+  while @draining.size > 0 and @draining[0].buffered() == 0 {
+    @finished_count += 1
+    @finished.put(@finished_count, @draining.remove(0))
+  }
+}
