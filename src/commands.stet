@@ -12,6 +12,8 @@ pub fn run(edit state: State, command: Command, now: MonotonicTime) -> Reply {
     :set_clock(timecode) => recorder.set_clock(timecode)
     :roll => return reply.take_number(recorder.roll())
     :stop => return reply.take_number(recorder.stop())
+    :list_takes(after) => return reply.takes_after(recorder, after)
+    :show_take(number) => return reply.take_details(recorder, number)
     :insert_new(slot, capacity) =>
       return reply.card_number(recorder.slots.insert_new(slot, capacity))
     :reinsert(slot, number) => {

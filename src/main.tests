@@ -172,3 +172,26 @@ test "clients that press the button together start one take" with scenarios {
     expect race(["ROLL", "ROLL", "ROLL"]) == ["ERR rolling", "ERR rolling", "OK take=1"]
   })
 }
+
+test "a take lists its pieces, with the timecodes that it was recorded with" with scenarios {
+  with_server(() => {
+    run(["ARM 1,2", "CLOCK 10:00:00:00 25", "INSERT A NEW 720kB", "INSERT B NEW 1GB"])
+    run(["SIM WAIT 1s", "ROLL", "SIM WAIT 4040ms"])
+    expect list("TAKE 1") == [
+      "take=1 state=rolling from=48000 to=241920 in=10:00:01:00 out=10:00:05:01 rate=25 tracks=1,2",
+      "saved from=48000 to=168000 in=10:00:01:00 out=10:00:03:12 card=1",
+      "saved from=168000 to=240000 in=10:00:03:12 out=10:00:05:00 card=2",
+      "buffered from=240000 to=241920 in=10:00:05:00 out=10:00:05:01",
+    ]
+
+    run(["STOP", "CLOCK 20:00:00:00 24", "ARM 3", "ROLL", "SIM WAIT 1s", "STOP"])
+    takes = list("TAKES")
+    expect takes == [
+      "take=1 state=done from=48000 to=241920 in=10:00:01:00 out=10:00:05:01 rate=25 tracks=1,2",
+      "take=2 state=draining from=241920 to=289920 in=20:00:00:00 out=20:00:01:00 rate=24 tracks=3",
+    ]
+
+    expect list("TAKES 1") == takes[1..] and list("TAKES 99").is_empty()
+    for line in ["TAKE 0", "TAKE 3"] { expect ask(line) == "ERR no_such_take" }
+  })
+}

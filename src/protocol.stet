@@ -14,6 +14,8 @@ pub type Command =
   | set_clock(Timecode)
   | roll
   | stop
+  | list_takes(after: Size)
+  | show_take(number: Int)
   | insert_new(Slot, capacity: Bytes)
   | reinsert(Slot, card: Int)
   | eject(Slot)
@@ -39,6 +41,12 @@ fn parse_arguments(verb: Str, rest: Str) -> Command? {
     }
     "ROLL" => without_arguments(:roll, words)
     "STOP" => without_arguments(:stop, words)
+    "TAKES" => match words {
+      [] => :list_takes(0)
+      [after] => :list_takes(try Size.of(try after.parse_digits(10)))
+      else => none
+    }
+    "TAKE" => :show_take(try only(words)?.parse_digits(10))
     "INSERT" => match words {
       [slot, "NEW", capacity] => :insert_new(try parse_slot(slot), try parse_bytes(capacity))
       [slot, card] => :reinsert(try parse_slot(slot), try card.parse_digits(10))

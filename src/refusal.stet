@@ -12,3 +12,4 @@ pub type Refusal =
   | not_rolling
   | no_tracks  // No track is armed.
   | no_card    // Neither slot has a card that can be written.
+  | no_such_take

@@ -1,5 +1,10 @@
 // The wording of replies.
 import ./recorder { Recorder }
+import ./refusal { Refusal }
+import ./samples { Sample }
+import ./takes { Piece, Take }
+
+const takes_per_page = 1_000
 
 pub type Reply = ok | fields(Text) | listing(List<Text>)
 
@@ -23,7 +28,59 @@ fn state_name(recorder: Recorder) -> Str {
   if recorder.reel.is_busy() { "draining" } else { "idle" }
 }
 
+// ## Takes
+
 pub fn take_number(number: Int) -> Reply { :fields("take={number}") }
+
+pub fn takes_after(recorder: Recorder, after: Size) -> Reply {
+  var lines = List<Text>()
+  for number in after + 1..=min(after + takes_per_page, recorder.reel.count()) {
+    recording = recorder.reel.get(number) else panic("takes are numbered without gaps")
+    lines.push(take_line(recorder, recording))
+  }
+
+  :listing(lines)
+}
+
+pub fn take_details(recorder: Recorder, number: Int) -> Reply {
+  recording = recorder.reel.get(number) else fail Refusal.no_such_take
+  var lines: List<Text> = [take_line(recorder, recording)]
+  for piece in recording.pieces() { lines.push(piece_line(recording, piece)) }
+  :listing(lines)
+}
+
+fn take_line(recorder: Recorder, recording: Take) -> Text {
+  fields: List<Text> = [
+    "take={recording.number}",
+    "state={take_state_name(recorder, recording)}",
+    span_fields(recording, recording.start, recording.end),
+    "rate={recording.generator.rate().label}",
+    "tracks={recording.tracks}",
+  ]
+
+  fields.join(" ")
+}
+
+fn take_state_name(recorder: Recorder, recording: Take) -> Str {
+  if recorder.reel.rolling?.number == recording.number { return "rolling" }
+  if recording.buffered() > 0 { "draining" } else { "done" }
+}
+
+fn piece_line(recording: Take, piece: Piece) -> Text {
+  span = span_fields(recording, piece.from, piece.to)
+  match piece.place {
+    :on_card(number) => "saved {span} card={number}"
+    :in_buffer => "buffered {span}"
+  }
+}
+
+// Like `to`, the out point is just past the span, so it's also the next span's in point.
+fn span_fields(recording: Take, from: Sample, to: Sample) -> Text {
+  generator = recording.generator
+  "from={from} to={to} in={generator.timecode_at(from)} out={generator.timecode_at(to)}"
+}
+
+// ## Cards
 
 pub fn card_number(number: Int) -> Reply { :fields("card={number}") }
 
