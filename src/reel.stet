@@ -17,6 +17,26 @@ pub type Reel {
   pub readonly rolling: Take? = none,
   pub readonly last_stop: Sample = 0,
 }
+  // No sample is in two takes. Within `finished` and `draining`, each ends before the next starts.
+  claim every i: Int, j: Int {
+    if i < j and @finished.get(i) is some(earlier) and @finished.get(j) is some(later) {
+      earlier.end <= later.start
+    }
+  }
+  claim every j in 0..@draining.size {
+    every i in 0..j { @draining[i].end <= @draining[j].start }
+  }
+
+  // The same goes from one stage to the next.
+  claim every number: Int {
+    if @finished.get(number) is some(earlier) {
+      number <= @finished_count
+        and earlier.end <= @last_stop
+        and every later in @draining { earlier.end <= later.start }
+    }
+  }
+  claim every earlier in @draining { earlier.end <= @last_stop }
+  claim if @rolling is some(later) { @last_stop <= later.start }
 
 pub fn Reel.new() -> Reel { Reel {} }
 
