@@ -9,6 +9,7 @@ pub fn run(edit state: State, command: Command, now: MonotonicTime) -> Reply {
   match command {
     :status => return reply.status(recorder)
     :arm(tracks) => recorder.arm(tracks)
+    :set_prerecord(seconds) => recorder.set_prerecord(seconds)
     :set_clock(timecode) => recorder.set_clock(timecode)
     :roll => return reply.take_number(recorder.roll())
     :stop => return reply.take_number(recorder.stop())

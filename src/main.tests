@@ -175,23 +175,39 @@ test "clients that press the button together start one take" with scenarios {
 
 test "a take lists its pieces, with the timecodes that it was recorded with" with scenarios {
   with_server(() => {
-    run(["ARM 1,2", "CLOCK 10:00:00:00 25", "INSERT A NEW 720kB", "INSERT B NEW 1GB"])
+    run([
+      "ARM 1,2",
+      "PRERECORD 0",
+      "CLOCK 10:00:00:00 25",
+      "INSERT A NEW 720kB",
+      "INSERT B NEW 1GB",
+    ])
     run(["SIM WAIT 1s", "ROLL", "SIM WAIT 4040ms"])
+    first = "from=48000 to=241920 in=10:00:01:00 out=10:00:05:01 rolled_at=48000 rate=25 tracks=1,2"
     expect list("TAKE 1") == [
-      "take=1 state=rolling from=48000 to=241920 in=10:00:01:00 out=10:00:05:01 rate=25 tracks=1,2",
+      "take=1 state=rolling {first}",
       "saved from=48000 to=168000 in=10:00:01:00 out=10:00:03:12 card=1",
       "saved from=168000 to=240000 in=10:00:03:12 out=10:00:05:00 card=2",
       "buffered from=240000 to=241920 in=10:00:05:00 out=10:00:05:01",
     ]
 
     run(["STOP", "CLOCK 20:00:00:00 24", "ARM 3", "ROLL", "SIM WAIT 1s", "STOP"])
+    second =
+      "from=241920 to=289920 in=20:00:00:00 out=20:00:01:00 rolled_at=241920 rate=24 tracks=3"
     takes = list("TAKES")
-    expect takes == [
-      "take=1 state=done from=48000 to=241920 in=10:00:01:00 out=10:00:05:01 rate=25 tracks=1,2",
-      "take=2 state=draining from=241920 to=289920 in=20:00:00:00 out=20:00:01:00 rate=24 tracks=3",
-    ]
-
+    expect takes == ["take=1 state=done {first}", "take=2 state=draining {second}"]
     expect list("TAKES 1") == takes[1..] and list("TAKES 99").is_empty()
     for line in ["TAKE 0", "TAKE 3"] { expect ask(line) == "ERR no_such_take" }
+  })
+}
+
+test "the prerecord has the timecodes that lead up to the button" with scenarios {
+  with_server(() => {
+    expect status("prerecord") == "5"
+    expect ask("PRERECORD 11") == "ERR bad_argument"
+    run(["ARM 1", "INSERT A NEW 1GB", "SIM WAIT 1m", "PRERECORD 10", "CLOCK 00:00:02:00 25"])
+    run(["ROLL", "STOP", "SIM WAIT 100ms"])
+    expect list("TAKE 1")[1..]
+      == ["saved from=2400000 to=2880000 in=23:59:52:00 out=00:00:02:00 card=1"]
   })
 }

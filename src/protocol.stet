@@ -1,6 +1,7 @@
 // Parses a line into a command. README.md lists the commands.
 import time
 import ./card { Bytes }
+import ./recorder { PrerecordSeconds }
 import ./refusal { Refusal }
 import ./samples
 import ./slots { Slot }
@@ -11,6 +12,7 @@ import ./tracks { Tracks }
 pub type Command =
   | status
   | arm(Tracks)
+  | set_prerecord(PrerecordSeconds)
   | set_clock(Timecode)
   | roll
   | stop
@@ -35,6 +37,7 @@ fn parse_arguments(verb: Str, rest: Str) -> Command? {
   match verb {
     "STATUS" => without_arguments(:status, words)
     "ARM" => :arm(try tracks.parse(try only(words)))
+    "PRERECORD" => :set_prerecord(try PrerecordSeconds.of(try only(words)?.parse_digits(10)))
     "CLOCK" => {
       [time, rate] = words else return none
       :set_clock(try timecode.parse(time, try timecode.parse_rate(rate)))

@@ -12,16 +12,20 @@ import ./tracks { Tracks }
 // often anyone looks at the recorder.
 const write_interval = samples.per_second / card.writes_per_second
 
+pub type PrerecordSeconds = Int where 0 <= it <= 10
+
 pub type Recorder {
   pub readonly now: Sample = 0,  // The next sample that the microphones will deliver.
   pub readonly tracks: Tracks = Tracks.empty(),
+  armed_since: Sample = 0,  // Every armed track has been listening since this sample.
+  pub readonly prerecord_seconds: PrerecordSeconds = 5,
   pub readonly generator: Generator = Generator.at_power_on(),
   pub slots: Slots = Slots(),
   pub readonly reel: Reel = Reel(),
 }
   // No sample is dropped on the way to the buffer.
   claim if @reel.rolling is some(recording) { recording.end == @now }
-  claim @reel.last_stop <= @now
+  claim @reel.last_stop <= @now and @armed_since <= @now
 
 pub fn Recorder.new() -> Recorder { Recorder {} }
 
@@ -33,11 +37,15 @@ fn Recorder.check_not_rolling(self) {
   if @reel.rolling is not none { fail Refusal.rolling }
 }
 
-// Arms exactly these tracks.
+// Arms exactly these tracks. One that's newly armed has heard nothing, so the prerecord restarts.
 pub fn Recorder.arm(edit self, tracks: Tracks) {
   @check_not_rolling()
+  if not @tracks.includes(tracks) { @armed_since = @now }
   @tracks = tracks
 }
+
+// This applies from the next take on.
+pub fn Recorder.set_prerecord(edit self, seconds: PrerecordSeconds) { @prerecord_seconds = seconds }
 
 pub fn Recorder.set_clock(edit self, timecode: Timecode) {
   @check_not_rolling()
@@ -48,10 +56,30 @@ pub fn Recorder.set_clock(edit self, timecode: Timecode) {
 
 // Returns the new take's number.
 pub fn Recorder.roll(edit self) -> Int {
+  claim succeeds
+    == (old @reel.rolling is none and @tracks.sample_size() > 0 and @slots.target() is not none)
+
+  // The take begins a whole prerecord before now, unless the last take ended or a track was armed
+  // since then. In that case it begins there.
+  spec wanted = (old @now) - (old @prerecord_seconds) * samples.per_second
+  claim if succeeds {
+    @reel.rolling is some(recording)
+      and (recording.start == wanted
+        or recording.start == @reel.last_stop
+        or recording.start == @armed_since)
+      and recording.start >= wanted
+      and recording.start >= @armed_since
+  }
+
   @check_not_rolling()
   if @tracks.sample_size() == 0 { fail Refusal.no_tracks }
   if @slots.target() is none { fail Refusal.no_card }
-  @reel.roll(@tracks, @generator, @now)
+  @reel.roll(@tracks, @generator, @prerecord_start(), @now)
+}
+
+// Where a take would begin if it rolled now.
+fn Recorder.prerecord_start(self) -> Sample {
+  max(@now - @prerecord_seconds * samples.per_second, max(@armed_since, @reel.last_stop))
 }
 
 // Returns the take's number. Its last samples may still be in the buffer.

@@ -63,3 +63,30 @@ test "the buffer bridges a swap of the only card, even after the take has stoppe
   expect recorder.pieces(1) == [piece(0, 2, :on_card(1)), piece(2, 10, :on_card(2))]
   expect not recorder.reel.is_busy()
 }
+
+// ## Prerecord
+
+test "the prerecord goes back as far as it can without repeating the last take" {
+  var recorder = mono_recorder([60 * mono_second])
+  for pause in [20s, 2s, 9s] {
+    recorder.wait(pause)
+    _ = recorder.roll()
+    recorder.wait(1s)
+    _ = recorder.stop()
+  }
+
+  expect recorder.pieces(1) == [piece(15, 21, :on_card(1))]
+  expect recorder.pieces(2) == [piece(21, 24, :on_card(1))]
+  expect recorder.pieces(3) == [piece(28, 34, :on_card(1))]
+}
+
+test "arming a track restarts the prerecord, and disarming one doesn't" {
+  var recorder = mono_recorder([60 * mono_second])
+  for tracks in ["1,2,3", "1,2", "1,2"] {
+    recorder.wait(1s)
+    recorder.arm_tracks(tracks)
+  }
+
+  _ = recorder.roll()
+  expect recorder.pieces(1) == [piece(1, 3, :in_buffer)]
+}

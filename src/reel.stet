@@ -60,11 +60,17 @@ pub fn Reel.buffered(self) -> Int {
 }
 
 // Returns the new take's number.
-pub fn Reel.roll(edit self, tracks: Tracks, generator: Generator, start: Sample) -> Int {
-  require @rolling is none and tracks.sample_size() > 0 and start >= @last_stop
+pub fn Reel.roll(
+  edit self,
+  tracks: Tracks,
+  generator: Generator,
+  start: Sample,
+  now: Sample,
+) -> Int {
+  require @rolling is none and tracks.sample_size() > 0 and @last_stop <= start <= now
 
   number = @count() + 1
-  @rolling = Take(number, tracks, generator, start)
+  @rolling = Take(number, tracks, generator, start, now)
   number
 }
 

@@ -16,6 +16,7 @@ pub fn status(recorder: Recorder) -> Reply {
     "timecode={recorder.generator.timecode_at(recorder.now)}",
     "rate={recorder.generator.rate().label}",
     "tracks={recorder.tracks}",
+    "prerecord={recorder.prerecord_seconds}",
     "writing={recorder.slot_being_written()?.label else "none"}",
     "buffered={recorder.reel.buffered()}",
   ]
@@ -54,6 +55,7 @@ fn take_line(recorder: Recorder, recording: Take) -> Text {
     "take={recording.number}",
     "state={take_state_name(recorder, recording)}",
     span_fields(recording, recording.start, recording.end),
+    "rolled_at={recording.rolled_at}",
     "rate={recording.generator.rate().label}",
     "tracks={recording.tracks}",
   ]

@@ -24,6 +24,7 @@ pub type Take {
   pub readonly tracks: Tracks,
   pub readonly generator: Generator,
   pub readonly start: Sample,
+  pub readonly rolled_at: Sample,  // The samples before this one are the prerecord.
   pub readonly settled: Sample,
   pub readonly end: Sample,
   history: List<Piece> = [],
@@ -34,10 +35,16 @@ pub type Take {
   // A take keeps its start, and its timecodes keep their meaning.
   claim every method { @start == old @start and @generator == old @generator }
 
-pub fn Take.new(number: Int, tracks: Tracks, generator: Generator, start: Sample) -> Take {
-  require tracks.sample_size() > 0
+pub fn Take.new(
+  number: Int,
+  tracks: Tracks,
+  generator: Generator,
+  start: Sample,
+  rolled_at: Sample,
+) -> Take {
+  require tracks.sample_size() > 0 and start <= rolled_at
 
-  Take { number, tracks, generator, start, settled: start, end: start }
+  Take { number, tracks, generator, start, rolled_at, settled: start, end: rolled_at }
 }
 
 // How many of its samples are still in the buffer.

@@ -1,7 +1,7 @@
 // A stereo take, whose samples are 6 bytes each.
 fn stereo_take(start: Sample, end: Sample) -> Take {
   stereo = tracks.parse("1,2") else panic("bad tracks")
-  var recording = Take(1, stereo, Generator.at_power_on(), start)
+  var recording = Take(1, stereo, Generator.at_power_on(), start, start)
   recording.record_until(end)
   recording
 }
