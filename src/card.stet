@@ -10,6 +10,7 @@ pub type Card {
   pub readonly capacity: Bytes,
   pub readonly used: Bytes = 0,
   pub readonly bytes_per_second: Bytes = 20_000_000,
+  pub readonly has_failed: Bool = false,
 }
   claim @used <= @capacity
 
@@ -18,12 +19,15 @@ pub fn Card.new(number: Int, capacity: Bytes) -> Card { Card { number, capacity 
 pub fn Card.free(self) -> Bytes { @capacity - @used }
 
 // A card is full once a sample of every track wouldn't fit, so a writable one suits any take.
-pub fn Card.is_writable(self) -> Bool { @free() >= tracks.max_sample_size }
+pub fn Card.is_writable(self) -> Bool { not @has_failed and @free() >= tracks.max_sample_size }
 
 pub fn Card.bytes_per_write(self) -> Bytes { @bytes_per_second / writes_per_second }
 
 pub fn Card.write(edit self, bytes: Bytes) {
-  require bytes <= @free()
+  require bytes <= @free() and not @has_failed
 
   @used += bytes
 }
+
+// A failed card takes no more writes, but keeps what it has.
+pub fn Card.break_down(edit self) { @has_failed = true }

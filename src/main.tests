@@ -125,8 +125,8 @@ test "cards can be swapped between the slots" with scenarios {
     run(["INSERT A NEW 5MB", "EJECT A"])
     expect ask("INSERT B 2") == "ERR slot_occupied"
     expect list("CARDS") == [
-      "card=1 slot=B capacity=32000000000 free=32000000000",
-      "card=2 slot=none capacity=5000000 free=5000000",
+      "card=1 slot=B state=ready capacity=32000000000 free=32000000000",
+      "card=2 slot=none state=ready capacity=5000000 free=5000000",
     ]
   })
 }
@@ -162,7 +162,7 @@ test "a take needs a track and a card, and keeps its settings while it rolls" wi
     expect status("state") == "draining" and status("buffered") == "2400"
     run(["SIM WAIT 50ms"])
     expect status("state") == "idle" and status("writing") == "none"
-    expect list("CARDS") == ["card=1 slot=B capacity=1000000 free=697600"]
+    expect list("CARDS") == ["card=1 slot=B state=ready capacity=1000000 free=697600"]
   })
 }
 
@@ -185,7 +185,7 @@ test "a take lists its pieces, with the timecodes that it was recorded with" wit
     run(["SIM WAIT 1s", "ROLL", "SIM WAIT 4040ms"])
     first = "from=48000 to=241920 in=10:00:01:00 out=10:00:05:01 rolled_at=48000 rate=25 tracks=1,2"
     expect list("TAKE 1") == [
-      "take=1 state=rolling {first}",
+      "take=1 state=rolling {first} lost=0",
       "saved from=48000 to=168000 in=10:00:01:00 out=10:00:03:12 card=1",
       "saved from=168000 to=240000 in=10:00:03:12 out=10:00:05:00 card=2",
       "buffered from=240000 to=241920 in=10:00:05:00 out=10:00:05:01",
@@ -195,7 +195,7 @@ test "a take lists its pieces, with the timecodes that it was recorded with" wit
     second =
       "from=241920 to=289920 in=20:00:00:00 out=20:00:01:00 rolled_at=241920 rate=24 tracks=3"
     takes = list("TAKES")
-    expect takes == ["take=1 state=done {first}", "take=2 state=draining {second}"]
+    expect takes == ["take=1 state=done {first} lost=0", "take=2 state=draining {second} lost=0"]
     expect list("TAKES 1") == takes[1..] and list("TAKES 99").is_empty()
     for line in ["TAKE 0", "TAKE 3"] { expect ask(line) == "ERR no_such_take" }
   })
@@ -209,5 +209,28 @@ test "the prerecord has the timecodes that lead up to the button" with scenarios
     run(["ROLL", "STOP", "SIM WAIT 100ms"])
     expect list("TAKE 1")[1..]
       == ["saved from=2400000 to=2880000 in=23:59:52:00 out=00:00:02:00 card=1"]
+  })
+}
+
+// ## Faults
+
+test "a take survives one failed card, and lists what it lost after the second" with scenarios {
+  with_server(() => {
+    expect ask("SIM FAIL A") == "ERR slot_empty"
+    run(["ARM 1", "INSERT A NEW 1GB", "INSERT B NEW 1GB", "ROLL", "SIM WAIT 1s", "SIM FAIL A"])
+    run(["SIM WAIT 1s", "SIM FAIL B", "SIM WAIT 40s", "STOP"])
+    expect ask("ROLL") == "ERR no_card"
+    run(["EJECT A", "INSERT A NEW 1GB", "SIM WAIT 1s"])
+
+    lines = list("TAKE 1")
+    expect lines[0].ends_with(" lost=480000")
+    expect lines[1..] == [
+      "saved from=0 to=48000 in=00:00:00:00 out=00:00:01:00 card=1",
+      "saved from=48000 to=96000 in=00:00:01:00 out=00:00:02:00 card=2",
+      "lost from=96000 to=576000 in=00:00:02:00 out=00:00:12:00 reason=no_card",
+      "saved from=576000 to=2016000 in=00:00:12:00 out=00:00:42:00 card=3",
+    ]
+
+    expect list("CARDS")[0] == "card=1 slot=none state=failed capacity=1000000000 free=999856000"
   })
 }

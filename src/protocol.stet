@@ -23,6 +23,7 @@ pub type Command =
   | eject(Slot)
   | list_cards
   | wait(Skip)
+  | break_card(Slot)
 
 pub fn parse(line: [u8]) -> Command {
   text = line.utf8() else fail Refusal.unknown_command
@@ -66,6 +67,7 @@ fn parse_arguments(verb: Str, rest: Str) -> Command? {
 fn parse_simulation(words: [Str]) -> Command? {
   match words {
     ["WAIT", length] => :wait(try parse_skip(length))
+    ["FAIL", slot] => :break_card(try parse_slot(slot))
     else => none
   }
 }

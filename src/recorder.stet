@@ -12,6 +12,8 @@ import ./tracks { Tracks }
 // often anyone looks at the recorder.
 const write_interval = samples.per_second / card.writes_per_second
 
+const buffer_capacity = 30 * samples.per_second  // on each track
+
 pub type PrerecordSeconds = Int where 0 <= it <= 10
 
 pub type Recorder {
@@ -115,4 +117,8 @@ fn Recorder.listen_until(edit self, to: Sample) {
   @reel.record_until(to)
 }
 
-fn Recorder.write_buffer(edit self) { @slots.write_from(edit @reel) }
+fn Recorder.write_buffer(edit self) {
+  @slots.write_from(edit @reel)
+  buffered = @reel.buffered()
+  if buffered > buffer_capacity { @reel.lose(buffered - buffer_capacity, :no_card) }
+}

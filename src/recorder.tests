@@ -90,3 +90,28 @@ test "arming a track restarts the prerecord, and disarming one doesn't" {
   _ = recorder.roll()
   expect recorder.pieces(1) == [piece(1, 3, :in_buffer)]
 }
+
+// ## A full buffer
+
+test "nothing is lost until the buffer is over its 30 seconds" {
+  var recorder = mono_recorder([mono_second])
+  _ = recorder.roll()
+  recorder.wait(31s)
+  expect recorder.pieces(1) == [piece(0, 1, :on_card(1)), piece(1, 31, :in_buffer)]
+  recorder.wait(1s)
+  expect recorder.pieces(1)
+    == [piece(0, 1, :on_card(1)), piece(1, 2, :lost(:no_card)), piece(2, 32, :in_buffer)]
+}
+
+test "takes share the buffer, and the oldest sound goes first" {
+  var recorder = mono_recorder([mono_second])
+  _ = recorder.roll()
+  recorder.wait(10s)
+  _ = recorder.stop()
+  _ = recorder.slots.insert_new(:b, mono_second)
+  _ = recorder.roll()
+  recorder.slots.break_card(:b)
+  recorder.wait(32s)
+  expect recorder.pieces(1) == [piece(0, 1, :on_card(1)), piece(1, 10, :lost(:no_card))]
+  expect recorder.pieces(2) == [piece(10, 12, :lost(:no_card)), piece(12, 42, :in_buffer)]
+}

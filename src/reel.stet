@@ -4,7 +4,7 @@ import shared_state { Table, Visitor }
 import ./card { Bytes, Card }
 import ./refusal { Refusal }
 import ./samples { Sample }
-import ./takes { Take }
+import ./takes { Loss, Take }
 import ./timecode { Generator }
 import ./tracks { Tracks }
 
@@ -100,6 +100,14 @@ pub fn Reel.write_to(edit self, edit card: Card, allowed: Bytes) {
   if @draining.is_empty() and edit @rolling is some(recording) {
     recording.write_to(edit card, edit budget)
   }
+}
+
+// Gives up the oldest `count` samples in the buffer.
+pub fn Reel.lose(edit self, count: Size, loss: Loss) {
+  var left: Size = count
+  for edit recording in @draining { recording.lose(edit left, loss) }
+  if edit @rolling is some(recording) { recording.lose(edit left, loss) }
+  @finish_drained()
 }
 
 fn Reel.finish_drained(edit self) {

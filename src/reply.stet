@@ -58,6 +58,7 @@ fn take_line(recorder: Recorder, recording: Take) -> Text {
     "rolled_at={recording.rolled_at}",
     "rate={recording.generator.rate().label}",
     "tracks={recording.tracks}",
+    "lost={recording.count_samples(place => place is :lost(_))}",
   ]
 
   fields.join(" ")
@@ -73,6 +74,7 @@ fn piece_line(recording: Take, piece: Piece) -> Text {
   match piece.place {
     :on_card(number) => "saved {span} card={number}"
     :in_buffer => "buffered {span}"
+    :lost(loss) => "lost {span} reason={loss.name}"
   }
 }
 
@@ -93,5 +95,6 @@ pub fn cards(recorder: Recorder) -> Reply {
 fn card_line(recorder: Recorder, number: Int) -> Text {
   card = recorder.slots.card(number) else panic("a card is never forgotten")
   slot = recorder.slots.slot_of(number)?.label else "none"
-  "card={number} slot={slot} capacity={card.capacity} free={card.free()}"
+  state = if card.has_failed { "failed" } else if card.is_writable() { "ready" } else { "full" }
+  "card={number} slot={slot} state={state} capacity={card.capacity} free={card.free()}"
 }

@@ -69,6 +69,14 @@ pub fn Slots.eject(edit self, slot: Slot) -> Int {
   card.number
 }
 
+// ## Faults
+
+pub fn Slots.break_card(edit self, slot: Slot) {
+  var card = @card_in(slot) else fail Refusal.slot_empty
+  card.break_down()
+  @put(slot, card)
+}
+
 // ## Writing
 
 fn Slots.is_writable(self, slot: Slot) -> Bool {

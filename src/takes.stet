@@ -4,7 +4,10 @@ import ./samples { Sample }
 import ./timecode { Generator }
 import ./tracks { Tracks }
 
-pub type Place = on_card(number: Int) | in_buffer
+// Why samples didn't leave the buffer in time.
+pub type Loss = no_card
+
+pub type Place = on_card(number: Int) | in_buffer | lost(Loss)
 
 // The samples from `from` up to, but not including, `to`.
 pub data Piece { from: Sample, to: Sample, place: Place }
@@ -57,6 +60,11 @@ pub fn Take.pieces(self) -> List<Piece> {
   @history + [Piece { from: @settled, to: @end, place: :in_buffer }]
 }
 
+// How many of its samples are in such a place.
+pub fn Take.count_samples(self, matches: fn(Place) -> Bool) -> Int {
+  @pieces().sum(piece => if matches(piece.place) { piece.to - piece.from } else { 0 })
+}
+
 pub fn Take.record_until(edit self, end: Sample) {
   require end >= @end
 
@@ -73,6 +81,13 @@ pub fn Take.write_to(edit self, edit card: Card, edit budget: Bytes) {
   card.write(count * sample_size)
   budget -= count * sample_size
   @settle(count, :on_card(card.number))
+}
+
+// Gives up as many as `left` of the oldest buffered samples, and counts them off.
+pub fn Take.lose(edit self, edit left: Size, loss: Loss) {
+  count = min(@buffered(), left)
+  left -= count
+  @settle(count, :lost(loss))
 }
 
 // Records where the oldest `count` buffered samples went.
