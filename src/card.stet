@@ -31,3 +31,5 @@ pub fn Card.write(edit self, bytes: Bytes) {
 
 // A failed card takes no more writes, but keeps what it has.
 pub fn Card.break_down(edit self) { @has_failed = true }
+
+pub fn Card.set_speed(edit self, bytes_per_second: Bytes) { @bytes_per_second = bytes_per_second }

@@ -24,6 +24,7 @@ pub fn run(edit state: State, command: Command, now: MonotonicTime) -> Reply {
     :eject(slot) => return reply.card_number(recorder.slots.eject(slot))
     :list_cards => return reply.cards(recorder)
     :break_card(slot) => recorder.slots.break_card(slot)
+    :set_speed(slot, speed) => recorder.slots.set_speed(slot, speed)
     :wait(count) => {
       state.timeline.skip(count)
       state.catch_up(now)

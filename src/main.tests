@@ -234,3 +234,13 @@ test "a take survives one failed card, and lists what it lost after the second" 
     expect list("CARDS")[0] == "card=1 slot=none state=failed capacity=1000000000 free=999856000"
   })
 }
+
+test "the buffer carries a take through a stalled card" with scenarios {
+  with_server(() => {
+    expect ask("SIM SPEED A 0") == "ERR slot_empty"
+    run(["ARM 1,2", "INSERT A NEW 1GB", "ROLL", "SIM SPEED A 0", "SIM WAIT 30s"])
+    expect status("buffered") == "1440000"
+    run(["SIM SPEED A 576kB", "SIM WAIT 30s"])
+    expect list("TAKE 1")[1..] == ["saved from=0 to=2880000 in=00:00:00:00 out=00:01:00:00 card=1"]
+  })
+}

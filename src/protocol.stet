@@ -24,6 +24,7 @@ pub type Command =
   | list_cards
   | wait(Skip)
   | break_card(Slot)
+  | set_speed(Slot, bytes_per_second: Bytes)
 
 pub fn parse(line: [u8]) -> Command {
   text = line.utf8() else fail Refusal.unknown_command
@@ -67,6 +68,7 @@ fn parse_arguments(verb: Str, rest: Str) -> Command? {
 fn parse_simulation(words: [Str]) -> Command? {
   match words {
     ["WAIT", length] => :wait(try parse_skip(length))
+    ["SPEED", slot, speed] => :set_speed(try parse_slot(slot), try parse_bytes(speed))
     ["FAIL", slot] => :break_card(try parse_slot(slot))
     else => none
   }

@@ -14,6 +14,13 @@ const write_interval = samples.per_second / card.writes_per_second
 
 const buffer_capacity = 30 * samples.per_second  // on each track
 
+// Once sound has waited this long for a slow card, a faster one in the other slot takes over.
+const patience = 20 * samples.per_second
+
+// When a slow card lets the buffer overflow, this much more is given up. Otherwise every later
+// write would overflow too, and the take would be shredded into useless slivers.
+const slow_card_relief = 5 * samples.per_second
+
 pub type PrerecordSeconds = Int where 0 <= it <= 10
 
 pub type Recorder {
@@ -118,7 +125,14 @@ fn Recorder.listen_until(edit self, to: Sample) {
 }
 
 fn Recorder.write_buffer(edit self) {
+  if @reel.oldest_buffered() is some(oldest) and @now - oldest > patience { @slots.prefer_faster() }
   @slots.write_from(edit @reel)
-  buffered = @reel.buffered()
-  if buffered > buffer_capacity { @reel.lose(buffered - buffer_capacity, :no_card) }
+
+  excess = @reel.buffered() - buffer_capacity
+  if excess <= 0 { return }
+  if @slots.target() is none {
+    @reel.lose(excess, :no_card)
+  } else {
+    @reel.lose(excess + slow_card_relief, :slow_card)
+  }
 }

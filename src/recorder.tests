@@ -115,3 +115,33 @@ test "takes share the buffer, and the oldest sound goes first" {
   expect recorder.pieces(1) == [piece(0, 1, :on_card(1)), piece(1, 10, :lost(:no_card))]
   expect recorder.pieces(2) == [piece(10, 12, :lost(:no_card)), piece(12, 42, :in_buffer)]
 }
+
+// ## Slow cards
+
+test "a stalled card gives way to a faster one, whether or not the take has stopped" {
+  var recorder = mono_recorder([600 * mono_second, 600 * mono_second])
+  _ = recorder.roll()
+  recorder.wait(1s)
+  recorder.slots.set_speed(:a, 0)
+  recorder.wait(9s)
+  _ = recorder.stop()
+  recorder.wait(11s)
+  expect recorder.pieces(1) == [piece(0, 1, :on_card(1)), piece(1, 10, :in_buffer)]
+  recorder.wait(100ms)
+  expect recorder.pieces(1) == [piece(0, 1, :on_card(1)), piece(1, 10, :on_card(2))]
+}
+
+test "a card at half speed loses a few long spans, and not many short ones" {
+  var recorder = mono_recorder([600 * mono_second, 600 * mono_second])
+  for slot in Slot.all { recorder.slots.set_speed(slot, mono_second / 2) }
+  _ = recorder.roll()
+  recorder.wait(75s)
+  expect recorder.pieces(1) == [
+    Piece { from: 0, to: 1_442_400, place: :on_card(1) },
+    Piece { from: 1_442_400, to: 1_684_800, place: :lost(:slow_card) },
+    Piece { from: 1_684_800, to: 1_927_200, place: :on_card(1) },
+    Piece { from: 1_927_200, to: 2_169_600, place: :lost(:slow_card) },
+    Piece { from: 2_169_600, to: 2_284_800, place: :on_card(1) },
+    Piece { from: 2_284_800, to: 75 * second, place: :in_buffer },
+  ]
+}

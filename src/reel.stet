@@ -59,6 +59,8 @@ pub fn Reel.buffered(self) -> Int {
   @draining.sum(recording => recording.buffered()) + (@rolling?.buffered() else 0)
 }
 
+pub fn Reel.oldest_buffered(self) -> Sample? { @draining.first()?.settled else @rolling?.settled }
+
 // Returns the new take's number.
 pub fn Reel.roll(
   edit self,

@@ -77,6 +77,12 @@ pub fn Slots.break_card(edit self, slot: Slot) {
   @put(slot, card)
 }
 
+pub fn Slots.set_speed(edit self, slot: Slot, bytes_per_second: Bytes) {
+  var card = @card_in(slot) else fail Refusal.slot_empty
+  card.set_speed(bytes_per_second)
+  @put(slot, card)
+}
+
 // ## Writing
 
 fn Slots.is_writable(self, slot: Slot) -> Bool {
@@ -87,6 +93,15 @@ fn Slots.is_writable(self, slot: Slot) -> Bool {
 pub fn Slots.target(self) -> Slot? {
   if @is_writable(@current) { return @current }
   if @is_writable(@current.other()) { @current.other() } else { none }
+}
+
+// Moves to the other slot if its card is faster. A tie stays put, to spare the take a split.
+pub fn Slots.prefer_faster(edit self) {
+  if @speed(@current.other()) > @speed(@current) { @current = @current.other() }
+}
+
+fn Slots.speed(self, slot: Slot) -> Bytes {
+  if @card_in(slot) is some(card) and card.is_writable() { card.bytes_per_second } else { 0 }
 }
 
 // Makes one write from the buffer. If that fills its card, the other card takes over at once.

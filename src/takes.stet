@@ -5,7 +5,7 @@ import ./timecode { Generator }
 import ./tracks { Tracks }
 
 // Why samples didn't leave the buffer in time.
-pub type Loss = no_card
+pub type Loss = no_card | slow_card
 
 pub type Place = on_card(number: Int) | in_buffer | lost(Loss)
 
