@@ -1,20 +1,27 @@
 // One memory card. It only counts bytes, since the takes say what's on it.
+import ./refusal { Refusal }
 import ./tracks
 
 pub const writes_per_second = 10
 
 pub type Bytes = Int where 0 <= it <= 1_000_000_000_000_000
 
+// What a card holds between one erasure and the next.
+pub data Volume { card: Int, erasures: Int }
+
 pub type Card {
   pub readonly number: Int,
   pub readonly capacity: Bytes,
   pub readonly used: Bytes = 0,
+  erasures: Int = 0,
   pub readonly bytes_per_second: Bytes = 20_000_000,
   pub readonly has_failed: Bool = false,
 }
   claim @used <= @capacity
 
 pub fn Card.new(number: Int, capacity: Bytes) -> Card { Card { number, capacity } }
+
+pub fn Card.volume(self) -> Volume { Volume { card: @number, erasures: @erasures } }
 
 pub fn Card.free(self) -> Bytes { @capacity - @used }
 
@@ -27,6 +34,12 @@ pub fn Card.write(edit self, bytes: Bytes) {
   require bytes <= @free() and not @has_failed
 
   @used += bytes
+}
+
+pub fn Card.erase(edit self) {
+  if @has_failed { fail Refusal.card_failed }
+  @used = 0
+  @erasures += 1
 }
 
 // A failed card takes no more writes, but keeps what it has.

@@ -22,6 +22,7 @@ pub fn run(edit state: State, command: Command, now: MonotonicTime) -> Reply {
       return reply.card_number(number)
     }
     :eject(slot) => return reply.card_number(recorder.slots.eject(slot))
+    :erase(number) => recorder.erase(number)
     :list_cards => return reply.cards(recorder)
     :break_card(slot) => recorder.slots.break_card(slot)
     :set_speed(slot, speed) => recorder.slots.set_speed(slot, speed)

@@ -185,7 +185,7 @@ test "a take lists its pieces, with the timecodes that it was recorded with" wit
     run(["SIM WAIT 1s", "ROLL", "SIM WAIT 4040ms"])
     first = "from=48000 to=241920 in=10:00:01:00 out=10:00:05:01 rolled_at=48000 rate=25 tracks=1,2"
     expect list("TAKE 1") == [
-      "take=1 state=rolling {first} lost=0",
+      "take=1 state=rolling {first} lost=0 erased=0",
       "saved from=48000 to=168000 in=10:00:01:00 out=10:00:03:12 card=1",
       "saved from=168000 to=240000 in=10:00:03:12 out=10:00:05:00 card=2",
       "buffered from=240000 to=241920 in=10:00:05:00 out=10:00:05:01",
@@ -195,7 +195,10 @@ test "a take lists its pieces, with the timecodes that it was recorded with" wit
     second =
       "from=241920 to=289920 in=20:00:00:00 out=20:00:01:00 rolled_at=241920 rate=24 tracks=3"
     takes = list("TAKES")
-    expect takes == ["take=1 state=done {first} lost=0", "take=2 state=draining {second} lost=0"]
+    expect takes == [
+      "take=1 state=done {first} lost=0 erased=0",
+      "take=2 state=draining {second} lost=0 erased=0",
+    ]
     expect list("TAKES 1") == takes[1..] and list("TAKES 99").is_empty()
     for line in ["TAKE 0", "TAKE 3"] { expect ask(line) == "ERR no_such_take" }
   })
@@ -223,7 +226,7 @@ test "a take survives one failed card, and lists what it lost after the second" 
     run(["EJECT A", "INSERT A NEW 1GB", "SIM WAIT 1s"])
 
     lines = list("TAKE 1")
-    expect lines[0].ends_with(" lost=480000")
+    expect lines[0].ends_with(" lost=480000 erased=0")
     expect lines[1..] == [
       "saved from=0 to=48000 in=00:00:00:00 out=00:00:01:00 card=1",
       "saved from=48000 to=96000 in=00:00:01:00 out=00:00:02:00 card=2",
@@ -242,5 +245,52 @@ test "the buffer carries a take through a stalled card" with scenarios {
     expect status("buffered") == "1440000"
     run(["SIM SPEED A 576kB", "SIM WAIT 30s"])
     expect list("TAKE 1")[1..] == ["saved from=0 to=2880000 in=00:00:00:00 out=00:01:00:00 card=1"]
+  })
+}
+
+// ## Erasing
+
+test "a card can't be erased until its take has left the buffer" with scenarios {
+  with_server(() => {
+    run(["ARM 1", "INSERT A NEW 1GB", "INSERT B NEW 1GB", "ROLL"])
+    expect ask("ERASE 1") == "ERR card_being_written"
+    expect ask("ERASE 2") == "OK"
+    run(["SIM SPEED A 0", "SIM WAIT 5s", "STOP", "SIM WAIT 5s"])
+    expect ask("ERASE 1") == "ERR card_being_written"
+    run(["SIM SPEED A 20MB", "SIM WAIT 1s"])
+    expect ask("ERASE 1") == "OK"
+
+    run(["EJECT A", "SIM FAIL B"])
+    expect ask("ERASE 1") == "ERR card_not_inserted"
+    expect ask("ERASE 2") == "ERR card_failed"
+    expect ask("ERASE 3") == "ERR no_such_card"
+  })
+}
+
+test "two cards can take turns, and the take lists what was erased" with scenarios {
+  with_server(() => {
+    run(["ARM 1", "INSERT A NEW 288kB", "INSERT B NEW 288kB", "ROLL", "SIM WAIT 3s"])
+    expect ask("ERASE 2") == "ERR card_being_written"
+    run(["ERASE 1", "SIM WAIT 2s"])
+
+    lines = list("TAKE 1")
+    expect lines[0].ends_with(" lost=0 erased=96000")
+    expect lines[1..] == [
+      "erased from=0 to=96000 in=00:00:00:00 out=00:00:02:00 card=1",
+      "saved from=96000 to=192000 in=00:00:02:00 out=00:00:04:00 card=2",
+      "saved from=192000 to=240000 in=00:00:04:00 out=00:00:05:00 card=1",
+    ]
+  })
+}
+
+test "an erasure that races with the button comes before the take or not at all" with scenarios {
+  with_server(() => {
+    run(["ARM 1", "INSERT A NEW 1MB", "ROLL", "SIM WAIT 1s", "STOP"])
+    replies = race(["ERASE 1", "ROLL"])
+    run(["SIM WAIT 1s"])
+    was_erased = replies == ["OK", "OK take=2"]
+    expect was_erased or replies == ["ERR card_being_written", "OK take=2"]
+    expect list("TAKE 1")[1].starts_with(if was_erased { "erased " } else { "saved " })
+    expect list("TAKE 2")[1].starts_with("saved from=48000 to=96000 ")
   })
 }

@@ -21,6 +21,7 @@ pub type Command =
   | insert_new(Slot, capacity: Bytes)
   | reinsert(Slot, card: Int)
   | eject(Slot)
+  | erase(card: Int)
   | list_cards
   | wait(Skip)
   | break_card(Slot)
@@ -58,6 +59,7 @@ fn parse_arguments(verb: Str, rest: Str) -> Command? {
       else => none
     }
     "EJECT" => :eject(try parse_slot(try only(words)))
+    "ERASE" => :erase(try only(words)?.parse_digits(10))
     "CARDS" => without_arguments(:list_cards, words)
     "SIM" => parse_simulation(words)
     else => fail Refusal.unknown_command

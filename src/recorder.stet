@@ -96,9 +96,9 @@ pub fn Recorder.stop(edit self) -> Int { @reel.stop() }
 
 // ## Cards
 
-pub fn Recorder.slot_being_written(self) -> Slot? {
-  if @reel.is_busy() { @slots.target() } else { none }
-}
+pub fn Recorder.slot_being_written(self) -> Slot? { @slots.being_written(@reel) }
+
+pub fn Recorder.erase(edit self, number: Int) { @slots.erase(number, @reel) }
 
 // ## Time
 

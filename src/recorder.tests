@@ -1,4 +1,4 @@
-import ./card { Bytes }
+import ./card { Bytes, Volume }
 import ./takes { Piece, Place }
 
 const second = samples.per_second
@@ -22,6 +22,8 @@ fn mono_recorder(capacities: [Bytes]) -> Recorder {
   recorder
 }
 
+fn on_card(number: Int) -> Place { :on_card(Volume { card: number, erasures: 0 }) }
+
 // A piece between two whole seconds.
 fn piece(from: Int, to: Int, place: Place) -> Piece {
   Piece { from: from * second, to: to * second, place }
@@ -32,8 +34,8 @@ test "a take continues on the second card at the sample where the first one fill
   _ = recorder.roll()
   recorder.wait(10s)
   expect recorder.pieces(1) == [
-    Piece { from: 0, to: 100_001, place: :on_card(1) },
-    Piece { from: 100_001, to: 10 * second, place: :on_card(2) },
+    Piece { from: 0, to: 100_001, place: on_card(1) },
+    Piece { from: 100_001, to: 10 * second, place: on_card(2) },
   ]
 }
 
@@ -45,7 +47,7 @@ test "a take stays on the second card until it fills, though the first was repla
   _ = recorder.slots.insert_new(:a, 60 * mono_second)
   recorder.wait(7s)
   expect recorder.pieces(1)
-    == [piece(0, 2, :on_card(1)), piece(2, 7, :on_card(2)), piece(7, 10, :on_card(3))]
+    == [piece(0, 2, on_card(1)), piece(2, 7, on_card(2)), piece(7, 10, on_card(3))]
 }
 
 test "the buffer bridges a swap of the only card, even after the take has stopped" {
@@ -56,11 +58,11 @@ test "the buffer bridges a swap of the only card, even after the take has stoppe
   recorder.wait(8s)
   _ = recorder.stop()
   recorder.wait(1h)
-  expect recorder.pieces(1) == [piece(0, 2, :on_card(1)), piece(2, 10, :in_buffer)]
+  expect recorder.pieces(1) == [piece(0, 2, on_card(1)), piece(2, 10, :in_buffer)]
 
   _ = recorder.slots.insert_new(:b, 60 * mono_second)
   recorder.wait(100ms)
-  expect recorder.pieces(1) == [piece(0, 2, :on_card(1)), piece(2, 10, :on_card(2))]
+  expect recorder.pieces(1) == [piece(0, 2, on_card(1)), piece(2, 10, on_card(2))]
   expect not recorder.reel.is_busy()
 }
 
@@ -75,9 +77,9 @@ test "the prerecord goes back as far as it can without repeating the last take" 
     _ = recorder.stop()
   }
 
-  expect recorder.pieces(1) == [piece(15, 21, :on_card(1))]
-  expect recorder.pieces(2) == [piece(21, 24, :on_card(1))]
-  expect recorder.pieces(3) == [piece(28, 34, :on_card(1))]
+  expect recorder.pieces(1) == [piece(15, 21, on_card(1))]
+  expect recorder.pieces(2) == [piece(21, 24, on_card(1))]
+  expect recorder.pieces(3) == [piece(28, 34, on_card(1))]
 }
 
 test "arming a track restarts the prerecord, and disarming one doesn't" {
@@ -97,10 +99,10 @@ test "nothing is lost until the buffer is over its 30 seconds" {
   var recorder = mono_recorder([mono_second])
   _ = recorder.roll()
   recorder.wait(31s)
-  expect recorder.pieces(1) == [piece(0, 1, :on_card(1)), piece(1, 31, :in_buffer)]
+  expect recorder.pieces(1) == [piece(0, 1, on_card(1)), piece(1, 31, :in_buffer)]
   recorder.wait(1s)
   expect recorder.pieces(1)
-    == [piece(0, 1, :on_card(1)), piece(1, 2, :lost(:no_card)), piece(2, 32, :in_buffer)]
+    == [piece(0, 1, on_card(1)), piece(1, 2, :lost(:no_card)), piece(2, 32, :in_buffer)]
 }
 
 test "takes share the buffer, and the oldest sound goes first" {
@@ -112,7 +114,7 @@ test "takes share the buffer, and the oldest sound goes first" {
   _ = recorder.roll()
   recorder.slots.break_card(:b)
   recorder.wait(32s)
-  expect recorder.pieces(1) == [piece(0, 1, :on_card(1)), piece(1, 10, :lost(:no_card))]
+  expect recorder.pieces(1) == [piece(0, 1, on_card(1)), piece(1, 10, :lost(:no_card))]
   expect recorder.pieces(2) == [piece(10, 12, :lost(:no_card)), piece(12, 42, :in_buffer)]
 }
 
@@ -126,9 +128,9 @@ test "a stalled card gives way to a faster one, whether or not the take has stop
   recorder.wait(9s)
   _ = recorder.stop()
   recorder.wait(11s)
-  expect recorder.pieces(1) == [piece(0, 1, :on_card(1)), piece(1, 10, :in_buffer)]
+  expect recorder.pieces(1) == [piece(0, 1, on_card(1)), piece(1, 10, :in_buffer)]
   recorder.wait(100ms)
-  expect recorder.pieces(1) == [piece(0, 1, :on_card(1)), piece(1, 10, :on_card(2))]
+  expect recorder.pieces(1) == [piece(0, 1, on_card(1)), piece(1, 10, on_card(2))]
 }
 
 test "a card at half speed loses a few long spans, and not many short ones" {
@@ -137,11 +139,11 @@ test "a card at half speed loses a few long spans, and not many short ones" {
   _ = recorder.roll()
   recorder.wait(75s)
   expect recorder.pieces(1) == [
-    Piece { from: 0, to: 1_442_400, place: :on_card(1) },
+    Piece { from: 0, to: 1_442_400, place: on_card(1) },
     Piece { from: 1_442_400, to: 1_684_800, place: :lost(:slow_card) },
-    Piece { from: 1_684_800, to: 1_927_200, place: :on_card(1) },
+    Piece { from: 1_684_800, to: 1_927_200, place: on_card(1) },
     Piece { from: 1_927_200, to: 2_169_600, place: :lost(:slow_card) },
-    Piece { from: 2_169_600, to: 2_284_800, place: :on_card(1) },
+    Piece { from: 2_169_600, to: 2_284_800, place: on_card(1) },
     Piece { from: 2_284_800, to: 75 * second, place: :in_buffer },
   ]
 }

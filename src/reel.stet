@@ -92,6 +92,8 @@ pub fn Reel.stop(edit self) -> Int {
 
 // Writes up to `allowed` bytes.
 pub fn Reel.write_to(edit self, edit card: Card, allowed: Bytes) {
+  claim @rolling?.end == (old @rolling)?.end and @last_stop == old @last_stop
+
   var budget: Bytes = allowed
   for edit recording in @draining {
     recording.write_to(edit card, edit budget)
@@ -106,6 +108,8 @@ pub fn Reel.write_to(edit self, edit card: Card, allowed: Bytes) {
 
 // Gives up the oldest `count` samples in the buffer.
 pub fn Reel.lose(edit self, count: Size, loss: Loss) {
+  claim @rolling?.end == (old @rolling)?.end and @last_stop == old @last_stop
+
   var left: Size = count
   for edit recording in @draining { recording.lose(edit left, loss) }
   if edit @rolling is some(recording) { recording.lose(edit left, loss) }

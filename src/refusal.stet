@@ -7,6 +7,9 @@ pub type Refusal =
   | slot_empty
   | no_such_card
   | card_already_inserted
+  | card_not_inserted
+  | card_being_written
+  | card_failed
   | too_many_cards
   | rolling  // That can't be done during a take.
   | not_rolling

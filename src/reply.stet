@@ -46,11 +46,14 @@ pub fn takes_after(recorder: Recorder, after: Size) -> Reply {
 pub fn take_details(recorder: Recorder, number: Int) -> Reply {
   recording = recorder.reel.get(number) else fail Refusal.no_such_take
   var lines: List<Text> = [take_line(recorder, recording)]
-  for piece in recording.pieces() { lines.push(piece_line(recording, piece)) }
+  for piece in recording.pieces() { lines.push(piece_line(recorder, recording, piece)) }
   :listing(lines)
 }
 
 fn take_line(recorder: Recorder, recording: Take) -> Text {
+  erased = recording.count_samples(
+    place => place is :on_card(volume) and recorder.slots.was_erased(volume)
+  )
   fields: List<Text> = [
     "take={recording.number}",
     "state={take_state_name(recorder, recording)}",
@@ -59,6 +62,7 @@ fn take_line(recorder: Recorder, recording: Take) -> Text {
     "rate={recording.generator.rate().label}",
     "tracks={recording.tracks}",
     "lost={recording.count_samples(place => place is :lost(_))}",
+    "erased={erased}",
   ]
 
   fields.join(" ")
@@ -69,10 +73,11 @@ fn take_state_name(recorder: Recorder, recording: Take) -> Str {
   if recording.buffered() > 0 { "draining" } else { "done" }
 }
 
-fn piece_line(recording: Take, piece: Piece) -> Text {
+fn piece_line(recorder: Recorder, recording: Take, piece: Piece) -> Text {
   span = span_fields(recording, piece.from, piece.to)
   match piece.place {
-    :on_card(number) => "saved {span} card={number}"
+    :on_card(volume) if recorder.slots.was_erased(volume) => "erased {span} card={volume.card}"
+    :on_card(volume) => "saved {span} card={volume.card}"
     :in_buffer => "buffered {span}"
     :lost(loss) => "lost {span} reason={loss.name}"
   }

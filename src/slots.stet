@@ -1,5 +1,5 @@
 // The recorder's two card slots, and the cards that have been taken out of them.
-import ./card { Bytes, Card }
+import ./card { Bytes, Card, Volume }
 import ./reel { Reel }
 import ./refusal { Refusal }
 
@@ -95,6 +95,11 @@ pub fn Slots.target(self) -> Slot? {
   if @is_writable(@current.other()) { @current.other() } else { none }
 }
 
+// This lasts past the end of a take, until the buffer has drained.
+pub fn Slots.being_written(self, reel: Reel) -> Slot? {
+  if reel.is_busy() { @target() } else { none }
+}
+
 // Moves to the other slot if its card is faster. A tie stays put, to spare the take a split.
 pub fn Slots.prefer_faster(edit self) {
   if @speed(@current.other()) > @speed(@current) { @current = @current.other() }
@@ -106,7 +111,14 @@ fn Slots.speed(self, slot: Slot) -> Bytes {
 
 // Makes one write from the buffer. If that fills its card, the other card takes over at once.
 pub fn Slots.write_from(edit self, edit reel: Reel) {
-  first = @target() else return
+  // Sound only goes to the card that counts as being written, unless this write fills that card.
+  claim every slot: Slot {
+    @card_in(slot) == (old self).card_in(slot)
+      or (old self).being_written(old reel) == slot
+      or ((old self).being_written(old reel) == slot.other() and not @is_writable(slot.other()))
+  }
+
+  first = @being_written(reel) else return
   @write_to(first, edit reel)
   if @target() is some(second) and second != first { @write_to(second, edit reel) }
 }
@@ -116,6 +128,40 @@ fn Slots.write_to(edit self, slot: Slot, edit reel: Reel) {
   reel.write_to(edit card, card.bytes_per_write())
   @put(slot, card)
   @current = slot
+}
+
+// ## Erasing
+
+// This names the card and not its slot, so that another client's swap can't redirect it.
+pub fn Slots.erase(edit self, number: Int, reel: Reel) {
+  // The card being written is never touched, and neither is any card but the one that was named.
+  claim if (old self).being_written(reel) is some(slot) {
+    @card_in(slot) == (old self).card_in(slot)
+  }
+
+  claim every slot: Slot {
+    @card_in(slot)?.number == number or @card_in(slot) == (old self).card_in(slot)
+  }
+
+  claim identical(@ejected, old @ejected)
+
+  // Any other working card in a slot can be erased.
+  claim succeeds
+    == ((old self).slot_of(number) is some(slot)
+      and (old self).being_written(reel) != slot
+      and (old self).card_in(slot)?.has_failed == false)
+  claim if succeeds { @card(number)?.used == 0 }
+
+  var card = @card(number) else fail Refusal.no_such_card
+  slot = @slot_of(number) else fail Refusal.card_not_inserted
+  if @being_written(reel) == slot { fail Refusal.card_being_written }
+  card.erase()
+  @put(slot, card)
+}
+
+pub fn Slots.was_erased(self, volume: Volume) -> Bool {
+  card = @card(volume.card) else panic("a card is never forgotten")
+  card.volume() != volume
 }
 
 test "there's a quota of cards" {

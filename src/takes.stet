@@ -1,5 +1,5 @@
 // One take, and the account of where each of its samples went.
-import ./card { Bytes, Card }
+import ./card { Bytes, Card, Volume }
 import ./samples { Sample }
 import ./timecode { Generator }
 import ./tracks { Tracks }
@@ -7,7 +7,7 @@ import ./tracks { Tracks }
 // Why samples didn't leave the buffer in time.
 pub type Loss = no_card | slow_card
 
-pub type Place = on_card(number: Int) | in_buffer | lost(Loss)
+pub type Place = on_card(Volume) | in_buffer | lost(Loss)
 
 // The samples from `from` up to, but not including, `to`.
 pub data Piece { from: Sample, to: Sample, place: Place }
@@ -80,7 +80,7 @@ pub fn Take.write_to(edit self, edit card: Card, edit budget: Bytes) {
   count = min(@buffered(), min(budget, card.free()) / sample_size)
   card.write(count * sample_size)
   budget -= count * sample_size
-  @settle(count, :on_card(card.number))
+  @settle(count, :on_card(card.volume()))
 }
 
 // Gives up as many as `left` of the oldest buffered samples, and counts them off.

@@ -1,3 +1,5 @@
+fn on_card(number: Int) -> Place { :on_card(Volume { card: number, erasures: 0 }) }
+
 // A stereo take, whose samples are 6 bytes each.
 fn stereo_take(start: Sample, end: Sample) -> Take {
   stereo = tracks.parse("1,2") else panic("bad tracks")
@@ -21,8 +23,8 @@ test "writes to one card make one piece, and a sample is never split between car
   recording.write_bytes(edit second, 30)
   expect first.free() == 5 and second.used == 30
   expect recording.pieces() == [
-    Piece { from: 100, to: 110, place: :on_card(1) },
-    Piece { from: 110, to: 115, place: :on_card(2) },
+    Piece { from: 100, to: 110, place: on_card(1) },
+    Piece { from: 110, to: 115, place: on_card(2) },
     Piece { from: 115, to: 200, place: :in_buffer },
   ]
 }
