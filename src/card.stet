@@ -28,6 +28,13 @@ pub fn Card.free(self) -> Bytes { @capacity - @used }
 // A card is full once a sample of every track wouldn't fit, so a writable one suits any take.
 pub fn Card.is_writable(self) -> Bool { not @has_failed and @free() >= tracks.max_sample_size }
 
+// The bytes that it's sure to take before it's full, whichever tracks they're from.
+pub fn Card.usable_space(self) -> Bytes {
+  claim result <= @free() and (result > 0) == @is_writable()
+
+  if @is_writable() { @free() - (tracks.max_sample_size - 1) } else { 0 }
+}
+
 pub fn Card.bytes_per_write(self) -> Bytes { @bytes_per_second / writes_per_second }
 
 pub fn Card.write(edit self, bytes: Bytes) {

@@ -294,3 +294,20 @@ test "an erasure that races with the button comes before the take or not at all"
     expect list("TAKE 2")[1].starts_with("saved from=48000 to=96000 ")
   })
 }
+
+// ## Remaining time
+
+test "the remaining time follows the armed tracks and the cards that work" with scenarios {
+  with_server(() => {
+    run(["INSERT A NEW 16GB", "INSERT B NEW 16GB"])
+    expect status("remaining_time") == "00:00:00"
+    run(["ARM 1,2"])
+    expect status("remaining_time") == "30:51:46"
+    run(["ARM 1,2,3,4,5,6,7,8"])
+    expect status("remaining_time") == "07:42:52"
+    run(["SIM FAIL B"])
+    expect status("remaining_time") == "03:51:23"
+    run(["EJECT A"])
+    expect status("remaining") == "0"
+  })
+}

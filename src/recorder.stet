@@ -100,6 +100,20 @@ pub fn Recorder.slot_being_written(self) -> Slot? { @slots.being_written(@reel) 
 
 pub fn Recorder.erase(edit self, number: Int) { @slots.erase(number, @reel) }
 
+// ## Remaining time
+
+// The space that will be left once the buffer has been written. It's negative if that won't fit.
+fn Recorder.spare_bytes(self) -> Int { @slots.usable_space() - @reel.buffered_bytes() }
+
+// How many more samples of the armed tracks there's space for. Between takes it leaves space for a
+// whole prerecord, so that it's the time from the button on.
+pub fn Recorder.remaining(self) -> Int {
+  sample_size = @tracks.sample_size()
+  if sample_size == 0 { return 0 }
+  prerecord = if @reel.rolling is none { @prerecord_seconds * samples.per_second } else { 0 }
+  max(@spare_bytes() / sample_size - prerecord, 0)
+}
+
 // ## Time
 
 pub fn Recorder.advance_to(edit self, to: Sample) {

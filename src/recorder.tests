@@ -147,3 +147,36 @@ test "a card at half speed loses a few long spans, and not many short ones" {
     Piece { from: 2_284_800, to: 75 * second, place: :in_buffer },
   ]
 }
+
+// ## Remaining time
+
+test "the remaining time allows for the prerecord, and for a wider take that's still buffered" {
+  var recorder = mono_recorder([100 * mono_second + 23])
+  recorder.slots.set_speed(:a, 0)
+  recorder.arm_tracks("1,2,3,4")
+  expect recorder.remaining() == 20 * second
+  _ = recorder.roll()
+  recorder.wait(10s)
+  expect recorder.remaining() == 15 * second
+  _ = recorder.stop()
+  recorder.arm_tracks("1")
+  expect recorder.remaining() == 55 * second
+}
+
+test "a take as long as the remaining time fits on the cards" (
+  first: u32,
+  second_card: u32,
+  tracks: Tracks,
+) {
+  var recorder = mono_recorder([first % 10_000_000, second_card % 10_000_000])
+  recorder.arm(tracks)
+  recorder.wait(1m)
+  promised = recorder.remaining()
+  if promised == 0 { return }
+
+  _ = recorder.roll()
+  recorder.advance_to(recorder.now + promised)
+  _ = recorder.stop()
+  recorder.wait(1s)
+  expect recorder.pieces(1).all(each => each.place is :on_card(_))
+}

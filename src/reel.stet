@@ -59,6 +59,11 @@ pub fn Reel.buffered(self) -> Int {
   @draining.sum(recording => recording.buffered()) + (@rolling?.buffered() else 0)
 }
 
+// The space that those samples need. Each take has its own tracks.
+pub fn Reel.buffered_bytes(self) -> Int {
+  @draining.sum(recording => recording.buffered_bytes()) + (@rolling?.buffered_bytes() else 0)
+}
+
 pub fn Reel.oldest_buffered(self) -> Sample? { @draining.first()?.settled else @rolling?.settled }
 
 // Returns the new take's number.

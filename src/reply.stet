@@ -19,6 +19,8 @@ pub fn status(recorder: Recorder) -> Reply {
     "prerecord={recorder.prerecord_seconds}",
     "writing={recorder.slot_being_written()?.label else "none"}",
     "buffered={recorder.reel.buffered()}",
+    "remaining={recorder.remaining()}",
+    "remaining_time={samples.as_time(recorder.remaining())}",
   ]
 
   :fields(fields.join(" "))

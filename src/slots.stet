@@ -89,6 +89,8 @@ fn Slots.is_writable(self, slot: Slot) -> Bool {
   @card_in(slot) is some(card) and card.is_writable()
 }
 
+pub fn Slots.usable_space(self) -> Int { (@a?.usable_space() else 0) + (@b?.usable_space() else 0) }
+
 // The slot that the next write goes to.
 pub fn Slots.target(self) -> Slot? {
   if @is_writable(@current) { return @current }

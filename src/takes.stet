@@ -53,6 +53,8 @@ pub fn Take.new(
 // How many of its samples are still in the buffer.
 pub fn Take.buffered(self) -> Int { @end - @settled }
 
+pub fn Take.buffered_bytes(self) -> Int { @buffered() * @tracks.sample_size() }
+
 pub fn Take.pieces(self) -> List<Piece> {
   claim meet_exactly(result, @start, @end)
 
