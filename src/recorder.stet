@@ -33,7 +33,9 @@ pub type Recorder {
   pub readonly reel: Reel = Reel(),
 }
   // No sample is dropped on the way to the buffer.
-  claim if @reel.rolling is some(recording) { recording.end == @now }
+  claim if @reel.rolling is some(recording) {
+    recording.end == @now and recording.tracks == @tracks
+  }
   claim @reel.last_stop <= @now and @armed_since <= @now
 
 pub fn Recorder.new() -> Recorder { Recorder {} }
@@ -67,6 +69,9 @@ pub fn Recorder.set_clock(edit self, timecode: Timecode) {
 pub fn Recorder.roll(edit self) -> Int {
   claim succeeds
     == (old @reel.rolling is none and @tracks.sample_size() > 0 and @slots.target() is not none)
+
+  // Pressing the button takes nothing off the time that was shown.
+  claim @remaining() >= (old self).remaining()
 
   // The take begins a whole prerecord before now, unless the last take ended or a track was armed
   // since then. In that case it begins there.
@@ -103,15 +108,24 @@ pub fn Recorder.erase(edit self, number: Int) { @slots.erase(number, @reel) }
 // ## Remaining time
 
 // The space that will be left once the buffer has been written. It's negative if that won't fit.
-fn Recorder.spare_bytes(self) -> Int { @slots.usable_space() - @reel.buffered_bytes() }
+spec fn Recorder.spare_space(self) -> Int { @slots.usable_space() - @reel.space_needed() }
 
 // How many more samples of the armed tracks there's space for. Between takes it leaves space for a
 // whole prerecord, so that it's the time from the button on.
 pub fn Recorder.remaining(self) -> Int {
+  // That much of the armed tracks fits on the cards, on top of what's in the buffer.
+  claim result == 0
+    or result * @tracks.sample_size() + @reel.space_needed() <= @slots.usable_space()
+
+  // During a take, it's the most that fits.
+  claim if @reel.rolling is not none {
+    (result + 1) * @tracks.sample_size() + @reel.space_needed() > @slots.usable_space()
+  }
+
   sample_size = @tracks.sample_size()
   if sample_size == 0 { return 0 }
   prerecord = if @reel.rolling is none { @prerecord_seconds * samples.per_second } else { 0 }
-  max(@spare_bytes() / sample_size - prerecord, 0)
+  max((@slots.usable_space() - @reel.buffered_bytes()) / sample_size - prerecord, 0)
 }
 
 // ## Time
@@ -121,7 +135,18 @@ pub fn Recorder.advance_to(edit self, to: Sample) {
 
   claim @now == to
 
+  // Within the time that was shown, nothing is lost for want of space, and the rest still fits.
+  spec is_promised =
+    (old @reel).rolling is not none and old @now < to <= old @now + (old self).remaining()
+  claim before Reel.lose(_, _, loss) { not (is_promised and loss is :no_card) }
+  claim if is_promised { @spare_space() >= 0 }
+
   while @reel.is_busy() {
+    invariant @now <= to and @tracks == old @tracks
+    invariant if is_promised {
+      @reel.rolling is not none and @spare_space() >= (to - @now) * @tracks.sample_size()
+    }
+
     next_write = (@now / write_interval + 1) * write_interval
     if next_write > to { break }
     @listen_until(next_write)
@@ -134,11 +159,18 @@ pub fn Recorder.advance_to(edit self, to: Sample) {
 fn Recorder.listen_until(edit self, to: Sample) {
   require to >= @now
 
+  claim if @reel.rolling is not none {
+    @spare_space() == (old self).spare_space() - (to - old @now) * @tracks.sample_size()
+  }
+
   @now = to
   @reel.record_until(to)
 }
 
 fn Recorder.write_buffer(edit self) {
+  claim @spare_space() >= (old self).spare_space() and @reel.keeps_recording(old @reel)
+  claim before Reel.lose(_, _, loss) { loss is not :no_card or (old self).spare_space() < 0 }
+
   if @reel.oldest_buffered() is some(oldest) and @now - oldest > patience { @slots.prefer_faster() }
   @slots.write_from(edit @reel)
 

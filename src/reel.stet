@@ -56,11 +56,23 @@ pub fn Reel.is_busy(self) -> Bool { @rolling is not none or not @draining.is_emp
 
 // How many samples are in the buffer.
 pub fn Reel.buffered(self) -> Int {
+  claim result <= @space_needed()
+
   @draining.sum(recording => recording.buffered()) + (@rolling?.buffered() else 0)
 }
 
 // The space that those samples need. Each take has its own tracks.
+pub spec fn Reel.space_needed(self) -> Int {
+  space_for(@draining) + (@rolling?.space_needed() else 0)
+}
+
+spec fn space_for(recordings: [Take]) -> Int {
+  recordings.sum(recording => recording.space_needed())
+}
+
 pub fn Reel.buffered_bytes(self) -> Int {
+  claim result == @space_needed()
+
   @draining.sum(recording => recording.buffered_bytes()) + (@rolling?.buffered_bytes() else 0)
 }
 
@@ -95,12 +107,25 @@ pub fn Reel.stop(edit self) -> Int {
   number
 }
 
+// The take that's rolling, if any, is the same one and has reached the same sample.
+pub spec fn Reel.keeps_recording(self, before: Reel) -> Bool {
+  @rolling?.end == before.rolling?.end
+    and @rolling?.tracks == before.rolling?.tracks
+    and @last_stop == before.last_stop
+}
+
 // Writes up to `allowed` bytes.
 pub fn Reel.write_to(edit self, edit card: Card, allowed: Bytes) {
-  claim @rolling?.end == (old @rolling)?.end and @last_stop == old @last_stop
+  claim card.used - old card.used == (old self).space_needed() - @space_needed()
+  claim card.used >= old card.used
+    and card.capacity == old card.capacity
+    and card.has_failed == old card.has_failed
+  claim @keeps_recording(old self)
 
   var budget: Bytes = allowed
   for edit recording in @draining {
+    invariant space_for(@draining) + card.used == space_for(old @draining) + old card.used
+
     recording.write_to(edit card, edit budget)
     if recording.buffered() > 0 { break }
   }
@@ -113,16 +138,26 @@ pub fn Reel.write_to(edit self, edit card: Card, allowed: Bytes) {
 
 // Gives up the oldest `count` samples in the buffer.
 pub fn Reel.lose(edit self, count: Size, loss: Loss) {
-  claim @rolling?.end == (old @rolling)?.end and @last_stop == old @last_stop
+  claim @space_needed() <= (old self).space_needed()
+  claim @keeps_recording(old self)
 
   var left: Size = count
-  for edit recording in @draining { recording.lose(edit left, loss) }
+  for edit recording in @draining {
+    invariant space_for(@draining) <= space_for(old @draining)
+
+    recording.lose(edit left, loss)
+  }
+
   if edit @rolling is some(recording) { recording.lose(edit left, loss) }
   @finish_drained()
 }
 
 fn Reel.finish_drained(edit self) {
+  claim @space_needed() == (old self).space_needed()
+
   while @draining.size > 0 and @draining[0].buffered() == 0 {
+    invariant space_for(@draining) == space_for(old @draining)
+
     @finished_count += 1
     @finished.put(@finished_count, @draining.remove(0))
   }

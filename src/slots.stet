@@ -113,6 +113,12 @@ fn Slots.speed(self, slot: Slot) -> Bytes {
 
 // Makes one write from the buffer. If that fills its card, the other card takes over at once.
 pub fn Slots.write_from(edit self, edit reel: Reel) {
+  claim reel.keeps_recording(old reel)
+
+  // Writing never uses up more space than the buffered sound needed.
+  claim @usable_space() - reel.space_needed()
+    >= (old self).usable_space() - (old reel).space_needed()
+
   // Sound only goes to the card that counts as being written, unless this write fills that card.
   claim every slot: Slot {
     @card_in(slot) == (old self).card_in(slot)

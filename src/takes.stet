@@ -53,7 +53,13 @@ pub fn Take.new(
 // How many of its samples are still in the buffer.
 pub fn Take.buffered(self) -> Int { @end - @settled }
 
-pub fn Take.buffered_bytes(self) -> Int { @buffered() * @tracks.sample_size() }
+pub spec fn Take.space_needed(self) -> Int { (@end - @settled) * @tracks.sample_size() }
+
+pub fn Take.buffered_bytes(self) -> Int {
+  claim result == @space_needed()
+
+  @buffered() * @tracks.sample_size()
+}
 
 pub fn Take.pieces(self) -> List<Piece> {
   claim meet_exactly(result, @start, @end)
@@ -77,6 +83,10 @@ pub fn Take.record_until(edit self, end: Sample) {
 pub fn Take.write_to(edit self, edit card: Card, edit budget: Bytes) {
   // The card is charged for exactly the samples that left the buffer.
   claim card.used - old card.used == (@settled - old @settled) * @tracks.sample_size()
+  claim card.used - old card.used == (old self).space_needed() - @space_needed()
+  claim card.used >= old card.used
+    and card.capacity == old card.capacity
+    and card.has_failed == old card.has_failed
 
   sample_size = @tracks.sample_size()
   count = min(@buffered(), min(budget, card.free()) / sample_size)
@@ -87,6 +97,8 @@ pub fn Take.write_to(edit self, edit card: Card, edit budget: Bytes) {
 
 // Gives up as many as `left` of the oldest buffered samples, and counts them off.
 pub fn Take.lose(edit self, edit left: Size, loss: Loss) {
+  claim @space_needed() <= (old self).space_needed()
+
   count = min(@buffered(), left)
   left -= count
   @settle(count, :lost(loss))
