@@ -12,6 +12,10 @@ pub fn run(edit state: State, command: Command, now: MonotonicTime) -> Reply {
     :set_prerecord(seconds) => recorder.set_prerecord(seconds)
     :set_clock(timecode) => recorder.set_clock(timecode)
     :roll => return reply.take_number(recorder.roll())
+    :mark(note) => {
+      number = recorder.mark(note)
+      return reply.new_mark(recorder, number)
+    }
     :stop => return reply.take_number(recorder.stop())
     :list_takes(after) => return reply.takes_after(recorder, after)
     :show_take(number) => return reply.take_details(recorder, number)

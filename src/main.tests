@@ -215,6 +215,20 @@ test "the prerecord has the timecodes that lead up to the button" with scenarios
   })
 }
 
+test "marks are listed after the pieces of their own take" with scenarios {
+  with_server(() => {
+    expect ask("MARK early") == "ERR not_rolling"
+    run(["ARM 1", "INSERT A NEW 1GB", "CLOCK 09:00:00:00 25", "ROLL", "SIM WAIT 2s"])
+    expect ask("MARK door slams") == "OK take=1 mark=1 sample=96000 timecode=09:00:02:00"
+    run(["SIM WAIT 1s", "MARK", "STOP", "ROLL"])
+    expect ask("MARK") == "OK take=2 mark=1 sample=144000 timecode=09:00:03:00"
+    expect list("TAKE 1")[2..] == [
+      "marked mark=1 sample=96000 timecode=09:00:02:00 note=door slams",
+      "marked mark=2 sample=144000 timecode=09:00:03:00 note=",
+    ]
+  })
+}
+
 // ## Faults
 
 test "a take survives one failed card, and lists what it lost after the second" with scenarios {

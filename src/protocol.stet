@@ -5,6 +5,7 @@ import ./recorder { PrerecordSeconds }
 import ./refusal { Refusal }
 import ./samples
 import ./slots { Slot }
+import ./takes { Note }
 import ./timecode { Timecode }
 import ./timeline { Skip }
 import ./tracks { Tracks }
@@ -15,6 +16,7 @@ pub type Command =
   | set_prerecord(PrerecordSeconds)
   | set_clock(Timecode)
   | roll
+  | mark(Note)
   | stop
   | list_takes(after: Size)
   | show_take(number: Int)
@@ -46,6 +48,7 @@ fn parse_arguments(verb: Str, rest: Str) -> Command? {
       :set_clock(try timecode.parse(time, try timecode.parse_rate(rate)))
     }
     "ROLL" => without_arguments(:roll, words)
+    "MARK" => :mark(try Note.of(rest.trim()))
     "STOP" => without_arguments(:stop, words)
     "TAKES" => match words {
       [] => :list_takes(0)
@@ -114,6 +117,8 @@ expect parse(each("SIM WAIT 72000", "SIM WAIT 1.5s", "SIM WAIT 1s500ms")) == :wa
 expect parse("SIM WAIT {each("-1s", "24h1s", "soon", "9".repeat(30))}") fails :bad_argument
 expect parse("INSERT B NEW {each("2000000", "2000kB", "2MB")}") == :insert_new(:b, 2_000_000)
 expect parse("INSERT A NEW {each("GB", "-1", "1.5GB", "1001TB", "99999999TB")}") fails :bad_argument
+expect parse("MARK  she said  “no” ") == :mark("she said  “no”")
+expect parse("MARK {each("a\rb", "a\u{2028}b", "x".repeat(201))}") fails :bad_argument
 expect parse(each("", "status", "EAT pears")) fails :unknown_command
 
 test "any line is parsed or refused" (line: List<u8>) {

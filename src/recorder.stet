@@ -5,6 +5,7 @@ import ./reel { Reel }
 import ./refusal { Refusal }
 import ./samples { Sample }
 import ./slots { Slot, Slots }
+import ./takes { Note }
 import ./timecode { Generator, Timecode }
 import ./tracks { Tracks }
 
@@ -95,6 +96,9 @@ pub fn Recorder.roll(edit self) -> Int {
 fn Recorder.prerecord_start(self) -> Sample {
   max(@now - @prerecord_seconds * samples.per_second, max(@armed_since, @reel.last_stop))
 }
+
+// Returns the mark's number within its take.
+pub fn Recorder.mark(edit self, note: Note) -> Int { @reel.mark(note) }
 
 // Returns the take's number. Its last samples may still be in the buffer.
 pub fn Recorder.stop(edit self) -> Int { @reel.stop() }

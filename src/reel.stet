@@ -4,7 +4,7 @@ import shared_state { Table, Visitor }
 import ./card { Bytes, Card }
 import ./refusal { Refusal }
 import ./samples { Sample }
-import ./takes { Loss, Take }
+import ./takes { Loss, Note, Take }
 import ./timecode { Generator }
 import ./tracks { Tracks }
 
@@ -95,6 +95,12 @@ pub fn Reel.roll(
 
 pub fn Reel.record_until(edit self, end: Sample) {
   if edit @rolling is some(recording) { recording.record_until(end) }
+}
+
+// Returns the mark's number within its take.
+pub fn Reel.mark(edit self, note: Note) -> Int {
+  edit recording = @rolling else fail Refusal.not_rolling
+  recording.mark(note)
 }
 
 // Returns the number of the take that was rolling.

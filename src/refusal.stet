@@ -16,3 +16,4 @@ pub type Refusal =
   | no_tracks  // No track is armed.
   | no_card    // Neither slot has a card that can be written.
   | no_such_take
+  | too_many_marks

@@ -35,6 +35,16 @@ fn state_name(recorder: Recorder) -> Str {
 
 pub fn take_number(number: Int) -> Reply { :fields("take={number}") }
 
+pub fn new_mark(recorder: Recorder, number: Int) -> Reply {
+  recording = recorder.reel.rolling else panic("only a rolling take can be marked")
+  :fields("take={recording.number} {mark_fields(recording, number)}")
+}
+
+fn mark_fields(recording: Take, number: Int) -> Text {
+  sample = recording.marks[number - 1].sample
+  "mark={number} sample={sample} timecode={recording.generator.timecode_at(sample)}"
+}
+
 pub fn takes_after(recorder: Recorder, after: Size) -> Reply {
   var lines = List<Text>()
   for number in after + 1..=min(after + takes_per_page, recorder.reel.count()) {
@@ -49,6 +59,10 @@ pub fn take_details(recorder: Recorder, number: Int) -> Reply {
   recording = recorder.reel.get(number) else fail Refusal.no_such_take
   var lines: List<Text> = [take_line(recorder, recording)]
   for piece in recording.pieces() { lines.push(piece_line(recorder, recording, piece)) }
+  for index, mark in recording.marks {
+    lines.push("marked {mark_fields(recording, index + 1)} note={mark.note}")
+  }
+
   :listing(lines)
 }
 

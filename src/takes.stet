@@ -1,8 +1,16 @@
 // One take, and the account of where each of its samples went.
 import ./card { Bytes, Card, Volume }
+import ./refusal { Refusal }
 import ./samples { Sample }
 import ./timecode { Generator }
 import ./tracks { Tracks }
+
+const max_marks = 999
+
+// A note ends a line of a listing, so it mustn't be able to start another.
+pub type Note = Text where it.size <= 200 and not it.chars.any(c => c.is_unsafe_to_print())
+
+pub data Mark { sample: Sample, note: Note }
 
 // Why samples didn't leave the buffer in time.
 pub type Loss = no_card | slow_card
@@ -31,6 +39,7 @@ pub type Take {
   pub readonly settled: Sample,
   pub readonly end: Sample,
   history: List<Piece> = [],
+  pub readonly marks: List<Mark> = [],
 }
   claim @start <= @settled <= @end and @tracks.sample_size() > 0
   claim meet_exactly(@history, @start, @settled)
@@ -77,6 +86,13 @@ pub fn Take.record_until(edit self, end: Sample) {
   require end >= @end
 
   @end = end
+}
+
+// Marks the moment that the take has reached, and returns the mark's number.
+pub fn Take.mark(edit self, note: Note) -> Int {
+  if @marks.size >= max_marks { fail Refusal.too_many_marks }
+  @marks.push(Mark { sample: @end, note })
+  @marks.size
 }
 
 // Moves as many whole samples to the card as it has space for and `budget` allows.

@@ -28,3 +28,9 @@ test "writes to one card make one piece, and a sample is never split between car
     Piece { from: 115, to: 200, place: :in_buffer },
   ]
 }
+
+test "a take has a quota of marks" {
+  var recording = stereo_take(0, 1)
+  for number in 1..=max_marks { expect recording.mark("") == number }
+  expect recording.mark("") fails :too_many_marks
+}
