@@ -69,7 +69,10 @@ pub fn Recorder.set_clock(edit self, timecode: Timecode) {
 // Returns the new take's number.
 pub fn Recorder.roll(edit self) -> Int {
   claim succeeds
-    == (old @reel.rolling is none and @tracks.sample_size() > 0 and @slots.target() is not none)
+    == (old @reel.rolling is none
+      and @tracks.sample_size() > 0
+      and @slots.target() is not none
+      and (old @reel).exceeded_quota() is none)
 
   // Pressing the button takes nothing off the time that was shown.
   claim @remaining() >= (old self).remaining()
@@ -89,6 +92,7 @@ pub fn Recorder.roll(edit self) -> Int {
   @check_not_rolling()
   if @tracks.sample_size() == 0 { fail Refusal.no_tracks }
   if @slots.target() is none { fail Refusal.no_card }
+  if @reel.exceeded_quota() is some(refusal) { fail refusal }
   @reel.roll(@tracks, @generator, @prerecord_start(), @now)
 }
 
@@ -101,7 +105,10 @@ fn Recorder.prerecord_start(self) -> Sample {
 pub fn Recorder.mark(edit self, note: Note) -> Int { @reel.mark(note) }
 
 // Returns the take's number. Its last samples may still be in the buffer.
-pub fn Recorder.stop(edit self) -> Int { @reel.stop() }
+pub fn Recorder.stop(edit self) -> Int {
+  if @reel.rolling is none { fail Refusal.not_rolling }
+  @reel.stop()
+}
 
 // ## Cards
 
@@ -147,14 +154,13 @@ pub fn Recorder.advance_to(edit self, to: Sample) {
 
   while @reel.is_busy() {
     invariant @now <= to and @tracks == old @tracks
-    invariant if is_promised {
-      @reel.rolling is not none and @spare_space() >= (to - @now) * @tracks.sample_size()
-    }
+    invariant if is_promised { @spare_space() >= (to - @now) * @tracks.sample_size() }
 
     next_write = (@now / write_interval + 1) * write_interval
     if next_write > to { break }
     @listen_until(next_write)
     @write_buffer()
+    if @reel.rolling is some(recording) and recording.is_too_fragmented() { _ = @reel.stop() }
   }
 
   @listen_until(to)
@@ -163,9 +169,7 @@ pub fn Recorder.advance_to(edit self, to: Sample) {
 fn Recorder.listen_until(edit self, to: Sample) {
   require to >= @now
 
-  claim if @reel.rolling is not none {
-    @spare_space() == (old self).spare_space() - (to - old @now) * @tracks.sample_size()
-  }
+  claim @spare_space() >= (old self).spare_space() - (to - old @now) * @tracks.sample_size()
 
   @now = to
   @reel.record_until(to)

@@ -180,3 +180,45 @@ test "a take as long as the remaining time fits on the cards" (
   recorder.wait(1s)
   expect recorder.pieces(1).all(each => each.place is :on_card(_))
 }
+
+// ## Quotas
+
+test "only so many takes can wait in the buffer" {
+  var recorder = mono_recorder([60 * mono_second])
+  recorder.slots.set_speed(:a, 0)
+  for _ in 0..100 {
+    _ = recorder.roll()
+    recorder.wait(10ms)
+    _ = recorder.stop()
+  }
+
+  expect recorder.roll() fails :too_many_draining
+  recorder.slots.set_speed(:a, 10 * mono_second)
+  recorder.wait(100ms)
+  expect recorder.roll() == 101
+}
+
+test "a full log refuses takes and marks, but the take that's rolling carries on" {
+  var recorder = mono_recorder([60 * mono_second])
+  for _ in 0..199 {
+    _ = recorder.roll()
+    for _ in 0..999 { _ = recorder.mark("") }
+    _ = recorder.stop()
+  }
+
+  _ = recorder.roll()
+  recorder.wait(1s)
+  for _ in 0..998 { _ = recorder.mark("") }
+  expect recorder.mark("") fails :log_full
+  recorder.wait(1s)
+  expect recorder.stop() == 200 and recorder.pieces(200) == [piece(0, 2, on_card(1))]
+  expect recorder.roll() fails :log_full
+}
+
+test "a take stops by itself at 50,000 pieces" {
+  var recorder = mono_recorder([1_000_000 * mono_second])
+  recorder.slots.set_speed(:a, mono_second / 10)
+  _ = recorder.roll()
+  recorder.wait(48h)
+  expect not recorder.reel.is_busy() and recorder.pieces(1).size == 50_001
+}

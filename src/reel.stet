@@ -8,11 +8,15 @@ import ./takes { Loss, Note, Take }
 import ./timecode { Generator }
 import ./tracks { Tracks }
 
+const max_entries = 200_000
+const max_draining = 100
+
 // Takes are numbered from 1, and move from `rolling` to `draining` to `finished`. Finished takes
 // never change, and are in a Table so that each command doesn't copy them.
 pub type Reel {
   finished: Table<Int, Take> = Table(),
   finished_count: Size = 0,
+  finished_entries: Int = 0,
   pub readonly draining: List<Take> = [],
   pub readonly rolling: Take? = none,
   pub readonly last_stop: Sample = 0,
@@ -78,6 +82,23 @@ pub fn Reel.buffered_bytes(self) -> Int {
 
 pub fn Reel.oldest_buffered(self) -> Sample? { @draining.first()?.settled else @rolling?.settled }
 
+fn Reel.is_log_full(self) -> Bool {
+  unfinished =
+    @draining.sum(recording => recording.entry_count()) + (@rolling?.entry_count() else 0)
+  @finished_entries + unfinished >= max_entries
+}
+
+// Which of the server's quotas, if any, rules out another take.
+pub fn Reel.exceeded_quota(self) -> Refusal? {
+  if @is_log_full() {
+    :log_full
+  } else if @draining.size >= max_draining {
+    :too_many_draining
+  } else {
+    none
+  }
+}
+
 // Returns the new take's number.
 pub fn Reel.roll(
   edit self,
@@ -99,13 +120,18 @@ pub fn Reel.record_until(edit self, end: Sample) {
 
 // Returns the mark's number within its take.
 pub fn Reel.mark(edit self, note: Note) -> Int {
+  if @is_log_full() { fail Refusal.log_full }
   edit recording = @rolling else fail Refusal.not_rolling
   recording.mark(note)
 }
 
 // Returns the number of the take that was rolling.
 pub fn Reel.stop(edit self) -> Int {
-  recording = @rolling.take() else fail Refusal.not_rolling
+  require @rolling is not none
+
+  claim @space_needed() == (old self).space_needed()
+
+  recording = @rolling.take() else panic("a take is rolling")
   number = recording.number
   @last_stop = recording.end
   @draining.push(recording)
@@ -165,6 +191,7 @@ fn Reel.finish_drained(edit self) {
     invariant space_for(@draining) == space_for(old @draining)
 
     @finished_count += 1
+    @finished_entries += @draining[0].entry_count()
     @finished.put(@finished_count, @draining.remove(0))
   }
 }

@@ -17,3 +17,5 @@ pub type Refusal =
   | no_card    // Neither slot has a card that can be written.
   | no_such_take
   | too_many_marks
+  | too_many_draining  // Too many stopped takes are waiting in the buffer.
+  | log_full           // There are too many takes, pieces and marks in all.

@@ -7,6 +7,9 @@ import ./tracks { Tracks }
 
 const max_marks = 999
 
+// It takes more than a day on a card that can't keep up to make this many.
+const max_pieces = 50_000
+
 // A note ends a line of a listing, so it mustn't be able to start another.
 pub type Note = Text where it.size <= 200 and not it.chars.any(c => c.is_unsafe_to_print())
 
@@ -76,6 +79,11 @@ pub fn Take.pieces(self) -> List<Piece> {
   if @buffered() == 0 { return @history }
   @history + [Piece { from: @settled, to: @end, place: :in_buffer }]
 }
+
+// The entries that it has in the log: itself, its marks and the pieces that have left the buffer.
+pub fn Take.entry_count(self) -> Int { 1 + @marks.size + @history.size }
+
+pub fn Take.is_too_fragmented(self) -> Bool { @history.size >= max_pieces }
 
 // How many of its samples are in such a place.
 pub fn Take.count_samples(self, matches: fn(Place) -> Bool) -> Int {
