@@ -1,7 +1,7 @@
 // These tests run the real main on a simulated network and clock, so a wait takes no time and a
 // race can be repeated.
 import tasks
-import server/scenarios { checkpoint, send_sigterm, wait, write_bytes }
+import server/scenarios { checkpoint, close, send_sigterm, wait, write_bytes }
 
 // The recorder's time only moves by SIM WAIT, so every sample is exact.
 fn with_server(scenario: fn()) {
@@ -163,6 +163,21 @@ test "a take needs a track and a card, and keeps its settings while it rolls" wi
     run(["SIM WAIT 50ms"])
     expect status("state") == "idle" and status("writing") == "none"
     expect list("CARDS") == ["card=1 slot=B state=ready capacity=1000000 free=697600"]
+  })
+}
+
+test "a take keeps rolling while nobody is connected" with scenarios {
+  with_real_time_server(() => {
+    run(["ARM 1", "PRERECORD 0", "INSERT A NEW 144MB", "INSERT B NEW 1GB", "ROLL"])
+    close("app")
+    wait(1h)
+    run(["STOP"])
+    wait(1s)
+
+    lines = list("TAKE 1")
+    expect lines.size == 3 and lines[0].ends_with(" lost=0 erased=0")
+    expect lines[1].contains(" out=00:16:40:") and lines[1].ends_with(" card=1")
+    expect lines[2].contains(" out=01:00:00:") and lines[2].ends_with(" card=2")
   })
 }
 
