@@ -4,10 +4,12 @@ import shared_state
 import server/listener
 import ./commands
 import ./protocol
+import ./refusal { Refusal }
 import ./reply { Reply }
 import ./state { Shared }
 
 const max_line_size = 256
+const max_take_listing_size = 16 << 20  // The memory that it takes to list the largest take.
 
 pub const options: listener.Options = listener.Options {
   files_per_connection: 0,
@@ -18,7 +20,7 @@ pub fn handle_connection(edit connection: listener.Connection) {
   loop {
     connection.mark_idle()  // A shutdown doesn't wait for a connection that is between requests.
     line = connection.read_line(max_line_size)
-    answer = run_line(line) catch refusal {
+    answer = run_line(edit connection, line) catch Refusal(refusal) {
       connection.send("ERR {refusal.name}\n")
 
       // The client may be speaking another protocol, so its later lines mustn't run as commands.
@@ -30,8 +32,9 @@ pub fn handle_connection(edit connection: listener.Connection) {
   }
 }
 
-fn run_line(line: [u8]) -> Reply {
+fn run_line(edit connection: listener.Connection, line: [u8]) -> Reply {
   command = protocol.parse(line)
+  if command is :show_take(_) { connection.reserve_memory(max_take_listing_size) }
   shared_state.change(Shared, (state, _) => commands.run(edit state, command, Clock.monotonic()))
 }
 

@@ -4,6 +4,7 @@ import contextlib
 import os
 import socket
 import subprocess
+import time
 
 PORT = int(os.environ["PORT"])
 
@@ -43,6 +44,10 @@ class Client:
             assert reply.startswith("OK"), (line, reply)
         return fields(reply)
 
+    def list(self, line):
+        count = int(self.ask(line).removeprefix("OK "))
+        return [self.receive() for _ in range(count)]
+
 
 def fields(line):
     return dict(word.split("=", 1) for word in line.split() if "=" in word)
@@ -55,4 +60,73 @@ def many_clients_share_one_recorder():
         assert all(client.do("STATUS")["tracks"] == "1,2" for client in clients)
 
 
-many_clients_share_one_recorder()
+def check_pieces_meet(lines):
+    take = fields(lines[0])
+    position = take["from"], take["in"]
+    for piece in (fields(line) for line in lines[1:] if not line.startswith("marked")):
+        assert (piece["from"], piece["in"]) == position, piece
+        position = piece["to"], piece["out"]
+    assert position == (take["to"], take["out"])
+
+
+def a_take_fills_a_card_in_real_time():
+    with server():
+        client = Client()
+        client.do("ARM 1", "INSERT A NEW 14400", "INSERT B NEW 1GB", "ROLL")
+        time.sleep(0.5)
+        client.do("STOP")
+        time.sleep(0.2)
+        lines = client.list("TAKE 1")
+        assert [fields(line)["card"] for line in lines[1:]] == ["1", "2"], lines
+        check_pieces_meet(lines)
+
+
+def the_largest_take_is_listed():
+    with server("--manual-time"):
+        client = Client()
+        client.do("ARM 1,2,3,4,5,6,7,8", "INSERT A NEW 1000TB", "SIM SPEED A 1kB", "ROLL")
+        client.do(*["MARK " + "x" * 200] * 999, "SIM WAIT 24h", "SIM WAIT 24h")
+        assert client.do("STATUS")["state"] == "idle"
+
+        readers = [Client() for _ in range(10)]
+        for reader in readers:
+            reader.send("TAKE 1")
+        lines = client.list("TAKE 1")
+        assert len(lines) == 1 + 50_001 + 999, len(lines)
+        check_pieces_meet(lines)
+        for reader in readers:
+            assert [reader.receive() for _ in range(len(lines) + 1)][1:] == lines
+
+
+def the_longest_wait_passes_with_the_most_takes_stuck():
+    with server("--manual-time"):
+        client = Client()
+        client.do("ARM 1", "INSERT A NEW 1GB", "SIM SPEED A 0")
+        client.do(*["ROLL", "SIM WAIT 10ms", "STOP"] * 100, "SIM WAIT 24h")
+        assert client.do("STATUS")["buffered"] == "48000"
+
+
+def the_most_takes_and_cards_are_listed():
+    with server("--manual-time"):
+        client = Client()
+        client.do(*["INSERT A NEW 1GB", "EJECT A"] * 999, "INSERT A 1", "ARM 1")
+        assert len(client.list("CARDS")) == 999
+
+        for _ in range(200):
+            client.send("\n".join(["ROLL", "STOP"] * 1000))
+            assert all(client.receive().startswith("OK") for _ in range(2000))
+        assert client.ask("ROLL") == "ERR log_full"
+        assert len(client.list("TAKES")) == 1000
+        assert fields(client.list("TAKES 199000")[-1])["take"] == "200000"
+
+
+for check in [
+    many_clients_share_one_recorder,
+    a_take_fills_a_card_in_real_time,
+    the_largest_take_is_listed,
+    the_longest_wait_passes_with_the_most_takes_stuck,
+    the_most_takes_and_cards_are_listed,
+]:
+    started = time.monotonic()
+    check()
+    print(f"{check.__name__}: {time.monotonic() - started:.1f} s")
