@@ -107,7 +107,7 @@ pub fn Reel.roll(
   start: Sample,
   now: Sample,
 ) -> Int {
-  require @rolling is none and tracks.sample_size() > 0 and @last_stop <= start <= now
+  proved require @rolling is none and tracks.sample_size() > 0 and @last_stop <= start <= now
 
   number = @count() + 1
   @rolling = Take(number, tracks, generator, start, now)
@@ -127,7 +127,7 @@ pub fn Reel.mark(edit self, note: Note) -> Int {
 
 // Returns the number of the take that was rolling.
 pub fn Reel.stop(edit self) -> Int {
-  require @rolling is not none
+  proved require @rolling is not none
 
   claim @space_needed() == (old self).space_needed()
 
