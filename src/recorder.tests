@@ -1,5 +1,5 @@
 import ./card { Bytes, Volume }
-import ./takes { Piece, Place }
+import ./takes { Piece, Place, Take }
 
 const second = samples.per_second
 const mono_second = 3 * second  // in bytes
@@ -221,4 +221,192 @@ test "a take stops by itself at 50,000 pieces" {
   _ = recorder.roll()
   recorder.wait(48h)
   expect not recorder.reel.is_busy() and recorder.pieces(1).size == 50_001
+}
+
+// ## Generated shoots
+// These check the rules from the crew's side, after any sequence of commands and faults.
+
+table Arming | word: Str {
+  mono       | "1"
+  stereo     | "1,2"
+  five       | "2,3,4,5,6"
+  eight      | "1,2,3,4,5,6,7,8"
+}
+
+table Capacity | bytes: Bytes {
+  crumb        | 30
+  tiny         | 100_001
+  small        | 3_000_007
+  large        | 90_000_000
+}
+
+table Speed | bytes: Bytes {
+  stalled   | 0
+  crawling  | 50_000
+  stereo    | 288_000
+  fast      | 20_000_000
+}
+
+table Pause | count: Int {
+  sample    | 1
+  short     | 7_001
+  medium    | 400_000
+  long      | 1_200_000
+  longest   | 3_000_000
+}
+
+type Step =
+  | arm(Arming)
+  | prerecord(PrerecordSeconds)
+  | roll
+  | stop
+  | wait(Pause)
+  | swap(Slot, Capacity)
+  | eject(Slot)
+  | reinsert_first(Slot)
+  | erase(Slot)
+  | break_card(Slot)
+  | set_speed(Slot, Speed)
+
+// A step that's refused is as much a part of a shoot as one that isn't.
+fn Recorder.attempt(edit self, step: Step) {
+  @apply(step) catch _ {}
+}
+
+fn Recorder.apply(edit self, step: Step) {
+  match step {
+    :arm(arming) => @arm_tracks(arming.word)
+    :prerecord(seconds) => @set_prerecord(seconds)
+    :roll => _ = @roll()
+    :stop => _ = @stop()
+    :wait(pause) => @advance_to(@now + pause.count)
+    :swap(slot, capacity) => {
+      if @slots.card_in(slot) is not none { _ = @slots.eject(slot) }
+      _ = @slots.insert_new(slot, capacity.bytes)
+    }
+    :eject(slot) => _ = @slots.eject(slot)
+    :reinsert_first(slot) => @slots.reinsert(slot, 1)
+    :erase(slot) => if @slots.card_in(slot) is some(inserted) { @erase(inserted.number) }
+    :break_card(slot) => @slots.break_card(slot)
+    :set_speed(slot, speed) => @slots.set_speed(slot, speed.bytes)
+  }
+}
+
+// Generated steps seldom get a take going by themselves, so a shoot starts in the middle of one.
+fn rolling_recorder(capacities: [Bytes], speed: Speed) -> Recorder {
+  var recorder = mono_recorder(capacities)
+  recorder.arm_tracks("1,2")
+  recorder.slots.set_speed(:a, speed.bytes)
+  _ = recorder.roll()
+  recorder
+}
+
+fn Recorder.all_takes(self) -> List<Take> {
+  List.filled_by(@reel.count(), index => @reel.get(index + 1) else panic("a take is missing"))
+}
+
+fn Recorder.lost(self) -> Int {
+  @all_takes().sum(recording => recording.count_samples(place => place is :lost(_)))
+}
+
+// Each card is charged for just the pieces that are listed on it.
+fn expect_cards_match_pieces(recorder: Recorder) {
+  var listed = List.filled(recorder.slots.card_count, 0)
+  for recording in recorder.all_takes() {
+    track_count = recording.tracks.text().split(',').count()
+    for each in recording.pieces() {
+      if each.place is :on_card(volume) and not recorder.slots.was_erased(volume) {
+        listed[volume.card - 1] += (each.to - each.from) * track_count * 3
+      }
+    }
+  }
+
+  for index, bytes in listed { expect recorder.slots.card(index + 1)?.used == bytes }
+}
+
+// No take goes missing, and what was listed as saved or lost stays listed that way.
+fn expect_history_kept(earlier: Recorder, later: Recorder) {
+  for recording in earlier.all_takes() {
+    pieces = later.pieces(recording.number)
+    for index, was in recording.pieces() {
+      if was.place is :in_buffer { continue }
+      expect pieces[index].from == was.from and pieces[index].to >= was.to
+      expect pieces[index].place == was.place
+    }
+  }
+}
+
+test "the log and the cards agree after every step" (speed: Speed, steps: List<Step>) {
+  var recorder = rolling_recorder([9_000_001, 5_000_000], speed)
+  for step in steps {
+    earlier = recorder
+    recorder.attempt(step)
+    expect_cards_match_pieces(recorder)
+    expect_history_kept(earlier, recorder)
+  }
+}
+
+test "it makes no difference how often anyone looks" (speed: Speed, steps: List<Step>) {
+  var ignored = rolling_recorder([9_000_001, 5_000_000], speed)
+  var watched = copy ignored
+  for step in steps {
+    ignored.attempt(step)
+    if step is not :wait(_) { watched.attempt(step) }
+    while watched.now < ignored.now { watched.advance_to(min(watched.now + 3_331, ignored.now)) }
+  }
+
+  expect watched.all_takes() == ignored.all_takes()
+}
+
+test "whatever befalls slot A, nothing is lost while B just keeps up" (
+  speed: Speed,
+  steps: List<Step>,
+) {
+  var recorder = rolling_recorder([9_000_001, 1_000_000_000_000], speed)
+  recorder.slots.set_speed(:b, 8 * mono_second)
+  for step in steps {
+    if step is :swap(:b, _) | :eject(:b) | :break_card(:b) | :set_speed(:b, _) { continue }
+    recorder.attempt(step)
+  }
+
+  recorder.attempt(:stop)
+  recorder.wait(1m)
+  expect recorder.lost() == 0 and recorder.reel.buffered() == 0
+}
+
+test "a card that's filling up can't be erased" (speed: Speed, steps: List<Step>) {
+  var recorder = rolling_recorder([9_000_001, 5_000_000], speed)
+  for step in steps {
+    recorder.attempt(step)
+    earlier = recorder
+    recorder.wait(100ms)
+    if not recorder.reel.is_busy() { continue }
+    for slot in Slot.all {
+      inserted = recorder.slots.card_in(slot) else continue
+      if inserted.used != earlier.slots.card_in(slot)?.used and inserted.free() >= 24 {
+        expect recorder.erase(inserted.number) fails :card_being_written
+      }
+    }
+  }
+}
+
+test "the remaining time can be recorded after any shoot" (speed: Speed, steps: List<Step>) {
+  var recorder = rolling_recorder([40_000_001, 5_000_000], speed)
+  for step in steps { recorder.attempt(step) }
+
+  // The promise is about space, so the cards have to be fast.
+  for slot in Slot.all {
+    if recorder.slots.card_in(slot) is not none { recorder.slots.set_speed(slot, 1_000_000_000) }
+  }
+
+  recorder.wait(100ms)
+  promised = recorder.remaining()
+  if promised == 0 { return }
+
+  lost = recorder.lost()
+  recorder.attempt(:roll)
+  recorder.advance_to(recorder.now + promised)
+  _ = recorder.stop()
+  recorder.wait(1m)
+  expect recorder.lost() == lost and recorder.reel.buffered() == 0
 }
