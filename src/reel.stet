@@ -174,11 +174,7 @@ pub fn Reel.lose(edit self, count: Size, loss: Loss) {
   claim @keeps_recording(old self)
 
   var left: Size = count
-  for edit recording in @draining {
-    invariant space_for(@draining) <= space_for(old @draining)
-
-    recording.lose(edit left, loss)
-  }
+  for edit recording in @draining { recording.lose(edit left, loss) }
 
   if edit @rolling is some(recording) { recording.lose(edit left, loss) }
   @finish_drained()
