@@ -14,3 +14,19 @@
 5. A card that fills, fails or stalls costs me no sound while the other card can keep up.
 6. My take begins with the seconds before I pressed the button.
 7. A timecode names exactly one frame of the day, and a take's timecodes never jump.
+
+## Other rules
+- `ARM` and `CLOCK` are refused during a take. Each take keeps the tracks and the clock that it rolled with, and the clock is counted back over its prerecord.
+- The clock starts at 00:00:00:00 and 25 frames a second, and wraps at midnight.
+- A prerecord never reaches into the last take, or back before one of its tracks was armed. Disarming a track doesn't shorten it.
+- A new take can roll while earlier ones drain. They share the buffer, and the oldest sound is written first.
+- Buffered sound waits for a card for as long as it isn't pushed out, even after its take has stopped.
+- Writing starts in slot A if it can, and stays in a slot until its card can't be written. A card is full when it has fewer than 24 bytes free.
+- Once sound has waited over 20 seconds, writing moves to the other card if that one is faster.
+- After each write, sound beyond the buffer's 30 seconds is lost, oldest first. If a card is being written, 5 more seconds go with it, so that a slow card leaves usable pieces.
+- A card counts as being written from `ROLL` until the buffer has drained, if it's the one that writing has reached. It can still be ejected, and keeps what it holds.
+- A failed card can't be erased.
+- The remaining time is rounded down, and holds back 23 bytes on each card. Between takes it holds back a full prerecord too. It's 0 with no track armed, and takes no account of a card's speed.
+- The quotas are 999 cards of up to 1000TB, 999 marks in a take, 100 stopped takes in the buffer, and a century of `SIM WAIT`.
+- `ROLL` and `MARK` are refused once there are 200,000 takes, pieces and marks in all. Only a restart clears them.
+- A take stops by itself at 50,000 pieces, which takes over a day on a card that can't keep up.
