@@ -31,6 +31,7 @@ pub fn Card.is_writable(self) -> Bool { not @has_failed and @free() >= tracks.ma
 // The bytes that it's sure to take before it's full, whichever tracks they're from.
 pub fn Card.usable_space(self) -> Bytes {
   claim result <= @free() and (result > 0) == @is_writable()
+  claim result == if @has_failed { 0 } else { max(@capacity - @used - 23, 0) }
 
   if @is_writable() { @free() - (tracks.max_sample_size - 1) } else { 0 }
 }

@@ -51,6 +51,9 @@ fn Recorder.check_not_rolling(self) {
 
 // Arms exactly these tracks. One that's newly armed has heard nothing, so the prerecord restarts.
 pub fn Recorder.arm(edit self, tracks: Tracks) {
+  claim succeeds == (@reel.rolling is none)
+  claim if succeeds { @tracks == tracks }
+
   @check_not_rolling()
   if not @tracks.includes(tracks) { @armed_since = @now }
   @tracks = tracks
@@ -124,13 +127,16 @@ spec fn Recorder.spare_space(self) -> Int { @slots.usable_space() - @reel.space_
 // How many more samples of the armed tracks there's space for. Between takes it leaves space for a
 // whole prerecord, so that it's the time from the button on.
 pub fn Recorder.remaining(self) -> Int {
-  // That much of the armed tracks fits on the cards, on top of what's in the buffer.
-  claim result == 0
-    or result * @tracks.sample_size() + @reel.space_needed() <= @slots.usable_space()
+  // That much of the armed tracks fits on the cards, on top of the buffer and the prerecord.
+  spec held_back = if @reel.rolling is none { @prerecord_seconds * 48_000 } else { 0 }
+  claim result >= 0
+  claim result == 0 or (result + held_back) * @tracks.sample_size() <= @spare_space()
 
-  // During a take, it's the most that fits.
-  claim if @reel.rolling is not none {
-    (result + 1) * @tracks.sample_size() + @reel.space_needed() > @slots.usable_space()
+  // It's the most that fits, both during a take and between takes.
+  claim if @tracks.sample_size() > 0 {
+    (result + held_back + 1) * @tracks.sample_size() > @spare_space()
+  } else {
+    result == 0
   }
 
   sample_size = @tracks.sample_size()

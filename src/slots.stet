@@ -89,7 +89,17 @@ fn Slots.is_writable(self, slot: Slot) -> Bool {
   @card_in(slot) is some(card) and card.is_writable()
 }
 
-pub fn Slots.usable_space(self) -> Int { (@a?.usable_space() else 0) + (@b?.usable_space() else 0) }
+pub fn Slots.usable_space(self) -> Int {
+  // It never overstates the working cards' free bytes, and holds back at most 23 on each.
+  spec free = @free_in(:a) + @free_in(:b)
+  claim free - 2 * 23 <= result <= free
+
+  (@a?.usable_space() else 0) + (@b?.usable_space() else 0)
+}
+
+spec fn Slots.free_in(self, slot: Slot) -> Int {
+  if @card_in(slot) is some(card) and not card.has_failed { card.capacity - card.used } else { 0 }
+}
 
 // The slot that the next write goes to.
 pub fn Slots.target(self) -> Slot? {

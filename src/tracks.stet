@@ -12,9 +12,12 @@ pub type Tracks { is_armed: [Bool; 8] }
 
 pub fn Tracks.empty() -> Tracks { Tracks { is_armed: [false; 8] } }
 
+pub spec fn Tracks.has(self, track: Int) -> Bool { 1 <= track <= 8 and @is_armed[track - 1] }
+
 // The bytes that one sample takes, across all of these tracks.
 pub fn Tracks.sample_size(self) -> Int {
   claim 0 <= result <= max_sample_size
+  claim result == 3 * [1, 2, 3, 4, 5, 6, 7, 8].count(track => @has(track))
 
   @is_armed.count(is_armed => is_armed) * bytes_per_track
 }
