@@ -47,8 +47,30 @@ pub type Take {
   claim @start <= @settled <= @end and @tracks.sample_size() > 0
   claim meet_exactly(@history, @start, @settled)
 
-  // A take keeps its start, and its timecodes keep their meaning.
-  claim every method { @start == old @start and @generator == old @generator }
+  claim every method { @continues(old self) }
+
+  // Sound only leaves the buffer by being written or lost.
+  claim every pub method except [write_to, lose] { @history == old @history }
+
+// It's the same take, later on. Each piece that was saved or lost is still listed that way.
+pub spec fn Take.continues(self, before: Take) -> Bool {
+  @number == before.number
+    and @tracks == before.tracks
+    and @generator == before.generator
+    and @start == before.start
+    and @rolled_at == before.rolled_at
+    and @end >= before.end
+    and @history.size >= before.history.size
+    and every i, was in before.history {
+      @history[i].from == was.from and @history[i].to >= was.to and @history[i].place == was.place
+    }
+}
+
+// All the samples that have left the buffer since `before` are listed in this place.
+spec fn Take.has_settled_in(self, place: Place, before: Take) -> Bool {
+  @settled == before.settled
+    or (@history.last() is some(last) and last.from <= before.settled and last.place == place)
+}
 
 pub fn Take.new(
   number: Int,
@@ -75,6 +97,10 @@ pub fn Take.buffered_bytes(self) -> Int {
 
 pub fn Take.pieces(self) -> List<Piece> {
   claim meet_exactly(result, @start, @end)
+
+  // It lists what was saved or lost just as that was noted, and all the rest as buffered.
+  claim @history.is_prefix_of(result)
+  claim every i in @history.size..result.size { result[i].place is :in_buffer }
 
   if @buffered() == 0 { return @history }
   @history + [Piece { from: @settled, to: @end, place: :in_buffer }]
@@ -112,6 +138,9 @@ pub fn Take.write_to(edit self, edit card: Card, edit budget: Bytes) {
     and card.capacity == old card.capacity
     and card.has_failed == old card.has_failed
 
+  // They're listed on that card.
+  claim @has_settled_in(:on_card(card.volume()), old self)
+
   sample_size = @tracks.sample_size()
   count = min(@buffered(), min(budget, card.free()) / sample_size)
   card.write(count * sample_size)
@@ -122,6 +151,7 @@ pub fn Take.write_to(edit self, edit card: Card, edit budget: Bytes) {
 // Gives up as many as `left` of the oldest buffered samples, and counts them off.
 pub fn Take.lose(edit self, edit left: Size, loss: Loss) {
   claim @space_needed() <= (old self).space_needed()
+  claim @has_settled_in(:lost(loss), old self)
 
   count = min(@buffered(), left)
   left -= count
