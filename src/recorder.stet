@@ -39,6 +39,8 @@ pub type Recorder {
   }
   claim @reel.last_stop <= @now and @armed_since <= @now
 
+  claim every method { @reel.keeps_takes(old @reel) }
+
 pub fn Recorder.new() -> Recorder { Recorder {} }
 
 pub fn Recorder.visit_tables(edit self, edit visitor: Visitor) { @reel.visit_tables(edit visitor) }

@@ -42,6 +42,28 @@ pub type Reel {
   claim every earlier in @draining { earlier.end <= @last_stop }
   claim if @rolling is some(later) { @last_stop <= later.start }
 
+  // Takes are numbered without gaps.
+  claim every number in 1..=@finished_count { @finished.get(number)?.number == number }
+  claim every i, recording in @draining { recording.number == @finished_count + i + 1 }
+  claim if @rolling is some(recording) { recording.number == @finished_count + @draining.size + 1 }
+
+  claim every method { @keeps_takes(old self) }
+
+// Every take is still listed under its number, with all the pieces that had left the buffer.
+pub spec fn Reel.keeps_takes(self, before: Reel) -> Bool {
+  every number: Int {
+    if before.listed(number) is some(was) { @listed(number) is some(now) and now.continues(was) }
+  }
+}
+
+pub spec fn Reel.listed(self, number: Int) -> Take? {
+  index = number - @finished_count - 1
+  if number < 1 { return none }
+  if index < 0 { return @finished.get(number) }
+  if index < @draining.size { return @draining[index] }
+  if index == @draining.size { @rolling } else { none }
+}
+
 pub fn Reel.new() -> Reel { Reel {} }
 
 pub fn Reel.visit_tables(edit self, edit visitor: Visitor) { @finished.visit(edit visitor) }
@@ -49,6 +71,9 @@ pub fn Reel.visit_tables(edit self, edit visitor: Visitor) { @finished.visit(edi
 pub fn Reel.count(self) -> Int { @finished_count + @draining.size + Int(@rolling is not none) }
 
 pub fn Reel.get(self, number: Int) -> read Take? {
+  claim result == @listed(number)
+  claim if 1 <= number <= @count() { result?.number == number } else { result is none }
+
   if number < 1 or number > @count() { return none }
   if number <= @finished_count { return @finished.get(number) }
   if @draining.get(number - @finished_count - 1) is some(recording) { return recording }

@@ -123,7 +123,11 @@ fn Slots.speed(self, slot: Slot) -> Bytes {
 
 // Makes one write from the buffer. If that fills its card, the other card takes over at once.
 pub fn Slots.write_from(edit self, edit reel: Reel) {
-  claim reel.keeps_recording(old reel)
+  claim reel.keeps_recording(old reel) and reel.keeps_takes(old reel)
+
+  // The cards in the slots are charged for exactly the sound that left the buffer.
+  claim @free_in(:a) + @free_in(:b) - reel.space_needed()
+    == (old self).free_in(:a) + (old self).free_in(:b) - (old reel).space_needed()
 
   // Writing never uses up more space than the buffered sound needed.
   claim @usable_space() - reel.space_needed()
