@@ -41,6 +41,19 @@ pub type Recorder {
 
   claim every method { @reel.keeps_takes(old @reel) }
 
+  // `armed_since` is exactly the last moment at which a track went from disarmed to armed.
+  claim every method {
+    if any track in 1..=8 { @tracks.has(track) and not (old @tracks).has(track) } {
+      @armed_since == old @now
+    } else {
+      @armed_since == old @armed_since
+    }
+  }
+
+  // A setting only changes when the crew changes it.
+  claim every method except [arm] { @tracks == old @tracks }
+  claim every method except [set_prerecord] { @prerecord_seconds == old @prerecord_seconds }
+
 pub fn Recorder.new() -> Recorder { Recorder {} }
 
 pub fn Recorder.visit_tables(edit self, edit visitor: Visitor) { @reel.visit_tables(edit visitor) }
@@ -62,7 +75,11 @@ pub fn Recorder.arm(edit self, tracks: Tracks) {
 }
 
 // This applies from the next take on.
-pub fn Recorder.set_prerecord(edit self, seconds: PrerecordSeconds) { @prerecord_seconds = seconds }
+pub fn Recorder.set_prerecord(edit self, seconds: PrerecordSeconds) {
+  claim @prerecord_seconds == seconds
+
+  @prerecord_seconds = seconds
+}
 
 pub fn Recorder.set_clock(edit self, timecode: Timecode) {
   @check_not_rolling()
@@ -84,14 +101,12 @@ pub fn Recorder.roll(edit self) -> Int {
 
   // The take begins a whole prerecord before now, unless the last take ended or a track was armed
   // since then. In that case it begins there.
-  spec wanted = (old @now) - (old @prerecord_seconds) * samples.per_second
+  spec wanted = (old @now) - (old @prerecord_seconds) * 48_000
   claim if succeeds {
     @reel.rolling is some(recording)
-      and (recording.start == wanted
-        or recording.start == @reel.last_stop
-        or recording.start == @armed_since)
-      and recording.start >= wanted
-      and recording.start >= @armed_since
+      and recording.number == result
+      and recording.rolled_at == old @now
+      and recording.start == max(wanted, max(@reel.listed(result - 1)?.end else 0, @armed_since))
   }
 
   @check_not_rolling()
@@ -111,6 +126,13 @@ pub fn Recorder.mark(edit self, note: Note) -> Int { @reel.mark(note) }
 
 // Returns the take's number. Its last samples may still be in the buffer.
 pub fn Recorder.stop(edit self) -> Int {
+  claim succeeds == (old @reel.rolling is not none) and @reel.rolling is none
+
+  // The take ends at the button, and stays in the list.
+  claim if succeeds {
+    result == (old @reel).rolling?.number and @reel.listed(result)?.end == old @now
+  }
+
   if @reel.rolling is none { fail Refusal.not_rolling }
   @reel.stop()
 }

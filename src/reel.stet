@@ -47,6 +47,9 @@ pub type Reel {
   claim every i, recording in @draining { recording.number == @finished_count + i + 1 }
   claim if @rolling is some(recording) { recording.number == @finished_count + @draining.size + 1 }
 
+  // `last_stop` is exactly where the latest of the stopped takes ended.
+  claim @last_stop == (@listed(@finished_count + @draining.size)?.end else 0)
+
   claim every method { @keeps_takes(old self) }
 
 // Every take is still listed under its number, with all the pieces that had left the buffer.

@@ -23,6 +23,8 @@ pub fn Tracks.sample_size(self) -> Int {
 }
 
 pub fn Tracks.includes(self, other: Tracks) -> Bool {
+  claim result == every track in 1..=8 { @has(track) or not other.has(track) }
+
   every index in 0..track_count { @is_armed[index] or not other.is_armed[index] }
 }
 
