@@ -1,9 +1,15 @@
 // Carries out a command. Nothing here waits, so each command takes effect all at once.
 import ./protocol { Command }
+import ./recorder { Recorder }
 import ./reply { Reply }
 import ./state { State }
 
 pub fn run(edit state: State, command: Command, now: MonotonicTime) -> Reply {
+  // Only ERASE erases, and it's judged by what the recorder is writing at that very moment.
+  claim before Recorder.erase(erasing, number) {
+    command == :erase(number) and erasing.now == (old state).timeline.position(now)
+  }
+
   state.catch_up(now)
   edit recorder = state.recorder
   match command {

@@ -5,9 +5,14 @@ import cli
 import net
 import tasks
 import server/listener
+import ./card { Card }
+import ./recorder { Recorder }
 import ./state { Shared }
 import ./talk
 import ./timeline { Timeline }
+
+// Nothing can erase a card without going through the recorder's check.
+claim never uses Card.erase except [Recorder.erase]
 
 data Options is cli.Cli {
   listen: net.Address,  // where clients connect

@@ -141,7 +141,25 @@ pub fn Recorder.stop(edit self) -> Int {
 
 pub fn Recorder.slot_being_written(self) -> Slot? { @slots.being_written(@reel) }
 
-pub fn Recorder.erase(edit self, number: Int) { @slots.erase(number, @reel) }
+pub fn Recorder.erase(edit self, number: Int) {
+  // The card being written is never touched, and neither is any card but the one that was named.
+  claim every slot: Slot {
+    if (old self).slot_being_written() == slot or (old @slots).card_in(slot)?.number != number {
+      @slots.card_in(slot) == (old @slots).card_in(slot)
+    }
+  }
+
+  // Any other working card in a slot can be erased, and what it held then counts as erased.
+  claim succeeds
+    == ((old @slots).slot_of(number) is some(slot)
+      and (old self).slot_being_written() != slot
+      and (old @slots).card_in(slot)?.has_failed == false)
+  claim if succeeds and (old @slots).card(number) is some(was) {
+    @slots.card(number)?.used == 0 and @slots.was_erased(was.volume())
+  }
+
+  @slots.erase(number, @reel)
+}
 
 // ## Remaining time
 
@@ -208,6 +226,13 @@ fn Recorder.listen_until(edit self, to: Sample) {
 fn Recorder.write_buffer(edit self) {
   claim @spare_space() >= (old self).spare_space() and @reel.keeps_recording(old @reel)
   claim before Reel.lose(_, _, loss) { loss is not :no_card or (old self).spare_space() < 0 }
+
+  // A card that has just taken sound counts as being written, until it's full or there's no more.
+  claim every slot: Slot {
+    if @slots.card_in(slot) is some(inserted) and (old @slots).card_in(slot) != inserted {
+      @slot_being_written() == slot or inserted.free() < 24 or not @reel.is_busy()
+    }
+  }
 
   if @reel.oldest_buffered() is some(oldest) and @now - oldest > patience { @slots.prefer_faster() }
   @slots.write_from(edit @reel)

@@ -47,6 +47,11 @@ pub type Reel {
   claim every i, recording in @draining { recording.number == @finished_count + i + 1 }
   claim if @rolling is some(recording) { recording.number == @finished_count + @draining.size + 1 }
 
+  // A take isn't finished while any of its sound is in the buffer.
+  claim every number: Int {
+    if @finished.get(number) is some(recording) { recording.settled == recording.end }
+  }
+
   // `last_stop` is exactly where the latest of the stopped takes ended.
   claim @last_stop == (@listed(@finished_count + @draining.size)?.end else 0)
 
@@ -84,7 +89,11 @@ pub fn Reel.get(self, number: Int) -> read Take? {
 }
 
 // Whether there's sound to write, now or as it arrives.
-pub fn Reel.is_busy(self) -> Bool { @rolling is not none or not @draining.is_empty() }
+pub fn Reel.is_busy(self) -> Bool {
+  claim if @rolling is not none or @space_needed() > 0 { result }
+
+  @rolling is not none or not @draining.is_empty()
+}
 
 // How many samples are in the buffer.
 pub fn Reel.buffered(self) -> Int {
