@@ -11,6 +11,16 @@ pub fn run(edit state: State, command: Command, now: MonotonicTime) -> Reply {
   }
 
   state.catch_up(now)
+  carry_out(edit state, command, now)
+}
+
+fn carry_out(edit state: State, command: Command, now: MonotonicTime) -> Reply {
+  // A command that's refused changes nothing.
+  claim if fails { identical(state, old state) }
+
+  // No command drops a take from the list, or rewrites one of its pieces.
+  claim state.recorder.reel.keeps_takes((old state).recorder.reel)
+
   edit recorder = state.recorder
   match command {
     :status => return reply.status(recorder)
