@@ -2,6 +2,8 @@
 
 ## Open questions
 - **May a card be erased while it holds an earlier piece of the take that's still rolling?** For now it may, as long as the recorder isn't writing to it, since that's how two cards carry a take that's longer than both. The piece is then listed as erased.
+- **May a prerecord take the buffer past its 30 seconds?** For now it may, while a card keeps up. Rules 5 and 6 can't both hold otherwise, if I roll just after a fresh card has begun to drain a full buffer.
+- **Should a track that was armed and then disarmed still shorten the prerecord?** For now it does, though it isn't in the take.
 - **Does a card that fails lose what it already held?** For now it doesn't. It only stops taking writes.
 - **Do callers sign in?** The spec has no accounts, so anyone who can reach the port can work the recorder.
 - **Should takes outlive the server?** For now they don't. Each start is a new recorder with empty slots.
@@ -23,7 +25,7 @@
 - Buffered sound waits for a card for as long as it isn't pushed out, even after its take has stopped.
 - Writing starts in slot A if it can, and stays in a slot until its card can't be written. A card is full when it has fewer than 24 bytes free.
 - Once sound has waited over 20 seconds, writing moves to the other card if that one is faster.
-- After each write, sound beyond the buffer's 30 seconds is lost, oldest first. If a card is being written, 5 more seconds go with it, so that a slow card leaves usable pieces.
+- After each write, sound beyond the buffer's 30 seconds is lost, oldest first. If a card is being written, 5 more seconds go with it, so that a slow card leaves usable pieces. But if that card has just taken a full 100 ms of sound, nothing is lost, so a prerecord can stretch the buffer to 40 seconds.
 - A card counts as being written from `ROLL` until the buffer has drained, if it's the one that writing has reached. It can still be ejected, and keeps what it holds.
 - A failed card can't be erased.
 - The remaining time is rounded down, and holds back 23 bytes on each card. Between takes it holds back a full prerecord too. It's 0 with no track armed, and takes no account of a card's speed.

@@ -235,13 +235,15 @@ fn Recorder.write_buffer(edit self) {
   }
 
   if @reel.oldest_buffered() is some(oldest) and @now - oldest > patience { @slots.prefer_faster() }
-  @slots.write_from(edit @reel)
+  written = @slots.write_from(edit @reel)
 
+  // A prerecord can take the buffer past its capacity at a stroke. That's no fault of a card that
+  // writes sound as fast as it arrives, so it's left to carry on.
   excess = @reel.buffered() - buffer_capacity
   if excess <= 0 { return }
   if @slots.target() is none {
     @reel.lose(excess, :no_card)
-  } else {
+  } else if written < write_interval {
     @reel.lose(excess + slow_card_relief, :slow_card)
   }
 }

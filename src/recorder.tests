@@ -129,6 +129,25 @@ test "takes share the buffer, and the oldest sound goes first" {
   expect recorder.pieces(2) == [piece(10, 12, :lost(:no_card)), piece(12, 42, :in_buffer)]
 }
 
+test "a prerecord doesn't push out the last take while a fresh card is catching up" {
+  var recorder = mono_recorder([8 * mono_second])
+  recorder.arm_tracks("1,2,3,4,5,6,7,8")
+  _ = recorder.roll()
+  recorder.wait(30s)
+  _ = recorder.stop()
+  recorder.wait(1m)
+
+  _ = recorder.slots.insert_new(:b, 1_000_000_000)
+  recorder.slots.set_speed(:b, each(20_000_000, 8 * mono_second))
+  _ = recorder.roll()
+  expect recorder.reel.buffered() == 34 * second
+  recorder.wait(10s)
+  _ = recorder.stop()
+  recorder.wait(1m)
+  expect recorder.pieces(1) == [piece(0, 1, on_card(1)), piece(1, 30, on_card(2))]
+  expect recorder.pieces(2) == [piece(85, 100, on_card(2))]
+}
+
 // ## Slow cards
 
 test "a stalled card gives way to a faster one, whether or not the take has stopped" {

@@ -183,26 +183,28 @@ pub spec fn Reel.keeps_recording(self, before: Reel) -> Bool {
     and @last_stop == before.last_stop
 }
 
-// Writes up to `allowed` bytes.
-pub fn Reel.write_to(edit self, edit card: Card, allowed: Bytes) {
+// Writes up to `allowed` bytes, and returns how many samples that was.
+pub fn Reel.write_to(edit self, edit card: Card, allowed: Bytes) -> Int {
   claim card.used - old card.used == (old self).space_needed() - @space_needed()
   claim card.used >= old card.used
     and card.capacity == old card.capacity
     and card.has_failed == old card.has_failed
   claim @keeps_recording(old self)
 
-  var budget: Bytes = allowed
+  var budget: Bytes = allowed, written = 0
   for edit recording in @draining {
     invariant space_for(@draining) + card.used == space_for(old @draining) + old card.used
 
-    recording.write_to(edit card, edit budget)
+    written += recording.write_to(edit card, edit budget)
     if recording.buffered() > 0 { break }
   }
 
   @finish_drained()
   if @draining.is_empty() and edit @rolling is some(recording) {
-    recording.write_to(edit card, edit budget)
+    written += recording.write_to(edit card, edit budget)
   }
+
+  written
 }
 
 // Gives up the oldest `count` samples in the buffer.

@@ -122,7 +122,8 @@ fn Slots.speed(self, slot: Slot) -> Bytes {
 }
 
 // Makes one write from the buffer. If that fills its card, the other card takes over at once.
-pub fn Slots.write_from(edit self, edit reel: Reel) {
+// Returns how many samples were written.
+pub fn Slots.write_from(edit self, edit reel: Reel) -> Int {
   claim reel.keeps_recording(old reel) and reel.keeps_takes(old reel)
 
   // The cards in the slots are charged for exactly the sound that left the buffer.
@@ -140,16 +141,18 @@ pub fn Slots.write_from(edit self, edit reel: Reel) {
       or ((old self).being_written(old reel) == slot.other() and not @is_writable(slot.other()))
   }
 
-  first = @being_written(reel) else return
-  @write_to(first, edit reel)
-  if @target() is some(second) and second != first { @write_to(second, edit reel) }
+  first = @being_written(reel) else return 0
+  var written = @write_to(first, edit reel)
+  if @target() is some(second) and second != first { written += @write_to(second, edit reel) }
+  written
 }
 
-fn Slots.write_to(edit self, slot: Slot, edit reel: Reel) {
+fn Slots.write_to(edit self, slot: Slot, edit reel: Reel) -> Int {
   var card = @card_in(slot) else panic("the target slot has a card")
-  reel.write_to(edit card, card.bytes_per_write())
+  written = reel.write_to(edit card, card.bytes_per_write())
   @put(slot, card)
   @current = slot
+  written
 }
 
 // ## Erasing

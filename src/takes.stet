@@ -129,8 +129,9 @@ pub fn Take.mark(edit self, note: Note) -> Int {
   @marks.size
 }
 
-// Moves as many whole samples to the card as it has space for and `budget` allows.
-pub fn Take.write_to(edit self, edit card: Card, edit budget: Bytes) {
+// Moves as many whole samples to the card as it has space for and `budget` allows, and returns
+// how many that was.
+pub fn Take.write_to(edit self, edit card: Card, edit budget: Bytes) -> Int {
   // The card is charged for exactly the samples that left the buffer.
   claim card.used - old card.used == (@settled - old @settled) * @tracks.sample_size()
   claim card.used - old card.used == (old self).space_needed() - @space_needed()
@@ -146,6 +147,7 @@ pub fn Take.write_to(edit self, edit card: Card, edit budget: Bytes) {
   card.write(count * sample_size)
   budget -= count * sample_size
   @settle(count, :on_card(card.volume()))
+  count
 }
 
 // Gives up as many as `left` of the oldest buffered samples, and counts them off.

@@ -10,7 +10,7 @@ fn stereo_take(start: Sample, end: Sample) -> Take {
 
 fn Take.write_bytes(edit self, edit card: Card, allowed: Bytes) {
   var budget: Bytes = allowed
-  @write_to(edit card, edit budget)
+  _ = @write_to(edit card, edit budget)
 }
 
 test "an empty take has no pieces" { expect stereo_take(5, 5).pieces().is_empty() }
