@@ -38,6 +38,11 @@ pub fn Card.usable_space(self) -> Bytes {
 
 pub fn Card.bytes_per_write(self) -> Bytes { @bytes_per_second / writes_per_second }
 
+// It can write 48,000 samples of this size in a second.
+pub spec fn Card.is_fast_enough(self, sample_size: Int) -> Bool {
+  @bytes_per_second >= 48_000 * sample_size
+}
+
 pub fn Card.write(edit self, bytes: Bytes) {
   require bytes <= @free() and not @has_failed
 

@@ -5,7 +5,7 @@ import ./reel { Reel }
 import ./refusal { Refusal }
 import ./samples { Sample }
 import ./slots { Slot, Slots }
-import ./takes { Note }
+import ./takes { Note, Take }
 import ./timecode { Generator, Timecode }
 import ./tracks { Tracks }
 
@@ -189,6 +189,21 @@ pub fn Recorder.remaining(self) -> Int {
 
 // ## Time
 
+// What it means that the cards can keep up. Those that work, and are fast enough for every take in
+// the buffer, have room for all that's in it and all that will arrive by then. It asks nothing of
+// the other card, or of which one is being written.
+spec fn Recorder.can_keep_up_until(self, sample: Int) -> Bool {
+  @spare_fast_space() >= @bytes_arriving_by(sample)
+}
+
+spec fn Recorder.bytes_arriving_by(self, sample: Int) -> Int {
+  if @reel.rolling is none { 0 } else { (sample - @now) * @tracks.sample_size() }
+}
+
+spec fn Recorder.spare_fast_space(self) -> Int {
+  @slots.fast_space(@reel.widest_sample()) - @reel.space_needed()
+}
+
 pub fn Recorder.advance_to(edit self, to: Sample) {
   require to >= @now
 
@@ -200,24 +215,44 @@ pub fn Recorder.advance_to(edit self, to: Sample) {
   claim before Reel.lose(_, _, loss) { not (is_promised and loss is :no_card) }
   claim if is_promised { @spare_space() >= 0 }
 
+  // While the cards can keep up, no sound is lost for any reason.
+  spec keeps_up = (old self).can_keep_up_until(to)
+  claim before Take.lose(_, _, _) { not keeps_up }
+
   while @reel.is_busy() {
     invariant @now <= to and @tracks == old @tracks
     invariant if is_promised { @spare_space() >= (to - @now) * @tracks.sample_size() }
+    invariant if keeps_up { @can_keep_up_until(to) }
 
     next_write = (@now / write_interval + 1) * write_interval
     if next_write > to { break }
-    @listen_until(next_write)
-    @write_buffer()
-    if @reel.rolling is some(recording) and recording.is_too_fragmented() { _ = @reel.stop() }
+    @write_at(next_write)
   }
 
   @listen_until(to)
 }
 
+// Records up to the moment of a write, and makes it.
+fn Recorder.write_at(edit self, sample: Sample) {
+  require sample >= @now
+
+  spec arriving = (old self).bytes_arriving_by(sample)
+  claim @now == sample and (old @reel.rolling is not none or @reel.rolling is none)
+  claim @spare_space() >= (old self).spare_space() - arriving
+  claim @spare_fast_space() >= (old self).spare_fast_space() - arriving
+  claim before Reel.lose(_, _, loss) { loss is not :no_card or (old self).spare_space() < arriving }
+  claim before Take.lose(_, _, _) { (old self).spare_fast_space() < arriving }
+
+  @listen_until(sample)
+  @write_buffer()
+  if @reel.rolling is some(recording) and recording.is_too_fragmented() { _ = @reel.stop() }
+}
+
 fn Recorder.listen_until(edit self, to: Sample) {
   require to >= @now
 
-  claim @spare_space() >= (old self).spare_space() - (to - old @now) * @tracks.sample_size()
+  claim @spare_space() >= (old self).spare_space() - (old self).bytes_arriving_by(to)
+  claim @spare_fast_space() == (old self).spare_fast_space() - (old self).bytes_arriving_by(to)
 
   @now = to
   @reel.record_until(to)
@@ -226,6 +261,8 @@ fn Recorder.listen_until(edit self, to: Sample) {
 fn Recorder.write_buffer(edit self) {
   claim @spare_space() >= (old self).spare_space() and @reel.keeps_recording(old @reel)
   claim before Reel.lose(_, _, loss) { loss is not :no_card or (old self).spare_space() < 0 }
+  claim @spare_fast_space() >= (old self).spare_fast_space()
+  claim before Take.lose(_, _, _) { (old self).spare_fast_space() < 0 }
 
   // A card that has just taken sound counts as being written, until it's full or there's no more.
   claim every slot: Slot {
@@ -235,12 +272,23 @@ fn Recorder.write_buffer(edit self) {
   }
 
   if @reel.oldest_buffered() is some(oldest) and @now - oldest > patience { @slots.prefer_faster() }
+
+  // Patience runs out before the buffer does, so by then it's the turn of a card that keeps up.
+  prove if @reel.samples_waiting() > buffer_capacity and @spare_fast_space() >= 0 {
+    @slots.is_target_fast(@reel.widest_sample())
+  }
+
+  prove @spare_fast_space() == (old self).spare_fast_space()
   written = @slots.write_from(edit @reel)
+  prove @spare_fast_space() >= (old self).spare_fast_space()
 
   // A prerecord can take the buffer past its capacity at a stroke. That's no fault of a card that
   // writes sound as fast as it arrives, so it's left to carry on.
   excess = @reel.buffered() - buffer_capacity
   if excess <= 0 { return }
+  prove @reel.space_needed() > 0
+  prove if (old self).spare_fast_space() >= 0 { @slots.target() is not none }
+  prove if (old self).spare_fast_space() >= 0 { written >= write_interval }
   if @slots.target() is none {
     @reel.lose(excess, :no_card)
   } else if written < write_interval {

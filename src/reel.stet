@@ -97,18 +97,57 @@ pub fn Reel.is_busy(self) -> Bool {
 
 // How many samples are in the buffer.
 pub fn Reel.buffered(self) -> Int {
-  claim result <= @space_needed()
+  claim result == @samples_waiting() and result <= @space_needed()
 
   @draining.sum(recording => recording.buffered()) + (@rolling?.buffered() else 0)
 }
 
-// The space that those samples need. Each take has its own tracks.
+pub spec fn Reel.samples_waiting(self) -> Int {
+  // The buffer can't hold more sound than has arrived since its oldest sample.
+  claim if @oldest_buffered() is some(oldest) {
+    result <= (@rolling?.end else @last_stop) - oldest
+  } else {
+    result == 0
+  }
+
+  proof fits_in_its_span(@draining)
+
+  samples_in(@draining) + (@rolling?.buffered() else 0)
+}
+
+spec fn samples_in(recordings: [Take]) -> Int { recordings.sum(recording => recording.buffered()) }
+
+proof fn fits_in_its_span(recordings: [Take]) {
+  require every i in 1..recordings.size { recordings[i - 1].end <= recordings[i].start }
+
+  claim if recordings.last() is some(last) {
+    samples_in(recordings) <= last.end - recordings[0].settled
+  }
+
+  if recordings.size > 1 { fits_in_its_span(recordings[..recordings.size - 1]) }
+}
+
+// The space that the buffered samples need. Each take has its own tracks.
 pub spec fn Reel.space_needed(self) -> Int {
   space_for(@draining) + (@rolling?.space_needed() else 0)
 }
 
 spec fn space_for(recordings: [Take]) -> Int {
   recordings.sum(recording => recording.space_needed())
+}
+
+// The largest sample of any take that's rolling or draining, in bytes.
+pub spec fn Reel.widest_sample(self) -> Int {
+  max(widest_of(@draining), @rolling?.tracks.sample_size() else 0)
+}
+
+spec fn widest_of(recordings: [Take]) -> Int {
+  claim 0 <= result <= 24
+  claim every recording in recordings { recording.tracks.sample_size() <= result }
+  claim result == 0 or any recording in recordings { recording.tracks.sample_size() == result }
+
+  last = recordings.last() else return 0
+  max(widest_of(recordings[..recordings.size - 1]), last.tracks.sample_size())
 }
 
 pub fn Reel.buffered_bytes(self) -> Int {
@@ -167,6 +206,7 @@ pub fn Reel.stop(edit self) -> Int {
   proved require @rolling is not none
 
   claim @space_needed() == (old self).space_needed()
+  claim @widest_sample() <= (old self).widest_sample()
 
   recording = @rolling.take() else panic("a take is rolling")
   number = recording.number
@@ -191,14 +231,27 @@ pub fn Reel.write_to(edit self, edit card: Card, allowed: Bytes) -> Int {
     and card.has_failed == old card.has_failed
   claim @keeps_recording(old self)
 
+  // It writes until the buffer is empty, the card is full or another sample might not be allowed.
+  spec widest = (old self).widest_sample()
+  claim @space_needed() == 0 or card.free() < 24 or allowed < (result + 1) * widest
+  claim result >= 0 and @samples_waiting() == (old self).samples_waiting() - result
+  claim @widest_sample() <= widest
+
   var budget: Bytes = allowed, written = 0
-  for edit recording in @draining {
+  for index, edit recording in @draining {
     invariant space_for(@draining) + card.used == space_for(old @draining) + old card.used
+    invariant samples_in(@draining) + written == samples_in(old @draining)
+    invariant budget + card.used == allowed + old card.used
+    invariant written >= 0 and allowed - budget <= written * widest
+    invariant space_for(@draining[..index]) == 0
 
     written += recording.write_to(edit card, edit budget)
     if recording.buffered() > 0 { break }
   }
 
+  prove allowed - budget <= written * widest
+  prove space_for(@draining) == 0 or min(budget, card.free()) < widest
+  prove samples_in(@draining) + written == samples_in(old @draining)
   @finish_drained()
   if @draining.is_empty() and edit @rolling is some(recording) {
     written += recording.write_to(edit card, edit budget)
@@ -210,7 +263,7 @@ pub fn Reel.write_to(edit self, edit card: Card, allowed: Bytes) -> Int {
 // Gives up the oldest `count` samples in the buffer.
 pub fn Reel.lose(edit self, count: Size, loss: Loss) {
   claim @space_needed() <= (old self).space_needed()
-  claim @keeps_recording(old self)
+  claim @keeps_recording(old self) and @widest_sample() <= (old self).widest_sample()
 
   var left: Size = count
   for edit recording in @draining { recording.lose(edit left, loss) }
@@ -221,9 +274,14 @@ pub fn Reel.lose(edit self, count: Size, loss: Loss) {
 
 fn Reel.finish_drained(edit self) {
   claim @space_needed() == (old self).space_needed()
+  claim @widest_sample() <= (old self).widest_sample()
+  claim samples_in(@draining) == samples_in(old @draining)
+  claim @draining.is_empty() == (space_for(old @draining) == 0)
 
   while @draining.size > 0 and @draining[0].buffered() == 0 {
     invariant space_for(@draining) == space_for(old @draining)
+    invariant samples_in(@draining) == samples_in(old @draining)
+    invariant widest_of(@draining) <= widest_of(old @draining)
 
     @finished_count += 1
     @finished_entries += @draining[0].entry_count()

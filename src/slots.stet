@@ -101,10 +101,27 @@ spec fn Slots.free_in(self, slot: Slot) -> Int {
   if @card_in(slot) is some(card) and not card.has_failed { card.capacity - card.used } else { 0 }
 }
 
+spec fn Slots.fast_space_in(self, slot: Slot, sample_size: Int) -> Int {
+  if @card_in(slot) is some(card) and card.is_fast_enough(sample_size) {
+    card.usable_space()
+  } else {
+    0
+  }
+}
+
+// The usable space on just the cards that are fast enough for samples of this size.
+pub spec fn Slots.fast_space(self, sample_size: Int) -> Int {
+  @fast_space_in(:a, sample_size) + @fast_space_in(:b, sample_size)
+}
+
 // The slot that the next write goes to.
 pub fn Slots.target(self) -> Slot? {
   if @is_writable(@current) { return @current }
   if @is_writable(@current.other()) { @current.other() } else { none }
+}
+
+pub spec fn Slots.is_target_fast(self, sample_size: Int) -> Bool {
+  @target() is some(slot) and @fast_space_in(slot, sample_size) > 0
 }
 
 // This lasts past the end of a take, until the buffer has drained.
@@ -125,6 +142,7 @@ fn Slots.speed(self, slot: Slot) -> Bytes {
 // Returns how many samples were written.
 pub fn Slots.write_from(edit self, edit reel: Reel) -> Int {
   claim reel.keeps_recording(old reel) and reel.keeps_takes(old reel)
+  claim result >= 0 and reel.samples_waiting() == (old reel).samples_waiting() - result
 
   // The cards in the slots are charged for exactly the sound that left the buffer.
   claim @free_in(:a) + @free_in(:b) - reel.space_needed()
@@ -133,6 +151,15 @@ pub fn Slots.write_from(edit self, edit reel: Reel) -> Int {
   // Writing never uses up more space than the buffered sound needed.
   claim @usable_space() - reel.space_needed()
     >= (old self).usable_space() - (old reel).space_needed()
+
+  // The same goes for just the fast cards. If they have room, and it's the turn of one of them, it
+  // empties the buffer or writes as much as arrives between two writes.
+  spec widest = (old reel).widest_sample()
+  spec spare = (old self).fast_space(widest) - (old reel).space_needed()
+  claim @fast_space(widest) - reel.space_needed() >= spare and reel.widest_sample() <= widest
+  claim if spare >= 0 and (old self).is_target_fast(widest) {
+    reel.space_needed() == 0 or result >= 4_800
+  }
 
   // Sound only goes to the card that counts as being written, unless this write fills that card.
   claim every slot: Slot {
@@ -143,11 +170,30 @@ pub fn Slots.write_from(edit self, edit reel: Reel) -> Int {
 
   first = @being_written(reel) else return 0
   var written = @write_to(first, edit reel)
-  if @target() is some(second) and second != first { written += @write_to(second, edit reel) }
+  prove @fast_space(widest) - reel.space_needed() >= spare
+  prove reel.space_needed() >= 0
+  if @target() is some(second) and second != first {
+    prove not @is_writable(first)
+    prove if spare >= 0 and reel.space_needed() > 0 {
+      @fast_space_in(second, reel.widest_sample()) > 0
+    }
+
+    written += @write_to(second, edit reel)
+    prove @fast_space(widest) - reel.space_needed() >= spare
+    prove reel.space_needed() >= 0
+  }
+
   written
 }
 
 fn Slots.write_to(edit self, slot: Slot, edit reel: Reel) -> Int {
+  spec widest = (old reel).widest_sample()
+  claim result >= 0 and reel.samples_waiting() == (old reel).samples_waiting() - result
+  claim reel.widest_sample() <= widest
+  claim if (old self).fast_space_in(slot, widest) > 0 {
+    reel.space_needed() == 0 or not @is_writable(slot) or result >= 4_800
+  }
+
   var card = @card_in(slot) else panic("the target slot has a card")
   written = reel.write_to(edit card, card.bytes_per_write())
   @put(slot, card)
