@@ -163,6 +163,57 @@ test "a stalled card gives way to a faster one, whether or not the take has stop
   expect recorder.pieces(1) == [piece(0, 1, on_card(1)), piece(1, 10, on_card(2))]
 }
 
+test "a card keeps up at exactly the speed of the sound, and not a byte a second less" {
+  (stalled, other) = each((Slot.a, Slot.b), (Slot.b, Slot.a))
+  shortfall = each(0, 1)
+  var recorder = mono_recorder([])
+  _ = recorder.slots.insert_new(stalled, 1_000_000_000_000)
+  _ = recorder.roll()
+  recorder.wait(1s)
+  recorder.slots.set_speed(stalled, 0)
+  recorder.wait(30s)
+
+  _ = recorder.slots.insert_new(other, 1_000_000_000_000)
+  recorder.slots.set_speed(other, mono_second - shortfall)
+  recorder.wait(1m)
+  expect recorder.lost() == if shortfall == 0 { 0 } else { 5 * second + 1 }
+}
+
+test "keeping up with the armed tracks isn't enough while a wider take is buffered" {
+  var recorder = mono_recorder([1_000_000_000, 1_000_000_000])
+  recorder.slots.set_speed(:a, 0)
+  recorder.slots.set_speed(:b, mono_second)
+  recorder.arm_tracks("1,2,3,4")
+  _ = recorder.roll()
+  recorder.wait(20s)
+  _ = recorder.stop()
+  recorder.arm_tracks("1")
+  _ = recorder.roll()
+  recorder.wait(2m)
+  expect recorder.pieces(1).any(each => each.place == :lost(:slow_card))
+
+  // The last span that's given up runs on into the next take, and from then on the card keeps up.
+  expect recorder.pieces(2).map(each => each.place) == [:lost(:slow_card), on_card(2), :in_buffer]
+  expect recorder.pieces(2)[0].to < 25 * second
+}
+
+test "one prerecord after another doesn't stretch the buffer past 40 seconds" {
+  var recorder = mono_recorder([1_000_000_000])
+  recorder.set_prerecord(10)
+  recorder.slots.set_speed(:a, 0)
+  _ = recorder.roll()
+  recorder.wait(30s)
+  for _ in 0..3 {
+    _ = recorder.stop()
+    recorder.slots.set_speed(:a, 0)
+    recorder.wait(10s)
+    recorder.slots.set_speed(:a, mono_second)
+    _ = recorder.roll()
+    recorder.wait(1s)
+    expect 30 * second < recorder.reel.buffered() <= 40 * second
+  }
+}
+
 test "a card at half speed loses a few long spans, and not many short ones" {
   var recorder = mono_recorder([600 * mono_second, 600 * mono_second])
   for slot in Slot.all { recorder.slots.set_speed(slot, mono_second / 2) }
@@ -402,6 +453,52 @@ test "whatever befalls slot A, nothing is lost while B just keeps up" (
   recorder.attempt(:stop)
   recorder.wait(1m)
   expect recorder.lost() == 0 and recorder.reel.buffered() == 0
+}
+
+fn Step.slot(self) -> Slot? {
+  match self {
+    :swap(slot, _) | :set_speed(slot, _) => slot
+    :eject(slot) | :reinsert_first(slot) | :erase(slot) | :break_card(slot) => slot
+    :arm(_) | :prerecord(_) | :roll | :stop | :wait(_) => none
+  }
+}
+
+// For one stretch of a shoot, one slot has a card that just keeps up, and anything may befall the
+// other.
+data Stretch { reliable: Slot, steps: List<Step> }
+type Stretches = List<Stretch> where it.size <= 6
+
+test "nothing is lost while either slot keeps up, though they change places" (
+  speed: Speed,
+  stretches: Stretches,
+) {
+  var recorder = rolling_recorder([9_000_001, 5_000_000], speed)
+  for stretch in stretches {
+    recorder.attempt(:eject(stretch.reliable))
+    _ = recorder.slots.insert_new(stretch.reliable, 1_000_000_000_000)
+    recorder.slots.set_speed(stretch.reliable, 8 * mono_second)
+    for step in stretch.steps {
+      if step.slot() != stretch.reliable { recorder.attempt(step) }
+    }
+  }
+
+  recorder.attempt(:stop)
+  recorder.wait(1m)
+  expect recorder.lost() == 0 and recorder.reel.buffered() == 0
+}
+
+test "only a prerecord takes the buffer past 30 seconds, and never past 40" (
+  speed: Speed,
+  steps: List<Step>,
+) {
+  var recorder = rolling_recorder([9_000_001, 5_000_000], speed)
+  prerecord: PrerecordSeconds = each(0, 10)
+  for step in steps {
+    recorder.set_prerecord(prerecord)
+    recorder.attempt(step)
+    since_write = recorder.now % 4_800
+    expect recorder.reel.buffered() <= (30 + prerecord) * second + since_write
+  }
 }
 
 test "a card that's filling up can't be erased" (speed: Speed, steps: List<Step>) {
