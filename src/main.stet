@@ -8,11 +8,16 @@ import server/listener
 import ./card { Card }
 import ./recorder { Recorder }
 import ./state { Shared }
+import ./takes { Take }
 import ./talk
 import ./timeline { Timeline }
 
 // Nothing can erase a card without going through the recorder's check.
 claim never uses Card.erase except [Recorder.erase]
+
+// Sound is only saved or lost as time passes, which is where the claims about that are.
+claim never uses Take.write_to except [Recorder.advance_to]
+claim never uses Take.lose except [Recorder.advance_to]
 
 data Options is cli.Cli {
   listen: net.Address,  // where clients connect

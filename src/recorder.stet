@@ -41,6 +41,9 @@ pub type Recorder {
 
   claim every method { @reel.keeps_takes(old @reel) }
 
+  // A take rolls until it's stopped, whatever befalls the cards, unless it has too many pieces.
+  claim every method except [stop] { @reel.rolls_on(old @reel) }
+
   // `armed_since` is exactly the last moment at which a track went from disarmed to armed.
   claim every method {
     if any track in 1..=8 { @tracks.has(track) and not (old @tracks).has(track) } {
@@ -221,6 +224,7 @@ pub fn Recorder.advance_to(edit self, to: Sample) {
 
   while @reel.is_busy() {
     invariant @now <= to and @tracks == old @tracks
+    invariant @reel.keeps_takes(old @reel) and @reel.rolls_on(old @reel)
     invariant if is_promised { @spare_space() >= (to - @now) * @tracks.sample_size() }
     invariant if keeps_up { @can_keep_up_until(to) }
 

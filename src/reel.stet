@@ -64,6 +64,12 @@ pub spec fn Reel.keeps_takes(self, before: Reel) -> Bool {
   }
 }
 
+// The take that was rolling still is, or else has reached its quota of pieces.
+pub spec fn Reel.rolls_on(self, before: Reel) -> Bool {
+  was = before.rolling else return true
+  @rolling?.number == was.number or @listed(was.number)?.is_too_fragmented() == true
+}
+
 pub spec fn Reel.listed(self, number: Int) -> Take? {
   index = number - @finished_count - 1
   if number < 1 { return none }
@@ -129,6 +135,8 @@ proof fn fits_in_its_span(recordings: [Take]) {
 
 // The space that the buffered samples need. Each take has its own tracks.
 pub spec fn Reel.space_needed(self) -> Int {
+  claim result >= 0
+
   space_for(@draining) + (@rolling?.space_needed() else 0)
 }
 
@@ -218,7 +226,8 @@ pub fn Reel.stop(edit self) -> Int {
 
 // The take that's rolling, if any, is the same one and has reached the same sample.
 pub spec fn Reel.keeps_recording(self, before: Reel) -> Bool {
-  @rolling?.end == before.rolling?.end
+  @rolling?.number == before.rolling?.number
+    and @rolling?.end == before.rolling?.end
     and @rolling?.tracks == before.rolling?.tracks
     and @last_stop == before.last_stop
 }

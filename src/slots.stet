@@ -171,7 +171,6 @@ pub fn Slots.write_from(edit self, edit reel: Reel) -> Int {
   first = @being_written(reel) else return 0
   var written = @write_to(first, edit reel)
   prove @fast_space(widest) - reel.space_needed() >= spare
-  prove reel.space_needed() >= 0
   if @target() is some(second) and second != first {
     prove not @is_writable(first)
     prove if spare >= 0 and reel.space_needed() > 0 {
@@ -180,7 +179,6 @@ pub fn Slots.write_from(edit self, edit reel: Reel) -> Int {
 
     written += @write_to(second, edit reel)
     prove @fast_space(widest) - reel.space_needed() >= spare
-    prove reel.space_needed() >= 0
   }
 
   written

@@ -109,7 +109,11 @@ pub fn Take.pieces(self) -> List<Piece> {
 // The entries that it has in the log: itself, its marks and the pieces that have left the buffer.
 pub fn Take.entry_count(self) -> Int { 1 + @marks.size + @history.size }
 
-pub fn Take.is_too_fragmented(self) -> Bool { @history.size >= max_pieces }
+pub fn Take.is_too_fragmented(self) -> Bool {
+  claim result == (@history.size >= 50_000)
+
+  @history.size >= max_pieces
+}
 
 // How many of its samples are in such a place.
 pub fn Take.count_samples(self, matches: fn(Place) -> Bool) -> Int {
