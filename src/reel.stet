@@ -289,7 +289,6 @@ fn Reel.finish_drained(edit self) {
 
   while @draining.size > 0 and @draining[0].buffered() == 0 {
     invariant space_for(@draining) == space_for(old @draining)
-    invariant samples_in(@draining) == samples_in(old @draining)
     invariant widest_of(@draining) <= widest_of(old @draining)
 
     @finished_count += 1

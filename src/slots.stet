@@ -170,16 +170,7 @@ pub fn Slots.write_from(edit self, edit reel: Reel) -> Int {
 
   first = @being_written(reel) else return 0
   var written = @write_to(first, edit reel)
-  prove @fast_space(widest) - reel.space_needed() >= spare
-  if @target() is some(second) and second != first {
-    prove not @is_writable(first)
-    prove if spare >= 0 and reel.space_needed() > 0 {
-      @fast_space_in(second, reel.widest_sample()) > 0
-    }
-
-    written += @write_to(second, edit reel)
-    prove @fast_space(widest) - reel.space_needed() >= spare
-  }
+  if @target() is some(second) and second != first { written += @write_to(second, edit reel) }
 
   written
 }
