@@ -72,6 +72,26 @@ test "a shutdown doesn't wait for an idle client" with scenarios {
   })
 }
 
+test "the session in README.md goes as it's written" with scenarios {
+  with_server(() => {
+    run(["INSERT A NEW 17280kB", "INSERT B NEW 32GB", "ARM 1,2", "CLOCK 10:00:00:00 25"])
+    run(["SIM WAIT 10s", "ROLL", "SIM WAIT 90s"])
+    expect ask("MARK door slams") == "OK take=1 mark=1 sample=4800000 timecode=10:01:40:00"
+    expect ask("ERASE 2") == "ERR card_being_written"
+    expect ask("STOP") == "OK take=1"
+    expect list("TAKE 1") == [
+      "take=1 state=done from=240000 to=4800000 in=10:00:05:00 out=10:01:40:00 "
+        + "rolled_at=480000 rate=25 tracks=1,2 lost=0 erased=0",
+      "saved from=240000 to=3120000 in=10:00:05:00 out=10:01:05:00 card=1",
+      "saved from=3120000 to=4800000 in=10:01:05:00 out=10:01:40:00 card=2",
+      "marked mark=1 sample=4800000 timecode=10:01:40:00 note=door slams",
+    ]
+    expect ask("STATUS")
+      == "OK state=idle take=1 sample=4800000 timecode=10:01:40:00 rate=25 tracks=1,2 "
+        + "prerecord=5 writing=none buffered=0 remaining=5331413329 remaining_time=30:51:11"
+  })
+}
+
 // ## Time
 
 fn sample() -> Int {
@@ -110,7 +130,36 @@ test "the clock runs on from where it was set" with scenarios {
   })
 }
 
+test "the clock takes every rate, and starts its frame at the very sample" with scenarios {
+  with_server(() => {
+    for (rate, frame_length) in [
+      ("23.976", 2002),
+      ("24", 2000),
+      ("25", 1920),
+      ("29.97", 1602),
+      ("30", 1600),
+    ] {
+      run(["SIM WAIT 7", "CLOCK 10:00:00:00 {rate}", "SIM WAIT {frame_length - 1}"])
+      expect status("rate") == rate and status("timecode") == "10:00:00:00"
+      run(["SIM WAIT 1"])
+      expect status("timecode") == "10:00:00:01"
+    }
+  })
+}
+
 // ## Cards
+
+test "a card that's full or has failed is still so when it's put back" with scenarios {
+  with_server(() => {
+    run(["ARM 1", "INSERT A NEW 1kB", "INSERT B NEW 1GB", "SIM FAIL B", "ROLL", "SIM WAIT 1s"])
+    run(["EJECT A", "EJECT B", "INSERT A 2", "INSERT B 1"])
+    expect list("CARDS") == [
+      "card=1 slot=B state=full capacity=1000 free=1",
+      "card=2 slot=A state=failed capacity=1000000000 free=1000000000",
+    ]
+    expect status("remaining") == "0" and status("writing") == "none"
+  })
+}
 
 test "cards can be swapped between the slots" with scenarios {
   with_server(() => {
@@ -224,6 +273,7 @@ test "the prerecord has the timecodes that lead up to the button" with scenarios
     expect status("prerecord") == "5"
     expect ask("PRERECORD 11") == "ERR bad_argument"
     run(["ARM 1", "INSERT A NEW 1GB", "SIM WAIT 1m", "PRERECORD 10", "CLOCK 00:00:02:00 25"])
+    expect status("prerecord") == "10"
     run(["ROLL", "STOP", "SIM WAIT 100ms"])
     expect list("TAKE 1")[1..]
       == ["saved from=2400000 to=2880000 in=23:59:52:00 out=00:00:02:00 card=1"]
@@ -274,6 +324,19 @@ test "the buffer carries a take through a stalled card" with scenarios {
     expect status("buffered") == "1440000"
     run(["SIM SPEED A 576kB", "SIM WAIT 30s"])
     expect list("TAKE 1")[1..] == ["saved from=0 to=2880000 in=00:00:00:00 out=00:01:00:00 card=1"]
+  })
+}
+
+test "a take lists what it lost to a card that stalled for too long" with scenarios {
+  with_server(() => {
+    run(["ARM 1", "INSERT A NEW 1GB", "SIM SPEED A 0", "ROLL", "SIM WAIT 31s"])
+    run(["SIM SPEED A 20MB", "SIM WAIT 1s"])
+    lines = list("TAKE 1")
+    expect lines[0].ends_with(" lost=244800 erased=0")
+    expect lines[1..] == [
+      "lost from=0 to=244800 in=00:00:00:00 out=00:00:05:02 reason=slow_card",
+      "saved from=244800 to=1536000 in=00:00:05:02 out=00:00:32:00 card=1",
+    ]
   })
 }
 

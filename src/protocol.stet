@@ -112,7 +112,7 @@ fn only(words: [Str]) -> Str? {
 }
 
 expect parse("  STATUS ") == :status
-expect parse(each("STATUS now", "ARM", "ARM 1 2", "ARM 9")) fails :bad_argument
+expect parse(each("STATUS now", "ARM", "ARM 1 2", "ARM 9", "TAKES 1 2")) fails :bad_argument
 expect parse(each("SIM WAIT 72000", "SIM WAIT 1.5s", "SIM WAIT 1s500ms")) == :wait(72_000)
 expect parse("SIM WAIT {each("-1s", "24h1s", "soon", "9".repeat(30))}") fails :bad_argument
 expect parse("INSERT B NEW {each("2000000", "2000kB", "2MB")}") == :insert_new(:b, 2_000_000)

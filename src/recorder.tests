@@ -129,6 +129,20 @@ test "takes share the buffer, and the oldest sound goes first" {
   expect recorder.pieces(2) == [piece(10, 12, :lost(:no_card)), piece(12, 42, :in_buffer)]
 }
 
+test "a narrower take doesn't jump the queue with the bytes that a wider one can't use" {
+  var recorder = mono_recorder([60 * mono_second])
+  recorder.slots.set_speed(:a, 200)
+  recorder.arm_tracks("1,2,3,4,5,6,7,8")
+  _ = recorder.roll()
+  recorder.wait(1s)
+  _ = recorder.stop()
+  recorder.arm_tracks("1")
+  _ = recorder.roll()
+  recorder.wait(1s)
+  expect recorder.pieces(1) == [piece(0, 1, :in_buffer)]
+  expect recorder.pieces(2) == [piece(1, 2, :in_buffer)]
+}
+
 test "a prerecord doesn't push out the last take while a fresh card is catching up" {
   var recorder = mono_recorder([8 * mono_second])
   recorder.arm_tracks("1,2,3,4,5,6,7,8")
