@@ -143,15 +143,17 @@ pub fn Take.write_to(edit self, edit card: Card, edit budget: Bytes) -> Int {
     and card.capacity == old card.capacity
     and card.has_failed == old card.has_failed
 
-  // It only leaves sound behind if another sample wouldn't fit.
+  // The result counts them, and the budget pays for them.
   claim result == @settled - old @settled
     and result >= 0
     and card.used - old card.used == result * @tracks.sample_size()
   claim budget + card.used == old budget + old card.used
-  claim @buffered() == 0 or min(budget, card.free()) < @tracks.sample_size()
 
   // They're listed on that card.
   claim @has_settled_in(:on_card(card.volume()), old self)
+
+  // It only leaves sound behind if another sample wouldn't fit.
+  claim @buffered() == 0 or min(budget, card.free()) < @tracks.sample_size()
 
   sample_size = @tracks.sample_size()
   count = min(@buffered(), min(budget, card.free()) / sample_size)
