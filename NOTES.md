@@ -13,9 +13,10 @@
 2. No sample is recorded twice, in one take or in two.
 3. A card that's being written can't be erased.
 4. The remaining time is for the tracks that are armed now, and I can always record at least that long before the space runs out.
-5. A card that fills, fails or stalls costs me no sound while the other card can keep up.
+5. A card that fills, fails or stalls costs me no sound while the other card can keep up. A card can keep up if it's in a slot, hasn't failed, has room for what's in the buffer and still to come, and writes 144kB a second for each track of the widest take that's rolling or draining. Two cards that are that fast can pool their room.
 6. My take begins with the seconds before I pressed the button.
 7. A timecode names exactly one frame of the day, and a take's timecodes never jump.
+8. A command that gets `ERR` has changed nothing.
 
 ## Other rules
 - `ARM` and `CLOCK` are refused during a take. Each take keeps the tracks and the clock that it rolled with, and the clock is counted back over its prerecord.

@@ -65,16 +65,24 @@ Positions and lengths are in samples, at 48,000 a second since the server starte
 Sound goes into a 30-second buffer, which is written out every 100 ms. When a card fills, fails or is ejected, the other takes over at the next sample. NOTES.md has the finer rules and the quotas.
 
 ## What's proved
-- A take's pieces, including the lost ones, run from its first sample to its last with no gap or overlap. No sample is in two takes.
-- Erasing never touches the card that's being written, or any card but the one that was named. Any other working card in a slot can be erased. A write goes only to the card that counts as being written, unless it fills that card.
-- The remaining time, at the tracks now armed, fits on the working cards along with what's in the buffer. Pressing `ROLL` doesn't shorten it. If the take then runs for no longer than that, with the cards left alone, nothing is lost for want of space, and what's buffered still fits. A slow card can still lose sound.
-- A take starts a full prerecord before the button, or else at the last take's end or the last arming of a track, whichever is latest. That those two moments are noted correctly is only tested.
-- No two frames of a day share a timecode, and from one sample to the next, a take's timecode stays or moves on by one frame. That the rates and the dropped labels are the standard ones is only tested.
+The numbers are those of the rules in NOTES.md. The proofs are about the recorder's own functions, for calls that return. They start after a command has been parsed, and stop before its reply is worded.
 
-These are about the recorder's own functions, for calls that return.
+1. **Pieces.** A take's pieces, including the lost ones, run from its first sample to its last with no gap or overlap. Sound that's given up is listed as lost. Sound that's written is listed on the card that took it, and that card is charged for exactly those samples. No command drops a take from the list, or changes a saved or lost piece, except that the last one can grow.
+2. **No repeats.** No sample is in two takes.
+3. **Erasing.** Only `ERASE` erases, and it goes by what the recorder is writing at that moment. It never touches the card that's being written, or a card in a slot that it didn't name. Any other working card in a slot can be erased, and what it held then counts as erased. A card that has just taken sound counts as being written, unless it's full or no take is rolling or draining.
+4. **Remaining time.** It's the most that fits on the working cards, at 3 bytes a sample for each track now armed, after what's in the buffer, 23 bytes on each card and, between takes, a full prerecord. Pressing `ROLL` doesn't shorten it. If the take then runs for no longer than that, with the cards left alone, nothing is lost for want of space, and what's buffered still fits. A slow card can still lose sound.
+5. **Failover.** No sound is lost while a card can keep up, as NOTES.md defines that. It holds for either slot, whatever state the other card is in, and whatever came before. The recorder never stops a take by itself, short of 50,000 pieces.
+6. **Prerecord.** A take starts a full prerecord before the button, or at the end of the take before it, or at the last moment that any track went from disarmed to armed, whichever is latest. `STOP` ends it at the button.
+7. **Timecode.** No two frames of a day share a timecode, and from one sample to the next, a take's timecode stays or moves on by one frame.
+8. **Refusals.** A command that the recorder refuses changes nothing. Real time still passes.
 
 ## What's only tested
-- Nothing is lost to a full, failed or stalled card while the other one keeps up.
-- No take drops out of the list, each piece names the card that was charged for it, and erased pieces are shown as erased.
-- The bytes that a sample takes, the buffer's size, marks, quotas and the passing of real time.
-- Parsing commands, wording replies, and clients that act at the same time.
+- Parsing commands, calling the right function for each, and wording replies. That includes the `ERR` for a line that can't be parsed.
+- Each card has its own number and keeps its contents through swaps, so that over a whole shoot its used space matches its pieces, and just the erased pieces are shown as erased.
+- The buffer's size, that its oldest sound goes first, and that it empties in the end.
+- How much is lost when no card keeps up.
+- That timecode runs at the standard rates from where it was set, and drops the standard labels.
+- Marks, quotas, the passing of real time, and clients that act at the same time.
+
+## What's checked as it runs
+Time never runs backward, no write goes to a failed card or past a card's end, and no number overflows. If one of those checks failed, that command would be undone and its connection closed.
