@@ -93,15 +93,12 @@ test "arming a track restarts the prerecord, and disarming one doesn't" {
   expect recorder.pieces(1) == [piece(1, 3, :in_buffer)]
 }
 
-test "a track that's armed and disarmed again has still restarted the prerecord" {
+test "a track that's armed by mistake and disarmed again doesn't shorten the prerecord" {
   var recorder = mono_recorder([60 * mono_second])
-  for tracks in ["1,2", "1"] {
-    recorder.wait(1s)
-    recorder.arm_tracks(tracks)
-  }
-
+  recorder.wait(1m)
+  for tracks in ["1,2", "1"] { recorder.arm_tracks(tracks) }
   _ = recorder.roll()
-  expect recorder.pieces(1) == [piece(1, 2, :in_buffer)]
+  expect recorder.pieces(1) == [piece(55, 60, :in_buffer)]
 }
 
 // ## A full buffer
