@@ -27,7 +27,8 @@ pub type PrerecordSeconds = Int where 0 <= it <= 10
 pub type Recorder {
   pub readonly now: Sample = 0,  // The next sample that the microphones will deliver.
   pub readonly tracks: Tracks = Tracks.empty(),
-  armed_since: Sample = 0,  // Every armed track has been listening since this sample.
+  armed_since: Sample = 0,         // Every armed track has been listening since this sample.
+  armed_at: [Sample; 8] = [0; 8],  // When each track was last armed. Track 1 is at index 0.
   pub readonly prerecord_seconds: PrerecordSeconds = 5,
   pub readonly generator: Generator = Generator.at_power_on(),
   pub slots: Slots = Slots(),
@@ -53,6 +54,19 @@ pub type Recorder {
     }
   }
 
+  // `armed_at` is exactly the last moment at which each track went from disarmed to armed.
+  claim every track in 1..=8 { @armed_at[track - 1] <= @now }
+  claim every method {
+    every track in 1..=8 {
+      @armed_at[track - 1]
+        == if @tracks.has(track) and not (old @tracks).has(track) {
+          old @now
+        } else {
+          (old @armed_at)[track - 1]
+        }
+    }
+  }
+
   // A setting only changes when the crew changes it.
   claim every method except [arm] { @tracks == old @tracks }
   claim every method except [set_prerecord] { @prerecord_seconds == old @prerecord_seconds }
@@ -74,6 +88,10 @@ pub fn Recorder.arm(edit self, tracks: Tracks) {
 
   @check_not_rolling()
   if not @tracks.includes(tracks) { @armed_since = @now }
+  for track in 1..=8 {
+    if tracks.has(track) and not @tracks.has(track) { @armed_at[track - 1] = @now }
+  }
+
   @tracks = tracks
 }
 
@@ -112,11 +130,27 @@ pub fn Recorder.roll(edit self) -> Int {
       and recording.start == max(wanted, max(@reel.listed(result - 1)?.end else 0, @armed_since))
   }
 
+  // It has just those samples of the prerecord that all of its own tracks heard, and that aren't in
+  // the take before it.
+  claim if succeeds {
+    every sample: Int {
+      (@reel.rolling is some(recording) and recording.start <= sample)
+        == (sample >= wanted
+          and sample >= (@reel.listed(result - 1)?.end else 0)
+          and @was_heard(sample))
+    }
+  }
+
   @check_not_rolling()
   if @tracks.sample_size() == 0 { fail Refusal.no_tracks }
   if @slots.target() is none { fail Refusal.no_card }
   if @reel.exceeded_quota() is some(refusal) { fail refusal }
   @reel.roll(@tracks, @generator, @prerecord_start(), @now)
+}
+
+// Every track that's armed now has been listening since this sample.
+spec fn Recorder.was_heard(self, sample: Int) -> Bool {
+  every track in 1..=8 { not @tracks.has(track) or @armed_at[track - 1] <= sample }
 }
 
 // Where a take would begin if it rolled now.

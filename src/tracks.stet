@@ -12,7 +12,7 @@ pub type Tracks { is_armed: [Bool; 8] }
 
 pub fn Tracks.empty() -> Tracks { Tracks { is_armed: [false; 8] } }
 
-pub spec fn Tracks.has(self, track: Int) -> Bool { 1 <= track <= 8 and @is_armed[track - 1] }
+pub fn Tracks.has(self, track: Int) -> Bool { 1 <= track <= 8 and @is_armed[track - 1] }
 
 // The bytes that one sample takes, across all of these tracks.
 pub fn Tracks.sample_size(self) -> Int {
