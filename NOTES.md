@@ -3,7 +3,6 @@
 ## Open questions
 - **May a card be erased while it holds an earlier piece of the take that's still rolling?** For now it may, as long as the recorder isn't writing to it, since that's how two cards carry a take that's longer than both. The piece is then listed as erased.
 - **May a prerecord take the buffer past its 30 seconds?** For now it may, while a card keeps up. Rules 5 and 6 can't both hold otherwise, if I roll just after a fresh card has begun to drain a full buffer.
-- **Should a track that was armed and then disarmed still shorten the prerecord?** For now it does, though it isn't in the take.
 - **Does a card that fails lose what it already held?** For now it doesn't. It only stops taking writes.
 - **Do callers sign in?** The spec has no accounts, so anyone who can reach the port can work the recorder.
 - **Should takes outlive the server?** For now they don't. Each start is a new recorder with empty slots.
@@ -21,7 +20,7 @@
 ## Other rules
 - `ARM` and `CLOCK` are refused during a take. Each take keeps the tracks and the clock that it rolled with, and the clock is counted back over its prerecord.
 - The clock starts at 00:00:00:00 and 25 frames a second, and wraps at midnight.
-- A prerecord never reaches into the last take, or back before one of its tracks was armed. Disarming a track doesn't shorten it.
+- A prerecord never reaches into the last take, or back before one of its tracks was armed. A track that isn't in the take never shortens it.
 - A new take can roll while earlier ones drain. They share the buffer, and the oldest sound is written first.
 - Buffered sound waits for a card for as long as it isn't pushed out, even after its take has stopped.
 - Writing starts in slot A if it can, and stays in a slot until its card can't be written. A card is full when it has fewer than 24 bytes free.

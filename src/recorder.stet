@@ -27,7 +27,6 @@ pub type PrerecordSeconds = Int where 0 <= it <= 10
 pub type Recorder {
   pub readonly now: Sample = 0,  // The next sample that the microphones will deliver.
   pub readonly tracks: Tracks = Tracks.empty(),
-  armed_since: Sample = 0,         // Every armed track has been listening since this sample.
   armed_at: [Sample; 8] = [0; 8],  // When each track was last armed. Track 1 is at index 0.
   pub readonly prerecord_seconds: PrerecordSeconds = 5,
   pub readonly generator: Generator = Generator.at_power_on(),
@@ -38,21 +37,12 @@ pub type Recorder {
   claim if @reel.rolling is some(recording) {
     recording.end == @now and recording.tracks == @tracks
   }
-  claim @reel.last_stop <= @now and @armed_since <= @now
+  claim @reel.last_stop <= @now
 
   claim every method { @reel.keeps_takes(old @reel) }
 
   // A take rolls until it's stopped, whatever befalls the cards, unless it has too many pieces.
   claim every method except [stop] { @reel.rolls_on(old @reel) }
-
-  // `armed_since` is exactly the last moment at which a track went from disarmed to armed.
-  claim every method {
-    if any track in 1..=8 { @tracks.has(track) and not (old @tracks).has(track) } {
-      @armed_since == old @now
-    } else {
-      @armed_since == old @armed_since
-    }
-  }
 
   // `armed_at` is exactly the last moment at which each track went from disarmed to armed.
   claim every track in 1..=8 { @armed_at[track - 1] <= @now }
@@ -81,13 +71,12 @@ fn Recorder.check_not_rolling(self) {
   if @reel.rolling is not none { fail Refusal.rolling }
 }
 
-// Arms exactly these tracks. One that's newly armed has heard nothing, so the prerecord restarts.
+// Arms exactly these tracks. One that's newly armed has heard nothing yet.
 pub fn Recorder.arm(edit self, tracks: Tracks) {
   claim succeeds == (@reel.rolling is none)
   claim if succeeds { @tracks == tracks }
 
   @check_not_rolling()
-  if not @tracks.includes(tracks) { @armed_since = @now }
   for track in 1..=8 {
     if tracks.has(track) and not @tracks.has(track) { @armed_at[track - 1] = @now }
   }
@@ -120,21 +109,18 @@ pub fn Recorder.roll(edit self) -> Int {
   // Pressing the button takes nothing off the time that was shown.
   claim @remaining() >= (old self).remaining()
 
-  // The take begins a whole prerecord before now, unless the last take ended or a track was armed
-  // since then. In that case it begins there.
-  spec wanted = (old @now) - (old @prerecord_seconds) * 48_000
   claim if succeeds {
     @reel.rolling is some(recording)
       and recording.number == result
       and recording.rolled_at == old @now
-      and recording.start == max(wanted, max(@reel.listed(result - 1)?.end else 0, @armed_since))
   }
 
-  // It has just those samples of the prerecord that all of its own tracks heard, and that aren't in
-  // the take before it.
-  claim if succeeds {
+  // The take has just those samples of the prerecord that all of its own tracks heard, and that
+  // come after the take before it.
+  spec wanted = (old @now) - (old @prerecord_seconds) * 48_000
+  claim if succeeds and @reel.rolling is some(recording) {
     every sample: Int {
-      (@reel.rolling is some(recording) and recording.start <= sample)
+      (sample >= recording.start)
         == (sample >= wanted
           and sample >= (@reel.listed(result - 1)?.end else 0)
           and @was_heard(sample))
@@ -155,7 +141,12 @@ spec fn Recorder.was_heard(self, sample: Int) -> Bool {
 
 // Where a take would begin if it rolled now.
 fn Recorder.prerecord_start(self) -> Sample {
-  max(@now - @prerecord_seconds * samples.per_second, max(@armed_since, @reel.last_stop))
+  var start = max(@now - @prerecord_seconds * samples.per_second, @reel.last_stop)
+  for track in 1..=8 {
+    if @tracks.has(track) { start = max(start, @armed_at[track - 1]) }
+  }
+
+  start
 }
 
 // Returns the mark's number within its take.

@@ -22,12 +22,6 @@ pub fn Tracks.sample_size(self) -> Int {
   @is_armed.count(is_armed => is_armed) * bytes_per_track
 }
 
-pub fn Tracks.includes(self, other: Tracks) -> Bool {
-  claim result == every track in 1..=8 { @has(track) or not other.has(track) }
-
-  every index in 0..track_count { @is_armed[index] or not other.is_armed[index] }
-}
-
 // Reads "none", or a list such as "1,2,5".
 pub fn parse(word: Str) -> Tracks? {
   var tracks = Tracks.empty()
