@@ -294,6 +294,15 @@ test "marks are listed after the pieces of their own take" with scenarios {
   })
 }
 
+test "a note that isn't UTF-8 is refused, and the STOP behind it still runs" with scenarios {
+  with_server(() => {
+    run(["ARM 1", "INSERT A NEW 1GB", "ROLL"])
+    reply = write_bytes("app", concat(["MARK caf", [0xE9], "\nSTOP\n"]), 1s)
+    expect reply.bytes() == "ERR bad_argument\nOK take=1\n"
+    expect status("state") == "idle"
+  })
+}
+
 // ## Faults
 
 test "a take survives one failed card, and lists what it lost after the second" with scenarios {
