@@ -124,3 +124,11 @@ expect parse(each("", "status", "EAT pears")) fails :unknown_command
 test "any line is parsed or refused" (line: List<u8>) {
   _ = parse(line) catch _ {}
 }
+
+// An unknown command ends the connection, which is too much for a mistake in an argument.
+test "a command is known, whatever bytes its arguments are" (arguments: List<u8>) {
+  verbs = "STATUS ARM PRERECORD CLOCK ROLL MARK STOP TAKES TAKE INSERT EJECT ERASE CARDS SIM"
+  for verb in verbs.words() {
+    _ = parse(concat([verb, " ", arguments])) catch refusal { expect refusal == :bad_argument }
+  }
+}
