@@ -30,9 +30,12 @@ pub type Command =
   | set_speed(Slot, bytes_per_second: Bytes)
 
 pub fn parse(line: [u8]) -> Command {
-  text = line.utf8() else fail Refusal.unknown_command
+  text = line.utf8_lossy()
   (verb, rest) = text.trim().cut(' ')
   command = parse_arguments(verb, rest else "") else fail Refusal.bad_argument
+
+  // The verb was known, so any bytes that aren't UTF-8 are in an argument.
+  if line.utf8() is none { fail Refusal.bad_argument }
   command
 }
 
@@ -120,6 +123,7 @@ expect parse("INSERT A NEW {each("GB", "-1", "1.5GB", "1001TB", "99999999TB")}")
 expect parse("MARK  she said  “no” ") == :mark("she said  “no”")
 expect parse("MARK {each("a\rb", "a\u{2028}b", "x".repeat(201))}") fails :bad_argument
 expect parse(each("", "status", "EAT pears")) fails :unknown_command
+expect parse(concat(["STOP", [0xE9]])) fails :unknown_command
 
 test "any line is parsed or refused" (line: List<u8>) {
   _ = parse(line) catch _ {}
