@@ -10,9 +10,10 @@ PORT = int(os.environ["PORT"])
 
 
 @contextlib.contextmanager
-def server(*flags):
+def server(*flags, memory=None):
     command = [os.environ["PROGRAM"], "--listen", f"127.0.0.1:{PORT}", *flags]
-    process = subprocess.Popen(command, stdout=subprocess.PIPE)
+    limit = {"STET_MEMORY": memory} if memory else {}
+    process = subprocess.Popen(command, stdout=subprocess.PIPE, env=os.environ | limit)
     try:
         assert process.stdout.readline().startswith(b"listening"), "the server didn't start"
         yield
@@ -43,6 +44,13 @@ class Client:
             reply = self.ask(line)
             assert reply.startswith("OK"), (line, reply)
         return fields(reply)
+
+    def do_at_once(self, lines):
+        """Like `do`, but sends all of the commands before it reads a reply."""
+        self.send("\n".join(lines))
+        for line in lines:
+            reply = self.receive()
+            assert reply.startswith("OK"), (line, reply)
 
     def list(self, line):
         count = int(self.ask(line).removeprefix("OK "))
@@ -113,11 +121,23 @@ def the_most_takes_and_cards_are_listed():
         assert len(client.list("CARDS")) == 999
 
         for _ in range(200):
-            client.send("\n".join(["ROLL", "STOP"] * 1000))
-            assert all(client.receive().startswith("OK") for _ in range(2000))
+            client.do_at_once(["ROLL", "STOP"] * 1000)
         assert client.ask("ROLL") == "ERR log_full"
         assert len(client.list("TAKES")) == 1000
         assert fields(client.list("TAKES 199000")[-1])["take"] == "200000"
+
+
+TAKE_FULL_OF_MARKS = ["ROLL", *["MARK " + "x" * 200] * 999, "SIM WAIT 10ms", "STOP"]
+
+
+def marked_takes_wait_for_a_card_in_little_memory():
+    with server("--manual-time", memory="32M"):
+        client = Client()
+        client.do("ARM 1", "INSERT A NEW 1GB", "SIM SPEED A 0")
+        for _ in range(30):
+            client.do_at_once(TAKE_FULL_OF_MARKS)
+        assert client.do("SIM SPEED A 20MB", "SIM WAIT 1s", "STATUS")["state"] == "idle"
+        assert len(client.list("TAKE 30")) == 1 + 1 + 999
 
 
 for check in [
@@ -126,6 +146,7 @@ for check in [
     the_largest_take_is_listed,
     the_longest_wait_passes_with_the_most_takes_stuck,
     the_most_takes_and_cards_are_listed,
+    marked_takes_wait_for_a_card_in_little_memory,
 ]:
     started = time.monotonic()
     check()
