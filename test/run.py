@@ -5,6 +5,7 @@ import os
 import socket
 import subprocess
 import time
+import timeit
 
 PORT = int(os.environ["PORT"])
 
@@ -140,12 +141,47 @@ def marked_takes_wait_for_a_card_in_little_memory():
         assert len(client.list("TAKE 30")) == 1 + 1 + 999
 
 
+def check_answers_quickly(client):
+    """It goes by the best of many tries, so that a busy machine doesn't matter."""
+    best = min(timeit.repeat(lambda: client.do("STATUS"), number=1, repeat=20))
+    assert best < 0.005, f"STATUS takes {best * 1000:.1f} ms"
+
+
+def commands_stay_quick_as_every_quota_fills():
+    with server("--manual-time", memory="128M"):
+        client = Client()
+        client.do_at_once(["INSERT A NEW 1000TB", "EJECT A"] * 999)
+        check_answers_quickly(client)
+
+        # A rolling take has nearly all the pieces that it may.
+        client.do("INSERT A 1", "ARM 1", "SIM SPEED A 1kB", "ROLL", "SIM WAIT 24h", "SIM WAIT 10h")
+        check_answers_quickly(client)
+        client.do("STOP", "SIM SPEED A 20MB", "SIM WAIT 1s", "PRERECORD 0", "SIM SPEED A 0")
+
+        # The most takes wait in the buffer, each with the most marks.
+        for _ in range(100):
+            client.do_at_once(TAKE_FULL_OF_MARKS)
+            check_answers_quickly(client)
+        assert client.ask("ROLL") == "ERR too_many_draining"
+
+        # They're written out, and more of them fill the log.
+        client.do("SIM SPEED A 20MB", "SIM WAIT 1s")
+        replies = [client.ask(line) for line in TAKE_FULL_OF_MARKS * 60]
+        assert {reply for reply in replies if not reply.startswith("OK")} == {
+            "ERR log_full",
+            "ERR not_rolling",
+        }
+        check_answers_quickly(client)
+        check_pieces_meet(client.list("TAKE 1"))
+
+
 for check in [
     many_clients_share_one_recorder,
     a_take_fills_a_card_in_real_time,
     the_largest_take_is_listed,
     the_longest_wait_passes_with_the_most_takes_stuck,
     the_most_takes_and_cards_are_listed,
+    commands_stay_quick_as_every_quota_fills,
     marked_takes_wait_for_a_card_in_little_memory,
 ]:
     started = time.monotonic()
