@@ -5,7 +5,7 @@ A TCP server that stands in for an eight-track sound recorder, so that a logging
     stet build
     tmp/main --listen 127.0.0.1:9000 --manual-time
 
-With `--manual-time`, time only moves on `SIM WAIT`. Without it, the recorder also runs in real time. There's no sign-in, so listen only where every caller is trusted.
+With `--manual-time`, time only moves on `SIM WAIT`. Without it, the recorder also runs in real time. There's no sign-in, so listen only where every caller is trusted. If you limit its memory, allow 128 MB, which holds a full log.
 
 ## A session
 Connect with `nc 127.0.0.1 9000` or the like, and type the lines after `>`. The first card fills a minute into this take.

@@ -42,7 +42,9 @@ pub type Take {
   pub readonly settled: Sample,
   pub readonly end: Sample,
   history: List<Piece> = [],
-  pub readonly marks: List<Mark> = [],
+
+  // Every command copies the takes that aren't finished, so the copies share their notes.
+  pub readonly marks: Frozen<List<Mark>> = Frozen.of([]),
 }
   claim @start <= @settled <= @end and @tracks.sample_size() > 0
   claim meet_exactly(@history, @start, @settled)
@@ -129,7 +131,8 @@ pub fn Take.record_until(edit self, end: Sample) {
 // Marks the moment that the take has reached, and returns the mark's number.
 pub fn Take.mark(edit self, note: Note) -> Int {
   if @marks.size >= max_marks { fail Refusal.too_many_marks }
-  @marks.push(Mark { sample: @end, note })
+  mark = Mark { sample: @end, note }
+  @marks.edit_value(marks => marks.push(mark))
   @marks.size
 }
 
