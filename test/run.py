@@ -175,14 +175,37 @@ def commands_stay_quick_as_every_quota_fills():
         check_pieces_meet(client.list("TAKE 1"))
 
 
+@contextlib.contextmanager
+def stalled_readers(line):
+    """These clients ask for long listings and never read them, which leaves memory short."""
+    with contextlib.ExitStack() as readers:
+        for _ in range(100):
+            reader = readers.enter_context(socket.socket())
+            reader.setsockopt(socket.SOL_SOCKET, socket.SO_RCVBUF, 4096)
+            reader.connect(("127.0.0.1", PORT))
+            reader.sendall(f"{line}\n".encode() * 3)
+        time.sleep(1)
+        yield
+
+
+def stalled_readers_dont_hold_up_a_short_reply():
+    with server("--manual-time", memory="128M"):
+        client = Client()
+        client.do("ARM 1", "INSERT A NEW 1000TB", "SIM SPEED A 1kB", "ROLL")
+        client.do("SIM WAIT 24h", "SIM WAIT 24h", "SIM SPEED A 20MB", "ROLL", "SIM WAIT 1s")
+        with stalled_readers("TAKE 1"):
+            assert len(client.list("TAKE 2")) == 2
+
+
 for check in [
     many_clients_share_one_recorder,
     a_take_fills_a_card_in_real_time,
     the_largest_take_is_listed,
     the_longest_wait_passes_with_the_most_takes_stuck,
     the_most_takes_and_cards_are_listed,
-    commands_stay_quick_as_every_quota_fills,
+    stalled_readers_dont_hold_up_a_short_reply,
     marked_takes_wait_for_a_card_in_little_memory,
+    commands_stay_quick_as_every_quota_fills,
 ]:
     started = time.monotonic()
     check()
