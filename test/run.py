@@ -194,7 +194,14 @@ def stalled_readers_dont_hold_up_a_short_reply():
         client.do("ARM 1", "INSERT A NEW 1000TB", "SIM SPEED A 1kB", "ROLL")
         client.do("SIM WAIT 24h", "SIM WAIT 24h", "SIM SPEED A 20MB", "ROLL", "SIM WAIT 1s")
         with stalled_readers("TAKE 1"):
-            assert len(client.list("TAKE 2")) == 2
+            for line, count in [("TAKE 2", 2), ("TAKES", 2), ("CARDS", 1)]:
+                assert len(client.list(line)) == count
+            assert client.ask("TAKE 3") == "ERR no_such_take"
+
+            # Nor does any other command wait for memory.
+            client.do("MARK", "STOP", "ARM 2", "PRERECORD 1", "CLOCK 10:00:00:00 25", "STATUS")
+            client.do("INSERT B NEW 1GB", "EJECT B", "INSERT B 2", "ERASE 2", "ROLL")
+            client.do("SIM SPEED B 1MB", "SIM FAIL A", "SIM WAIT 1s")
 
 
 for check in [
