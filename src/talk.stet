@@ -9,7 +9,7 @@ import ./reply { Reply }
 import ./state { Shared }
 
 const max_line_size = 256
-const max_take_listing_size = 16 << 20  // The memory that it takes to list the largest take.
+const memory_per_entry = 400  // About what it takes to list one piece or mark, in bytes.
 
 pub const options: listener.Options = listener.Options {
   files_per_connection: 0,
@@ -34,8 +34,14 @@ pub fn handle_connection(edit connection: listener.Connection) {
 
 fn run_line(edit connection: listener.Connection, line: [u8]) -> Reply {
   command = protocol.parse(line)
-  if command is :show_take(_) { connection.reserve_memory(max_take_listing_size) }
+  if command is :show_take(number) { connection.reserve_memory(memory_to_list(number)) }
   shared_state.change(Shared, (state, _) => commands.run(edit state, command, Clock.monotonic()))
+}
+
+// This is an estimate, since a take that isn't done can grow before it's listed.
+fn memory_to_list(number: Int) -> Int {
+  entries = shared_state.read(Shared, state => state.recorder.reel.get(number)?.entry_count())
+  (entries else 0) * memory_per_entry
 }
 
 fn send_reply(edit connection: listener.Connection, answer: Reply) {
