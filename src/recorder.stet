@@ -150,11 +150,16 @@ fn Recorder.prerecord_start(self) -> Sample {
 }
 
 // Returns the mark's number within its take.
-pub fn Recorder.mark(edit self, note: Note) -> Int { @reel.mark(note) }
+pub fn Recorder.mark(edit self, note: Note) -> Int {
+  claim @spare_space() == (old self).spare_space()
+
+  @reel.mark(note)
+}
 
 // Returns the take's number. Its last samples may still be in the buffer.
 pub fn Recorder.stop(edit self) -> Int {
   claim succeeds == (old @reel.rolling is not none) and @reel.rolling is none
+  claim @spare_space() == (old self).spare_space()
 
   // The take ends at the button, and stays in the list.
   claim if succeeds {
@@ -243,6 +248,13 @@ pub fn Recorder.advance_to(edit self, to: Sample) {
   claim before Reel.lose(_, _, loss) { not (is_promised and loss is :no_card) }
   claim if is_promised { @spare_space() >= 0 }
 
+  // That carries over from one call to the next, and on past STOP. The spare space only falls by
+  // the sound that arrives, and while there is some, nothing is lost for want of space.
+  spec arriving = (old self).bytes_arriving_by(to)
+  spec fits = (old self).spare_space() >= arriving
+  claim @spare_space() >= (old self).spare_space() - arriving
+  claim before Reel.lose(_, _, loss) { not (fits and loss is :no_card) }
+
   // While the cards can keep up, no sound is lost for any reason.
   spec keeps_up = (old self).can_keep_up_until(to)
   claim before Take.lose(_, _, _) { not keeps_up }
@@ -250,7 +262,7 @@ pub fn Recorder.advance_to(edit self, to: Sample) {
   while @reel.is_busy() {
     invariant @now <= to and @tracks == old @tracks
     invariant @reel.keeps_takes(old @reel) and @reel.rolls_on(old @reel)
-    invariant if is_promised { @spare_space() >= (to - @now) * @tracks.sample_size() }
+    invariant @spare_space() - @bytes_arriving_by(to) >= (old self).spare_space() - arriving
     invariant if keeps_up { @can_keep_up_until(to) }
 
     next_write = (@now / write_interval + 1) * write_interval
