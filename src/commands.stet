@@ -21,6 +21,11 @@ fn carry_out(edit state: State, command: Command, now: MonotonicTime) -> Reply {
   // No command drops a take from the list, or rewrites one of its pieces.
   claim state.recorder.reel.keeps_takes((old state).recorder.reel)
 
+  // Space only goes to new sound, or with a card that's ejected or fails.
+  claim if command is not :roll | :wait(_) | :eject(_) | :break_card(_) {
+    state.recorder.spare_space() >= (old state).recorder.spare_space()
+  }
+
   edit recorder = state.recorder
   match command {
     :status => return reply.status(recorder)

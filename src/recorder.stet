@@ -150,16 +150,11 @@ fn Recorder.prerecord_start(self) -> Sample {
 }
 
 // Returns the mark's number within its take.
-pub fn Recorder.mark(edit self, note: Note) -> Int {
-  claim @spare_space() == (old self).spare_space()
-
-  @reel.mark(note)
-}
+pub fn Recorder.mark(edit self, note: Note) -> Int { @reel.mark(note) }
 
 // Returns the take's number. Its last samples may still be in the buffer.
 pub fn Recorder.stop(edit self) -> Int {
   claim succeeds == (old @reel.rolling is not none) and @reel.rolling is none
-  claim @spare_space() == (old self).spare_space()
 
   // The take ends at the button, and stays in the list.
   claim if succeeds {
@@ -197,7 +192,7 @@ pub fn Recorder.erase(edit self, number: Int) {
 // ## Remaining time
 
 // The space that will be left once the buffer has been written. It's negative if that won't fit.
-spec fn Recorder.spare_space(self) -> Int { @slots.usable_space() - @reel.space_needed() }
+pub spec fn Recorder.spare_space(self) -> Int { @slots.usable_space() - @reel.space_needed() }
 
 // How many more samples of the armed tracks there's space for. Between takes it leaves space for a
 // whole prerecord, so that it's the time from the button on.
