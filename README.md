@@ -40,7 +40,7 @@ Connect with `nc 127.0.0.1 9000` or the like, and type the lines after `>`. The 
     OK state=idle take=1 sample=4800000 timecode=10:01:40:00 rate=25 tracks=1,2 prerecord=5 writing=none buffered=0 remaining=5331413329 remaining_time=30:51:11
 
 ## The protocol
-A command is one line, of up to 256 bytes. The reply is `OK` with any `name=value` fields, or `ERR reason`, and then nothing has changed. src/refusal.stet lists the reasons. A listing is `OK n` and then n lines. The server closes a connection after `unknown_command`, `line_too_long`, `server_full` or a minute of silence, and the recorder carries on.
+A command is one line, of up to 256 bytes. The reply is `OK` with any `name=value` fields, or `ERR reason`, and then nothing has changed. src/refusal.stet lists the reasons. A listing is `OK n` and then n lines. A blank line gets `ERR blank_line`. The server closes a connection after `unknown_command`, `line_too_long`, `server_full` or a minute of silence, and the recorder carries on.
 
 Positions and lengths are in samples, at 48,000 a second since the server started. A sample takes 3 bytes on each armed track. A span includes `from` but not `to`, and `in` and `out` are their timecodes.
 

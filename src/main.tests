@@ -61,6 +61,23 @@ test "a line that isn't a command closes the connection" with scenarios {
   })
 }
 
+test "blank lines are refused, and the STOP behind them still runs" with scenarios {
+  with_server(() => {
+    run(["ARM 1", "INSERT A NEW 1GB", "ROLL"])
+    reply = write_bytes("app", "\n  \r\nSTOP\n", 1s)
+    expect reply.bytes() == "ERR blank_line\nERR blank_line\nOK take=1\n"
+    expect not reply.is_closed()
+  })
+}
+
+test "a blank line doesn't let an unknown command through" with scenarios {
+  with_server(() => {
+    reply = write_bytes("stranger", "\nHELO\nARM 1\n", 1s)
+    expect reply.bytes() == "ERR blank_line\nERR unknown_command\n"
+    expect reply.is_closed() and status("tracks") == "none"
+  })
+}
+
 test "a shutdown doesn't wait for an idle client" with scenarios {
   with_server(() => {
     expect ask("ARM 1") == "OK"
@@ -417,6 +434,7 @@ test "the remaining time follows the armed tracks and the cards that work" with 
 
 // Whether most of these are refused depends on what came before.
 table Request         | line: Str {
+  blank               | " "
   arm_stereo          | "ARM 1,2"
   arm_none            | "ARM none"
   arm_badly           | "ARM 3,9"

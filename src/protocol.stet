@@ -31,6 +31,7 @@ pub type Command =
 
 pub fn parse(line: [u8]) -> Command {
   text = line.utf8_lossy()
+  if text.is_blank() { fail Refusal.blank_line }
   (verb, rest) = text.trim().cut(' ')
   command = parse_arguments(verb, rest else "") else fail Refusal.bad_argument
 
@@ -122,7 +123,9 @@ expect parse("INSERT B NEW {each("2000000", "2000kB", "2MB")}") == :insert_new(:
 expect parse("INSERT A NEW {each("GB", "-1", "1.5GB", "1001TB", "99999999TB")}") fails :bad_argument
 expect parse("MARK  she said  “no” ") == :mark("she said  “no”")
 expect parse("MARK {each("a\rb", "a\u{2028}b", "x".repeat(201))}") fails :bad_argument
-expect parse(each("", "status", "EAT pears")) fails :unknown_command
+expect parse(each("", " ", "\t \r", "\u{B}\u{C}", "\u{A0}\u{3000}")) fails :blank_line
+expect parse(each("status", "EAT pears", " . ", "\u{0}")) fails :unknown_command
+expect parse([' ', 0xA0]) fails :unknown_command
 expect parse(concat(["STOP", [0xE9]])) fails :unknown_command
 
 test "any line is parsed or refused" (line: List<u8>) {

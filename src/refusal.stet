@@ -1,6 +1,7 @@
 // Why a command was refused. The client gets "ERR" and the case's name, and nothing has changed.
 pub type Refusal =
   | unknown_command
+  | blank_line    // The line is empty, or holds only white space.
   | bad_argument  // An argument is missing, extra, malformed or out of range.
   | end_of_time   // SIM WAIT has skipped a century.
   | slot_occupied
