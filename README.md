@@ -40,7 +40,7 @@ Connect with `nc 127.0.0.1 9000` or the like, and type the lines after `>`. The 
     OK state=idle take=1 sample=4800000 timecode=10:01:40:00 rate=25 tracks=1,2 prerecord=5 writing=none buffered=0 remaining=5331413329 remaining_time=30:51:11
 
 ## The protocol
-A command is one line, of up to 256 bytes. The reply is `OK` with any `name=value` fields, or `ERR reason`, and then nothing has changed. src/refusal.stet lists the reasons. A listing is `OK n` and then n lines. A blank line gets `ERR blank_line`. The server closes a connection after `unknown_command`, `line_too_long`, `server_full` or a minute of silence, and the recorder carries on.
+A command is one line, of up to 256 bytes. The reply is `OK` with any `name=value` fields, or `ERR reason`, and then nothing has changed. src/refusal.stet lists the reasons. A listing is `OK n` and then n lines. A blank line gets `ERR blank_line`. An app may be quiet between commands for as long as it likes. The server closes a connection after `unknown_command`, `line_too_long` or `server_full`, or if the client stops for a minute partway through a line or with a reply stuck unread. The recorder carries on.
 
 Positions and lengths are in samples, at 48,000 a second since the server started. A sample takes 3 bytes on each armed track. A span includes `from` but not `to`, and `in` and `out` are their timecodes.
 
@@ -83,6 +83,7 @@ The numbers are those of the rules in NOTES.md. The proofs are about the recorde
 - How much is lost when no card keeps up.
 - That timecode runs at the standard rates from where it was set, and drops the standard labels.
 - Marks, quotas, speed and memory, the passing of real time, and clients that act at the same time.
+- That a quiet app stays connected, which is rule 11.
 
 ## What's checked as it runs
 Time never runs backward, no write goes to a failed card or past a card's end, and no number overflows. If one of those checks failed, that command would be undone and its connection closed.

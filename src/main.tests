@@ -109,6 +109,56 @@ test "the session in README.md goes as it's written" with scenarios {
   })
 }
 
+// ## Quiet clients
+
+test "an app can be quiet for any length of time, in a take or out of one" with scenarios {
+  silence = each(65s, 48h)
+  with_server(() => {
+    run(["ARM 1", "INSERT A NEW 1GB", "ROLL"])
+    wait(silence)
+    expect ask("STOP") == "OK take=1"
+    wait(silence)
+    expect ask("ROLL") == "OK take=2"
+  })
+}
+
+test "an app can be quiet before its first command, or after a refusal" with scenarios {
+  opening = each("", "\n", "ARM 9\r\n")
+  with_real_time_server(() => {
+    run(["ARM 1", "INSERT A NEW 1GB", "ROLL"])
+    _ = write_bytes("quiet", opening, 1s)
+    wait(1h)
+    expect ask("STOP", "quiet") == "OK take=1"
+  })
+}
+
+// Whether the server has closed the connection, once all that it sent has been read.
+fn has_hung_up(connection: Str) -> Bool { write_bytes(connection, "", 1s).is_closed() }
+
+test "a client that stops partway through a line still has a minute" with scenarios {
+  sent = each("S", "STATUS\nSTO", " ")
+  has_spoken = each(false, true)
+  with_server(() => {
+    _ = write_bytes("stuck", if has_spoken { "STATUS\n" } else { "" }, 1s)
+    wait(1h)
+    _ = write_bytes("stuck", sent, 1s)
+    wait(55s)
+    expect not has_hung_up("stuck")
+    wait(5s)
+    expect has_hung_up("stuck")
+  })
+}
+
+test "a client that doesn't read its replies still has a minute" with scenarios {
+  (pause, is_cut_off) = each((55s, false), (65s, true))
+  with_server(() => {
+    run(["ARM 1", "INSERT A NEW 1GB", "ROLL", "MARK {"x".repeat(200)}"])
+    _ = write_bytes("deaf", "TAKE 1\n".repeat(500), 0s)
+    wait(pause)
+    expect has_hung_up("deaf") == is_cut_off
+  })
+}
+
 // ## Time
 
 fn sample() -> Int {

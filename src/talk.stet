@@ -13,12 +13,15 @@ const memory_per_entry = 400  // About what it takes to list one piece or mark, 
 
 pub const options: listener.Options = listener.Options {
   files_per_connection: 0,
+  idle_timeout: forever,  // An app may be quiet between commands for as long as it likes,
+  read_timeout: 60s,      // but not partway through one.
   shutdown_timeout: 4s,
 }
 
 pub fn handle_connection(edit connection: listener.Connection) {
   loop {
     connection.mark_idle()  // A shutdown doesn't wait for a connection that is between requests.
+    wait_for_command(edit connection)
     line = connection.read_line(max_line_size)
     answer = run_line(edit connection, line) catch Refusal(refusal) {
       connection.send("ERR {refusal.name}\n")
@@ -30,6 +33,14 @@ pub fn handle_connection(edit connection: listener.Connection) {
 
     send_reply(edit connection, answer)
   }
+}
+
+// A full server may give the place of a client that's stuck partway through a line to a newcomer,
+// but never that of a quiet one, even if it has yet to send its first command.
+fn wait_for_command(edit connection: listener.Connection) {
+  connection.evict_when_full = :never
+  _ = connection.peek(1)
+  connection.evict_when_full = options.evict_when_full
 }
 
 fn run_line(edit connection: listener.Connection, line: [u8]) -> Reply {

@@ -2,6 +2,7 @@
 """Drives the built server over real sockets. Tests of behavior and races go in src/main.tests."""
 import contextlib
 import os
+import resource
 import socket
 import subprocess
 import time
@@ -11,10 +12,16 @@ PORT = int(os.environ["PORT"])
 
 
 @contextlib.contextmanager
-def server(*flags, memory=None):
+def server(*flags, memory=None, files=None):
+    def limit_files():
+        if files:
+            resource.setrlimit(resource.RLIMIT_NOFILE, (files, files))
+
     command = [os.environ["PROGRAM"], "--listen", f"127.0.0.1:{PORT}", *flags]
     limit = {"STET_MEMORY": memory} if memory else {}
-    process = subprocess.Popen(command, stdout=subprocess.PIPE, env=os.environ | limit)
+    process = subprocess.Popen(
+        command, stdout=subprocess.PIPE, env=os.environ | limit, preexec_fn=limit_files
+    )
     try:
         assert process.stdout.readline().startswith(b"listening"), "the server didn't start"
         yield
@@ -67,6 +74,22 @@ def many_clients_share_one_recorder():
         clients = [Client() for _ in range(100)]
         clients[0].do("ARM 1,2")
         assert all(client.do("STATUS")["tracks"] == "1,2" for client in clients)
+
+
+def a_full_server_keeps_quiet_apps_but_not_stuck_ones():
+    with server("--manual-time", files=64):
+        stuck = Client()
+        stuck.stream.write("STO")
+        stuck.stream.flush()
+
+        # More apps connect than there are places, and send nothing. After 5 s, the listener would
+        # count them as unused.
+        apps = [Client() for _ in range(64)]
+        time.sleep(6)
+        newcomers = [Client() for _ in range(3)]
+        assert newcomers[-1].receive() == "ERR server_full"
+        assert stuck.receive() == "ERR server_full"
+        assert all(app.ask("STOP") == "ERR not_rolling" for app in apps[:30])
 
 
 def check_pieces_meet(lines):
@@ -206,6 +229,7 @@ def stalled_readers_dont_hold_up_a_short_reply():
 
 for check in [
     many_clients_share_one_recorder,
+    a_full_server_keeps_quiet_apps_but_not_stuck_ones,
     a_take_fills_a_card_in_real_time,
     the_largest_take_is_listed,
     the_longest_wait_passes_with_the_most_takes_stuck,
