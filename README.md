@@ -62,7 +62,7 @@ Positions and lengths are in samples, at 48,000 a second since the server starte
 | `SIM SPEED A size` | Sets how much that slot's card can write in a second. It starts at `20MB`, and `0` stalls it. |
 | `SIM FAIL A` | Makes that slot's card fail for good. |
 
-Sound goes into a 30-second buffer, which is written out every 100 ms. When a card fills, fails or is ejected, the other takes over at the next sample. NOTES.md has the finer rules and the quotas.
+Sound goes into a 30-second buffer, which a prerecord may stretch to 40 seconds. It's written out every 100 ms. When a card fills, fails or is ejected, the other takes over at the next sample. NOTES.md has the finer rules and the quotas.
 
 ## What's proved
 The numbers are those of the rules in NOTES.md. The proofs are about the recorder's own functions, for calls that return. They start after a command has been parsed, and stop before its reply is worded.

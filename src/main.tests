@@ -408,10 +408,33 @@ test "a take lists what it lost to a card that stalled for too long" with scenar
     run(["ARM 1", "INSERT A NEW 1GB", "SIM SPEED A 0", "ROLL", "SIM WAIT 31s"])
     run(["SIM SPEED A 20MB", "SIM WAIT 1s"])
     lines = list("TAKE 1")
-    expect lines[0].ends_with(" lost=244800 erased=0")
+    expect lines[0].ends_with(" lost=48000 erased=0")
     expect lines[1..] == [
-      "lost from=0 to=244800 in=00:00:00:00 out=00:00:05:02 reason=slow_card",
-      "saved from=244800 to=1536000 in=00:00:05:02 out=00:00:32:00 card=1",
+      "lost from=0 to=48000 in=00:00:00:00 out=00:00:01:00 reason=slow_card",
+      "saved from=48000 to=1536000 in=00:00:01:00 out=00:00:32:00 card=1",
+    ]
+  })
+}
+
+test "a slow card costs a take that has stopped only what didn't fit" with scenarios {
+  with_server(() => {
+    run(["ARM 1", "INSERT A NEW 1GB", "SIM SPEED A 0", "ROLL", "SIM WAIT 30s", "SIM WAIT 1000"])
+    run(["STOP", "SIM SPEED A 3kB", "SIM WAIT 3800"])
+    expect list("TAKE 1")[1..] == [
+      "saved from=0 to=100 in=00:00:00:00 out=00:00:00:00 card=1",
+      "lost from=100 to=1000 in=00:00:00:00 out=00:00:00:00 reason=slow_card",
+      "buffered from=1000 to=1441000 in=00:00:00:00 out=00:00:30:00",
+    ]
+  })
+}
+
+test "a slow card that's writing costs a rolling take 5 more seconds" with scenarios {
+  with_server(() => {
+    run(["ARM 1", "INSERT A NEW 1GB", "SIM SPEED A 72kB", "ROLL", "SIM WAIT 60100ms"])
+    expect list("TAKE 1")[1..] == [
+      "saved from=0 to=1442400 in=00:00:00:00 out=00:00:30:01 card=1",
+      "lost from=1442400 to=1684800 in=00:00:30:01 out=00:00:35:02 reason=slow_card",
+      "buffered from=1684800 to=2884800 in=00:00:35:02 out=00:01:00:02",
     ]
   })
 }

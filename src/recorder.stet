@@ -19,7 +19,8 @@ const buffer_capacity = 30 * samples.per_second  // on each track
 const patience = 20 * samples.per_second
 
 // When a slow card lets the buffer overflow, this much more is given up. Otherwise every later
-// write would overflow too, and the take would be shredded into useless slivers.
+// write would overflow too, and the take would be shredded into useless slivers. That can't happen
+// if the card writes nothing, or no more sound is coming.
 const slow_card_relief = 5 * samples.per_second
 
 pub type PrerecordSeconds = Int where 0 <= it <= 10
@@ -328,6 +329,7 @@ fn Recorder.write_buffer(edit self) {
   if @slots.target() is none {
     @reel.lose(excess, :no_card)
   } else if written < write_interval {
-    @reel.lose(excess + slow_card_relief, :slow_card)
+    relief = if @reel.rolling is not none and written > 0 { slow_card_relief } else { 0 }
+    @reel.lose(excess + relief, :slow_card)
   }
 }

@@ -240,6 +240,27 @@ test "a card at half speed loses a few long spans, and not many short ones" {
   ]
 }
 
+test "the 5 seconds go once a card is fast enough to write a single sample" {
+  (speed, lost) = each((0, 4_800), (29, 4_800), (30, 4_799 + 5 * second))
+  var recorder = mono_recorder([60 * mono_second])
+  recorder.slots.set_speed(:a, 0)
+  _ = recorder.roll()
+  recorder.wait(30s)
+  recorder.slots.set_speed(:a, speed)
+  recorder.wait(100ms)
+  expect recorder.lost() == lost
+}
+
+test "a write that fills the only card doesn't cost the 5 seconds" {
+  var recorder = mono_recorder([300])
+  recorder.slots.set_speed(:a, 0)
+  _ = recorder.roll()
+  recorder.wait(30s)
+  recorder.slots.set_speed(:a, mono_second)
+  recorder.wait(100ms)
+  expect recorder.pieces(1)[1] == Piece { from: 100, to: 4_800, place: :lost(:no_card) }
+}
+
 // ## Remaining time
 
 test "the remaining time allows for the prerecord, and for a wider take that's still buffered" {
@@ -509,6 +530,26 @@ test "only a prerecord takes the buffer past 30 seconds, and never past 40" (
     recorder.attempt(step)
     since_write = recorder.now % 4_800
     expect recorder.reel.buffered() <= (30 + prerecord) * second + since_write
+  }
+}
+
+test "a loss leaves the buffer full, unless a card is saving sound while a take rolls" (
+  speed: Speed,
+  steps: List<Step>,
+) {
+  var recorder = rolling_recorder([9_000_001, 5_000_000], :stalled)
+  recorder.slots.set_speed(:b, 0)
+  recorder.wait(30s)
+  for step in [Step.set_speed(:a, speed)] + steps {
+    recorder.attempt(step)
+    earlier = recorder
+    recorder.advance_to((recorder.now / 4_800 + 1) * 4_800)
+    if recorder.lost() == earlier.lost() { continue }
+
+    has_saved = Slot.all.any(slot => recorder.slots.card_in(slot) != earlier.slots.card_in(slot))
+    may_shred =
+      has_saved and recorder.reel.rolling is not none and recorder.slots.target() is not none
+    expect recorder.reel.buffered() == (if may_shred { 25 } else { 30 }) * second
   }
 }
 
