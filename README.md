@@ -56,7 +56,7 @@ Positions and lengths are in samples, at 48,000 a second since the server starte
 | `TAKE n` | Lists a take, then its pieces, then its marks. A piece is `saved`, `buffered`, `erased` or `lost`, and a lost one has the reason `no_card` or `slow_card`. A note runs to the end of its line. |
 | `INSERT A NEW size` | Puts a blank card in slot `A` or `B`, and numbers it. A size is in bytes, or ends in `kB`, `MB`, `GB` or `TB`. |
 | `EJECT A`, `INSERT A card` | Takes a card out, or puts one back by its number. |
-| `ERASE card` | Erases a card that's in a slot and isn't being written. |
+| `ERASE card` | Erases a card that's in a slot and isn't being written. If it holds sound of a take that isn't done, it has to have been ejected since that sound was written, or the reply is `ERR take_not_done`. |
 | `CARDS` | Lists every card, as `ready`, `full` or `failed`. |
 | `SIM WAIT length` | Skips ahead by a number of samples, or a time such as `250ms` or `1h30m`, up to a day. |
 | `SIM SPEED A size` | Sets how much that slot's card can write in a second. It starts at `20MB`, and `0` stalls it. |
@@ -69,7 +69,7 @@ The numbers are those of the rules in NOTES.md. The proofs are about the recorde
 
 1. **Pieces.** A take's pieces, including the lost ones, run from its first sample to its last with no gap or overlap. Sound that's given up is listed as lost. Sound that's written is listed on the card that took it, and that card is charged for exactly those samples. No command drops a take from the list, or changes a saved or lost piece, except that the last one can grow.
 2. **No repeats.** No sample is in two takes.
-3. **Erasing.** Only `ERASE` erases, and it goes by what the recorder is writing at that moment. It never touches the card that's being written, or a card in a slot that it didn't name. Any other working card in a slot can be erased, and what it held then counts as erased. A card that has just taken sound counts as being written, unless it's full or no take is rolling or draining.
+3. **Erasing.** Only `ERASE` erases, and it goes by what the recorder is writing at that moment. It never touches the card that's being written, or a card in a slot that it didn't name. Any other working card in a slot can be erased, unless an unfinished take protects it, and what it held then counts as erased. A card that has just taken sound counts as being written, unless it's full or no take is rolling or draining.
 4. **Remaining time.** It's the most that fits on the working cards, at 3 bytes a sample for each track now armed, after what's in the buffer, 23 bytes on each card and, between takes, a full prerecord. Pressing `ROLL` doesn't shorten it. If the take then runs for no longer than that, with the cards left alone, nothing is lost for want of space, while it rolls or as it drains, up to the next `ROLL`. A slow card can still lose sound.
 5. **Failover.** No sound is lost while a card can keep up, as NOTES.md defines that. It holds for either slot, whatever state the other card is in, and whatever came before. The recorder never stops a take by itself, short of 50,000 pieces.
 6. **Prerecord.** A take starts a full prerecord before the button, or at the end of the take before it, or at the last moment that one of its own tracks went from disarmed to armed, whichever is latest. `STOP` ends it at the button.

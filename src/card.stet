@@ -1,5 +1,4 @@
-// One memory card. It only counts bytes, since the takes say what's on it.
-import ./refusal { Refusal }
+// One memory card. It counts bytes, and leaves it to the takes to say what's on it.
 import ./tracks
 
 pub const writes_per_second = 10
@@ -16,6 +15,9 @@ pub type Card {
   erasures: Int = 0,
   pub readonly bytes_per_second: Bytes = 20_000_000,
   pub readonly has_failed: Bool = false,
+
+  // The number of the newest take that has written to it since it was last ejected, or else 0.
+  pub readonly uncopied_take: Int = 0,
 }
   claim @used <= @capacity
 
@@ -43,14 +45,19 @@ pub spec fn Card.is_fast_enough(self, sample_size: Int) -> Bool {
   @bytes_per_second >= 48_000 * sample_size
 }
 
-pub fn Card.write(edit self, bytes: Bytes) {
+pub fn Card.write(edit self, bytes: Bytes, take_number: Int) {
   require bytes <= @free() and not @has_failed
 
   @used += bytes
+  if bytes > 0 { @uncopied_take = max(@uncopied_take, take_number) }
 }
 
+// Leaving the recorder stands for being copied.
+pub fn Card.count_as_copied(edit self) { @uncopied_take = 0 }
+
 pub fn Card.erase(edit self) {
-  if @has_failed { fail Refusal.card_failed }
+  require not @has_failed
+
   @used = 0
   @erasures += 1
 }

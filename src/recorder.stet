@@ -178,11 +178,14 @@ pub fn Recorder.erase(edit self, number: Int) {
     }
   }
 
-  // Any other working card in a slot can be erased, and what it held then counts as erased.
+  // Any other working card in a slot can be erased, unless an unfinished take protects it.
+  // What it held then counts as erased.
   claim succeeds
     == ((old @slots).slot_of(number) is some(slot)
       and (old self).slot_being_written() != slot
-      and (old @slots).card_in(slot)?.has_failed == false)
+      and (old @slots).card_in(slot) is some(inserted)
+      and not inserted.has_failed
+      and @reel.is_done_through(inserted.uncopied_take))
   claim if succeeds and (old @slots).card(number) is some(was) {
     @slots.card(number)?.used == 0 and @slots.was_erased(was.volume())
   }

@@ -569,6 +569,49 @@ test "a card that's filling up can't be erased" (speed: Speed, steps: List<Step>
   }
 }
 
+// How many of a take's samples are listed on a card, whether or not they've been erased since.
+fn Recorder.written_to(self, card_number: Int, take_number: Int) -> Int {
+  recording = @reel.get(take_number) else return 0
+  recording.count_samples(place => place is :on_card(volume) and volume.card == card_number)
+}
+
+fn Recorder.is_done(self, number: Int) -> Bool {
+  @reel.rolling?.number != number and @reel.get(number)?.buffered() == 0
+}
+
+// This goes by the listings, and not by what a card remembers.
+test "a card is protected by just the unfinished sound that hasn't been out of the recorder" (
+  speed: Speed,
+  steps: List<Step>,
+) {
+  var recorder = rolling_recorder([1_000_001, 5_000_000], speed)
+  var copied = Map<(Int, Int), Int>()  // What each card had of each take when it was last out.
+  for step in [Step.wait(:medium)] + steps {
+    recorder.attempt(step)
+    take_numbers = recorder.all_takes().map(recording => recording.number)
+    for number in 1..=recorder.slots.card_count {
+      slot = recorder.slots.slot_of(number) else {
+        for each in take_numbers { copied[(number, each)] = recorder.written_to(number, each) }
+        continue
+      }
+
+      if recorder.slot_being_written() == slot { continue }
+      if recorder.slots.card(number)?.has_failed == true { continue }
+      is_protected = take_numbers.any(
+        each => not recorder.is_done(each)
+          and recorder.written_to(number, each) > (copied.get((number, each)) else 0)
+      )
+
+      var trial = copy recorder
+      if is_protected {
+        expect trial.erase(number) fails :take_not_done
+      } else {
+        trial.erase(number)
+      }
+    }
+  }
+}
+
 test "the remaining time can be recorded after any shoot" (speed: Speed, steps: List<Step>) {
   var recorder = rolling_recorder([40_000_001, 5_000_000], speed)
   for step in steps { recorder.attempt(step) }

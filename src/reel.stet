@@ -94,6 +94,9 @@ pub fn Reel.get(self, number: Int) -> read Take? {
   if @rolling is some(recording) { recording } else { none }
 }
 
+// Whether this take and all those before it are done. Takes finish in order.
+pub fn Reel.is_done_through(self, number: Int) -> Bool { number <= @finished_count }
+
 // Whether there's sound to write, now or as it arrives.
 pub fn Reel.is_busy(self) -> Bool {
   claim if @rolling is not none or @space_needed() > 0 { result }

@@ -11,6 +11,7 @@ pub type Refusal =
   | card_not_inserted
   | card_being_written
   | card_failed
+  | take_not_done  // The card has taken sound of an unfinished take since it was last ejected.
   | too_many_cards
   | rolling  // That can't be done during a take.
   | not_rolling

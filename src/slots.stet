@@ -63,7 +63,8 @@ pub fn Slots.reinsert(edit self, slot: Slot, number: Int) {
 
 // Returns the card's number.
 pub fn Slots.eject(edit self, slot: Slot) -> Int {
-  card = @card_in(slot) else fail Refusal.slot_empty
+  var card = @card_in(slot) else fail Refusal.slot_empty
+  card.count_as_copied()
   @put(slot, none)
   @ejected[card.number] = card
   card.number
@@ -205,16 +206,20 @@ pub fn Slots.erase(edit self, number: Int, reel: Reel) {
 
   claim identical(@ejected, old @ejected)
 
-  // Any other working card in a slot can be erased.
+  // Any other working card in a slot can be erased, unless an unfinished take protects it.
   claim succeeds
     == ((old self).slot_of(number) is some(slot)
       and (old self).being_written(reel) != slot
-      and (old self).card_in(slot)?.has_failed == false)
+      and (old self).card_in(slot) is some(was)
+      and not was.has_failed
+      and reel.is_done_through(was.uncopied_take))
   claim if succeeds { @card(number)?.used == 0 }
 
   var card = @card(number) else fail Refusal.no_such_card
   slot = @slot_of(number) else fail Refusal.card_not_inserted
   if @being_written(reel) == slot { fail Refusal.card_being_written }
+  if card.has_failed { fail Refusal.card_failed }
+  if not reel.is_done_through(card.uncopied_take) { fail Refusal.take_not_done }
   card.erase()
   @put(slot, card)
 }

@@ -160,7 +160,7 @@ pub fn Take.write_to(edit self, edit card: Card, edit budget: Bytes) -> Int {
 
   sample_size = @tracks.sample_size()
   count = min(@buffered(), min(budget, card.free()) / sample_size)
-  card.write(count * sample_size)
+  card.write(count * sample_size, @number)
   budget -= count * sample_size
   @settle(count, :on_card(card.volume()))
   count
