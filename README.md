@@ -69,18 +69,21 @@ The numbers are those of the rules in NOTES.md. The proofs are about the recorde
 
 1. **Pieces.** A take's pieces, including the lost ones, run from its first sample to its last with no gap or overlap. Sound that's given up is listed as lost. Sound that's written is listed on the card that took it, and that card is charged for exactly those samples. No command drops a take from the list, or changes a saved or lost piece, except that the last one can grow.
 2. **No repeats.** No sample is in two takes.
-3. **Erasing.** Only `ERASE` erases, and it goes by what the recorder is writing at that moment. It never touches the card that's being written, or a card in a slot that it didn't name. Any other working card in a slot can be erased, unless an unfinished take protects it, and what it held then counts as erased. A card that has just taken sound counts as being written, unless it's full or no take is rolling or draining.
+3. **Erasing.** Only `ERASE` erases, and it goes by what the recorder is writing at that moment. It never touches the card that's being written, or a card in a slot that it didn't name. Any other working card in a slot can be erased, unless it remembers an unfinished take, as in 9, and what it held then counts as erased. A card that has just taken sound counts as being written, unless it's full or no take is rolling or draining.
 4. **Remaining time.** It's the most that fits on the working cards, at 3 bytes a sample for each track now armed, after what's in the buffer, 23 bytes on each card and, between takes, a full prerecord. Pressing `ROLL` doesn't shorten it. If the take then runs for no longer than that, with the cards left alone, nothing is lost for want of space, while it rolls or as it drains, up to the next `ROLL`. A slow card can still lose sound.
 5. **Failover.** No sound is lost while a card can keep up, as NOTES.md defines that. It holds for either slot, whatever state the other card is in, and whatever came before. The recorder never stops a take by itself, short of 50,000 pieces.
 6. **Prerecord.** A take starts a full prerecord before the button, or at the end of the take before it, or at the last moment that one of its own tracks went from disarmed to armed, whichever is latest. `STOP` ends it at the button.
 7. **Timecode.** No two frames of a day share a timecode, and from one sample to the next, a take's timecode stays or moves on by one frame.
 8. **Refusals.** A command that the recorder refuses changes nothing. Real time still passes.
+9. **Unfinished takes.** A card remembers the newest take whose sound it has taken. It only forgets when that card is ejected. It can't be erased until that take, and every take before it, has stopped and left the buffer.
+10. **Losses.** Sound is only given up when the buffer is over 30 seconds after a write. If that write saved nothing, or no take is rolling, exactly 30 seconds stay in the buffer. Otherwise 25 stay if the reason is `slow_card`, and 30 if it's `no_card`.
 
 ## What's only tested
 - Parsing commands, calling the right function for each, and wording replies. That includes the `ERR` for a line that can't be parsed.
 - Each card has its own number and keeps its contents through swaps, so that over a whole shoot its used space matches its pieces, and just the erased pieces are shown as erased.
 - The buffer's size, that its oldest sound goes first, and that it empties in the end.
-- How much is lost when no card keeps up.
+- That over a whole shoot, `take_not_done` is given just when the listings call for it, and after every other refusal.
+- Which reason a loss gets when the cards are short of space, and how the losses add up when no card keeps up.
 - That timecode runs at the standard rates from where it was set, and drops the standard labels.
 - Marks, quotas, speed and memory, the passing of real time, and clients that act at the same time.
 - That a quiet app stays connected, which is rule 11.

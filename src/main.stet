@@ -7,6 +7,7 @@ import tasks
 import server/listener
 import ./card { Card }
 import ./recorder { Recorder }
+import ./slots { Slots }
 import ./state { Shared }
 import ./takes { Take }
 import ./talk
@@ -15,9 +16,16 @@ import ./timeline { Timeline }
 // Nothing can erase a card without going through the recorder's check.
 claim never uses Card.erase except [Recorder.erase]
 
+// A card only counts as copied when it leaves the recorder.
+claim never uses Card.count_as_copied except [Slots.eject]
+
 // Sound is only saved or lost as time passes, which is where the claims about that are.
 claim never uses Take.write_to except [Recorder.advance_to]
 claim never uses Take.lose except [Recorder.advance_to]
+
+// Nor is there a way around the claims on what a card remembers, or on how much is given up.
+claim never uses Take.write_to except [Slots.write_to]
+claim never uses Take.lose except [Recorder.write_buffer]
 
 data Options is cli.Cli {
   listen: net.Address,  // where clients connect

@@ -190,6 +190,13 @@ pub fn Recorder.erase(edit self, number: Int) {
     @slots.card(number)?.used == 0 and @slots.was_erased(was.volume())
   }
 
+  // No take that it has had sound of, since it was last out, is rolling or has sound to write.
+  claim if succeeds and (old @slots).card(number) is some(was) {
+    every take_number in 1..=was.uncopied_take {
+      @reel.rolling?.number != take_number and @reel.listed(take_number)?.buffered() == 0
+    }
+  }
+
   @slots.erase(number, @reel)
 }
 
@@ -303,6 +310,20 @@ fn Recorder.write_buffer(edit self) {
   claim before Reel.lose(_, _, loss) { loss is not :no_card or (old self).spare_space() < 0 }
   claim @spare_fast_space() >= (old self).spare_fast_space()
   claim before Take.lose(_, _, _) { (old self).spare_fast_space() < 0 }
+
+  // It only gives up what's beyond 30 seconds, and 5 more if it saved sound while a take rolls.
+  claim before Reel.lose(losing, count, loss) {
+    has_saved = losing.samples_waiting() < (old @reel).samples_waiting()
+    may_shred = has_saved and losing.rolling is not none and loss is :slow_card
+    losing.samples_waiting() > 30 * 48_000
+      and losing.samples_waiting() - count == (if may_shred { 25 } else { 30 }) * 48_000
+  }
+
+  // If no card took anything, or no take is rolling, a loss leaves a full buffer behind.
+  claim if Reel.lose called
+      and (@reel.rolling is none or @slots.usable_space() == (old @slots).usable_space()) {
+    @reel.samples_waiting() == 30 * 48_000
+  }
 
   // A card that has just taken sound counts as being written, until it's full or there's no more.
   claim every slot: Slot {

@@ -95,7 +95,14 @@ pub fn Reel.get(self, number: Int) -> read Take? {
 }
 
 // Whether this take and all those before it are done. Takes finish in order.
-pub fn Reel.is_done_through(self, number: Int) -> Bool { number <= @finished_count }
+pub fn Reel.is_done_through(self, number: Int) -> Bool {
+  claim result
+    == (number <= @count()
+      and (@draining.is_empty() or number < @draining[0].number)
+      and (@rolling is not some(recording) or number < recording.number))
+
+  number <= @finished_count
+}
 
 // Whether there's sound to write, now or as it arrives.
 pub fn Reel.is_busy(self) -> Bool {
@@ -238,10 +245,18 @@ pub spec fn Reel.keeps_recording(self, before: Reel) -> Bool {
 // Writes up to `allowed` bytes, and returns how many samples that was.
 pub fn Reel.write_to(edit self, edit card: Card, allowed: Bytes) -> Int {
   claim card.used - old card.used == (old self).space_needed() - @space_needed()
-  claim card.used >= old card.used
+  claim card.used >= old card.used + result
     and card.capacity == old card.capacity
     and card.has_failed == old card.has_failed
   claim @keeps_recording(old self)
+
+  // The card remembers every take whose sound it got, and forgets none.
+  claim card.uncopied_take >= old card.uncopied_take
+  claim every number: Int {
+    if @listed(number)?.settled != (old self).listed(number)?.settled {
+      card.uncopied_take >= number
+    }
+  }
 
   // It writes until the buffer is empty, the card is full or another sample might not be allowed.
   spec widest = (old self).widest_sample()
@@ -254,8 +269,12 @@ pub fn Reel.write_to(edit self, edit card: Card, allowed: Bytes) -> Int {
     invariant space_for(@draining) + card.used == space_for(old @draining) + old card.used
     invariant samples_in(@draining) + written == samples_in(old @draining)
     invariant budget + card.used == allowed + old card.used
-    invariant written >= 0 and allowed - budget <= written * widest
+    invariant 0 <= written <= allowed - budget <= written * widest
     invariant space_for(@draining[..index]) == 0
+    invariant card.uncopied_take >= old card.uncopied_take
+    invariant every i, now in @draining {
+      now.settled == (old @draining)[i].settled or card.uncopied_take >= now.number
+    }
 
     written += recording.write_to(edit card, edit budget)
     if recording.buffered() > 0 { break }
@@ -274,13 +293,22 @@ pub fn Reel.write_to(edit self, edit card: Card, allowed: Bytes) -> Int {
 
 // Gives up the oldest `count` samples in the buffer.
 pub fn Reel.lose(edit self, count: Size, loss: Loss) {
+  claim @samples_waiting() == max((old self).samples_waiting() - count, 0)
   claim @space_needed() <= (old self).space_needed()
   claim @keeps_recording(old self) and @widest_sample() <= (old self).widest_sample()
 
   var left: Size = count
-  for edit recording in @draining { recording.lose(edit left, loss) }
+  for index, edit recording in @draining {
+    invariant samples_in(@draining) - left == samples_in(old @draining) - count
+    invariant left == 0 or samples_in(@draining[..index]) == 0
 
+    recording.lose(edit left, loss)
+  }
+
+  prove left == 0 or samples_in(@draining) == 0
+  prove samples_in(@draining) >= 0
   if edit @rolling is some(recording) { recording.lose(edit left, loss) }
+  prove @samples_waiting() == max((old self).samples_waiting() - count, 0)
   @finish_drained()
 }
 
@@ -289,10 +317,16 @@ fn Reel.finish_drained(edit self) {
   claim @widest_sample() <= (old self).widest_sample()
   claim samples_in(@draining) == samples_in(old @draining)
   claim @draining.is_empty() == (space_for(old @draining) == 0)
+  claim every number: Int {
+    @listed(number)?.settled == (old self).listed(number)?.settled
+  }
 
   while @draining.size > 0 and @draining[0].buffered() == 0 {
     invariant space_for(@draining) == space_for(old @draining)
     invariant widest_of(@draining) <= widest_of(old @draining)
+    invariant every number: Int {
+      @listed(number)?.settled == (old self).listed(number)?.settled
+    }
 
     @finished_count += 1
     @finished_entries += @draining[0].entry_count()

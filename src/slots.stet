@@ -22,6 +22,16 @@ pub type Slots {
   ejected: Map<Int, Card> = Map(),
   pub readonly card_count: Size = 0,
 }
+  // Until a card is ejected, it stays in its slot and forgets no take that wrote to it.
+  claim every pub method except [eject] {
+    every slot: Slot {
+      if (old self).card_in(slot) is some(was) {
+        @card_in(slot) is some(card)
+          and card.number == was.number
+          and card.uncopied_take >= was.uncopied_take
+      }
+    }
+  }
 
 pub fn Slots.new() -> Slots { Slots {} }
 
@@ -63,6 +73,10 @@ pub fn Slots.reinsert(edit self, slot: Slot, number: Int) {
 
 // Returns the card's number.
 pub fn Slots.eject(edit self, slot: Slot) -> Int {
+  // Only the card that leaves counts as copied.
+  claim @card_in(slot) is none and @card_in(slot.other()) == (old self).card_in(slot.other())
+  claim if succeeds { @ejected.get(result)?.uncopied_take == 0 }
+
   var card = @card_in(slot) else fail Refusal.slot_empty
   card.count_as_copied()
   @put(slot, none)
@@ -149,6 +163,9 @@ pub fn Slots.write_from(edit self, edit reel: Reel) -> Int {
   claim @free_in(:a) + @free_in(:b) - reel.space_needed()
     == (old self).free_in(:a) + (old self).free_in(:b) - (old reel).space_needed()
 
+  // Any sound that's saved takes up space.
+  claim if result > 0 { @usable_space() < (old self).usable_space() }
+
   // Writing never uses up more space than the buffered sound needed.
   claim @usable_space() - reel.space_needed()
     >= (old self).usable_space() - (old reel).space_needed()
@@ -182,6 +199,13 @@ fn Slots.write_to(edit self, slot: Slot, edit reel: Reel) -> Int {
   claim reel.widest_sample() <= widest
   claim if (old self).fast_space_in(slot, widest) > 0 {
     reel.space_needed() == 0 or not @is_writable(slot) or result >= 4_800
+  }
+
+  // The card that's left in the slot remembers every take whose sound it got.
+  claim every number: Int {
+    if reel.listed(number)?.settled != (old reel).listed(number)?.settled {
+      @card_in(slot) is some(card) and card.uncopied_take >= number
+    }
   }
 
   var card = @card_in(slot) else panic("the target slot has a card")

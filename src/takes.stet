@@ -155,6 +155,10 @@ pub fn Take.write_to(edit self, edit card: Card, edit budget: Bytes) -> Int {
   // They're listed on that card.
   claim @has_settled_in(:on_card(card.volume()), old self)
 
+  // The card remembers this take if it got any of its sound, and otherwise stays as it was.
+  claim card.uncopied_take
+    == if result > 0 { max(old card.uncopied_take, @number) } else { old card.uncopied_take }
+
   // It only leaves sound behind if another sample wouldn't fit.
   claim @buffered() == 0 or min(budget, card.free()) < @tracks.sample_size()
 
