@@ -1,7 +1,7 @@
 # Notes
 
 ## Open questions
-None.
+- **May quiet apps fill the server?** For now they may, by rule 11. If a faulty app keeps opening connections and never closes them, a newcomer gets `server_full` once the machine's limit is reached, and can't send `STOP`. The alternative is to give it the place of a connection that has never sent anything.
 
 ## Rules that must always hold
 1. The pieces of my take meet exactly, from its first sample to its last. Any span that was lost is listed, in its place.
