@@ -8,6 +8,9 @@ pub type Bytes = Int where 0 <= it <= 1_000_000_000_000_000
 // What a card holds between one erasure and the next.
 pub data Volume { card: Int, erasures: Int }
 
+// What has become of sound that was written.
+pub type Fate = saved | erased | destroyed
+
 pub type Card {
   pub readonly number: Int,
   pub readonly capacity: Bytes,
@@ -15,15 +18,22 @@ pub type Card {
   erasures: Int = 0,
   pub readonly bytes_per_second: Bytes = 20_000_000,
   pub readonly has_failed: Bool = false,
+  pub readonly is_destroyed: Bool = false,
 
   // The number of the newest take that has written to it since it was last ejected, or else 0.
   pub readonly uncopied_take: Int = 0,
 }
   claim @used <= @capacity
+  claim if @is_destroyed { @has_failed }
 
 pub fn Card.new(number: Int, capacity: Bytes) -> Card { Card { number, capacity } }
 
 pub fn Card.volume(self) -> Volume { Volume { card: @number, erasures: @erasures } }
+
+// A destroyed card can't be erased, so any erasure came first.
+pub fn Card.fate_of(self, volume: Volume) -> Fate {
+  if @volume() != volume { :erased } else if @is_destroyed { :destroyed } else { :saved }
+}
 
 pub fn Card.free(self) -> Bytes { @capacity - @used }
 
@@ -64,5 +74,11 @@ pub fn Card.erase(edit self) {
 
 // A failed card takes no more writes, but keeps what it has.
 pub fn Card.break_down(edit self) { @has_failed = true }
+
+// A destroyed card has failed, and what it had is gone too.
+pub fn Card.destroy(edit self) {
+  @has_failed = true
+  @is_destroyed = true
+}
 
 pub fn Card.set_speed(edit self, bytes_per_second: Bytes) { @bytes_per_second = bytes_per_second }

@@ -21,8 +21,8 @@ fn carry_out(edit state: State, command: Command, now: MonotonicTime) -> Reply {
   // No command drops a take from the list, or rewrites one of its pieces.
   claim state.recorder.reel.keeps_takes((old state).recorder.reel)
 
-  // Space only goes to new sound, or with a card that's ejected or fails.
-  claim if command is not :roll | :wait(_) | :eject(_) | :break_card(_) {
+  // Space only goes to new sound, or with a card that's ejected, fails or is destroyed.
+  claim if command is not :roll | :wait(_) | :eject(_) | :break_card(_) | :destroy(_) {
     state.recorder.spare_space() >= (old state).recorder.spare_space()
   }
 
@@ -50,6 +50,7 @@ fn carry_out(edit state: State, command: Command, now: MonotonicTime) -> Reply {
     :erase(number) => recorder.erase(number)
     :list_cards => return reply.cards(recorder)
     :break_card(slot) => recorder.slots.break_card(slot)
+    :destroy(number) => recorder.slots.destroy(number)
     :set_speed(slot, speed) => recorder.slots.set_speed(slot, speed)
     :wait(count) => {
       state.timeline.skip(count)

@@ -27,6 +27,7 @@ pub type Command =
   | list_cards
   | wait(Skip)
   | break_card(Slot)
+  | destroy(card: Int)
   | set_speed(Slot, bytes_per_second: Bytes)
 
 pub fn parse(line: [u8]) -> Command {
@@ -79,6 +80,7 @@ fn parse_simulation(words: [Str]) -> Command? {
     ["WAIT", length] => :wait(try parse_skip(length))
     ["SPEED", slot, speed] => :set_speed(try parse_slot(slot), try parse_bytes(speed))
     ["FAIL", slot] => :break_card(try parse_slot(slot))
+    ["DESTROY", card] => :destroy(try card.parse_digits(10))
     else => none
   }
 }
@@ -121,6 +123,7 @@ expect parse(each("SIM WAIT 72000", "SIM WAIT 1.5s", "SIM WAIT 1s500ms")) == :wa
 expect parse("SIM WAIT {each("-1s", "24h1s", "soon", "9".repeat(30))}") fails :bad_argument
 expect parse("INSERT B NEW {each("2000000", "2000kB", "2MB")}") == :insert_new(:b, 2_000_000)
 expect parse("INSERT A NEW {each("GB", "-1", "1.5GB", "1001TB", "99999999TB")}") fails :bad_argument
+expect parse("SIM DESTROY {each("", "A", "-1", "1 2")}") fails :bad_argument
 expect parse("MARK  she said  “no” ") == :mark("she said  “no”")
 expect parse("MARK {each("a\rb", "a\u{2028}b", "x".repeat(201))}") fails :bad_argument
 expect parse(each("", " ", "\t \r", "\u{B}\u{C}", "\u{A0}\u{3000}")) fails :blank_line

@@ -187,7 +187,7 @@ pub fn Recorder.erase(edit self, number: Int) {
       and not inserted.has_failed
       and @reel.is_done_through(inserted.uncopied_take))
   claim if succeeds and (old @slots).card(number) is some(was) {
-    @slots.card(number)?.used == 0 and @slots.was_erased(was.volume())
+    @slots.card(number)?.used == 0 and @slots.fate_of(was.volume()) is :erased
   }
 
   // No take that it has had sound of, since it was last out, is rolling or has sound to write.

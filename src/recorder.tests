@@ -428,7 +428,7 @@ fn expect_cards_match_pieces(recorder: Recorder) {
   for recording in recorder.all_takes() {
     track_count = recording.tracks.text().split(',').count()
     for each in recording.pieces() {
-      if each.place is :on_card(volume) and not recorder.slots.was_erased(volume) {
+      if each.place is :on_card(volume) and recorder.slots.fate_of(volume) is not :erased {
         listed[volume.card - 1] += (each.to - each.from) * track_count * 3
       }
     }

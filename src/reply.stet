@@ -1,4 +1,5 @@
 // The wording of replies.
+import ./card { Card, Fate }
 import ./recorder { Recorder }
 import ./refusal { Refusal }
 import ./samples { Sample }
@@ -67,9 +68,6 @@ pub fn take_details(recorder: Recorder, number: Int) -> Reply {
 }
 
 fn take_line(recorder: Recorder, recording: Take) -> Text {
-  erased = recording.count_samples(
-    place => place is :on_card(volume) and recorder.slots.was_erased(volume)
-  )
   fields: List<Text> = [
     "take={recording.number}",
     "state={take_state_name(recorder, recording)}",
@@ -78,10 +76,17 @@ fn take_line(recorder: Recorder, recording: Take) -> Text {
     "rate={recording.generator.rate().label}",
     "tracks={recording.tracks}",
     "lost={recording.count_samples(place => place is :lost(_))}",
-    "erased={erased}",
+    "erased={count_with_fate(recorder, recording, :erased)}",
+    "destroyed={count_with_fate(recorder, recording, :destroyed)}",
   ]
 
   fields.join(" ")
+}
+
+fn count_with_fate(recorder: Recorder, recording: Take, fate: Fate) -> Int {
+  recording.count_samples(
+    place => place is :on_card(volume) and recorder.slots.fate_of(volume) == fate
+  )
 }
 
 fn take_state_name(recorder: Recorder, recording: Take) -> Str {
@@ -92,8 +97,7 @@ fn take_state_name(recorder: Recorder, recording: Take) -> Str {
 fn piece_line(recorder: Recorder, recording: Take, piece: Piece) -> Text {
   span = span_fields(recording, piece.from, piece.to)
   match piece.place {
-    :on_card(volume) if recorder.slots.was_erased(volume) => "erased {span} card={volume.card}"
-    :on_card(volume) => "saved {span} card={volume.card}"
+    :on_card(volume) => "{recorder.slots.fate_of(volume).name} {span} card={volume.card}"
     :in_buffer => "buffered {span}"
     :lost(loss) => "lost {span} reason={loss.name}"
   }
@@ -116,6 +120,11 @@ pub fn cards(recorder: Recorder) -> Reply {
 fn card_line(recorder: Recorder, number: Int) -> Text {
   card = recorder.slots.card(number) else panic("a card is never forgotten")
   slot = recorder.slots.slot_of(number)?.label else "none"
-  state = if card.has_failed { "failed" } else if card.is_writable() { "ready" } else { "full" }
+  state = card_state_name(card)
   "card={number} slot={slot} state={state} capacity={card.capacity} free={card.free()}"
+}
+
+fn card_state_name(card: Card) -> Str {
+  if card.is_destroyed { return "destroyed" }
+  if card.has_failed { "failed" } else if card.is_writable() { "ready" } else { "full" }
 }

@@ -1,5 +1,5 @@
 // The recorder's two card slots, and the cards that have been taken out of them.
-import ./card { Bytes, Card, Volume }
+import ./card { Bytes, Card, Fate, Volume }
 import ./reel { Reel }
 import ./refusal { Refusal }
 
@@ -90,6 +90,13 @@ pub fn Slots.break_card(edit self, slot: Slot) {
   var card = @card_in(slot) else fail Refusal.slot_empty
   card.break_down()
   @put(slot, card)
+}
+
+// The card may be in a slot or not.
+pub fn Slots.destroy(edit self, number: Int) {
+  var card = @card(number) else fail Refusal.no_such_card
+  card.destroy()
+  if @slot_of(number) is some(slot) { @put(slot, card) } else { @ejected[number] = card }
 }
 
 pub fn Slots.set_speed(edit self, slot: Slot, bytes_per_second: Bytes) {
@@ -248,9 +255,9 @@ pub fn Slots.erase(edit self, number: Int, reel: Reel) {
   @put(slot, card)
 }
 
-pub fn Slots.was_erased(self, volume: Volume) -> Bool {
+pub fn Slots.fate_of(self, volume: Volume) -> Fate {
   card = @card(volume.card) else panic("a card is never forgotten")
-  card.volume() != volume
+  card.fate_of(volume)
 }
 
 test "there's a quota of cards" {
