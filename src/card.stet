@@ -62,6 +62,18 @@ pub fn Card.write(edit self, bytes: Bytes, take_number: Int) {
   if bytes > 0 { @uncopied_take = max(@uncopied_take, take_number) }
 }
 
+// It's the same card, with this many more bytes on it, and it has forgotten no take.
+pub spec fn Card.has_taken(self, bytes: Int, before: Card) -> Bool {
+  @used == before.used + bytes
+    and @uncopied_take >= before.uncopied_take
+    and @number == before.number
+    and @capacity == before.capacity
+    and @erasures == before.erasures
+    and @bytes_per_second == before.bytes_per_second
+    and @has_failed == before.has_failed
+    and @is_destroyed == before.is_destroyed
+}
+
 // Leaving the recorder stands for being copied.
 pub fn Card.count_as_copied(edit self) { @uncopied_take = 0 }
 

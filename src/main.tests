@@ -98,7 +98,7 @@ test "the session in README.md goes as it's written" with scenarios {
     expect ask("STOP") == "OK take=1"
     expect list("TAKE 1") == [
       "take=1 state=done from=240000 to=4800000 in=10:00:05:00 out=10:01:40:00 "
-        + "rolled_at=480000 rate=25 tracks=1,2 lost=0 erased=0 destroyed=0",
+        + "rolled_at=480000 rate=25 tracks=1,2 lost=0 erased=0 mirrored=0 destroyed=0",
       "saved from=240000 to=3120000 in=10:00:05:00 out=10:01:05:00 card=1",
       "saved from=3120000 to=4800000 in=10:01:05:00 out=10:01:40:00 card=2",
       "marked mark=1 sample=4800000 timecode=10:01:40:00 note=door slams",
@@ -291,7 +291,7 @@ test "a take keeps rolling while nobody is connected" with scenarios {
     wait(1s)
 
     lines = list("TAKE 1")
-    expect lines.size == 3 and lines[0].ends_with(" lost=0 erased=0 destroyed=0")
+    expect lines.size == 3 and lines[0].ends_with(" lost=0 erased=0 mirrored=0 destroyed=0")
     expect lines[1].contains(" out=00:16:40:") and lines[1].ends_with(" card=1")
     expect lines[2].contains(" out=01:00:00:") and lines[2].ends_with(" card=2")
   })
@@ -316,7 +316,7 @@ test "a take lists its pieces, with the timecodes that it was recorded with" wit
     run(["SIM WAIT 1s", "ROLL", "SIM WAIT 4040ms"])
     first = "from=48000 to=241920 in=10:00:01:00 out=10:00:05:01 rolled_at=48000 rate=25 tracks=1,2"
     expect list("TAKE 1") == [
-      "take=1 state=rolling {first} lost=0 erased=0 destroyed=0",
+      "take=1 state=rolling {first} lost=0 erased=0 mirrored=0 destroyed=0",
       "saved from=48000 to=168000 in=10:00:01:00 out=10:00:03:12 card=1",
       "saved from=168000 to=240000 in=10:00:03:12 out=10:00:05:00 card=2",
       "buffered from=240000 to=241920 in=10:00:05:00 out=10:00:05:01",
@@ -327,8 +327,8 @@ test "a take lists its pieces, with the timecodes that it was recorded with" wit
       "from=241920 to=289920 in=20:00:00:00 out=20:00:01:00 rolled_at=241920 rate=24 tracks=3"
     takes = list("TAKES")
     expect takes == [
-      "take=1 state=done {first} lost=0 erased=0 destroyed=0",
-      "take=2 state=draining {second} lost=0 erased=0 destroyed=0",
+      "take=1 state=done {first} lost=0 erased=0 mirrored=0 destroyed=0",
+      "take=2 state=draining {second} lost=0 erased=0 mirrored=0 destroyed=0",
     ]
     expect list("TAKES 1") == takes[1..] and list("TAKES 99").is_empty()
     for line in ["TAKE 0", "TAKE 3"] { expect ask(line) == "ERR no_such_take" }
@@ -381,7 +381,7 @@ test "a take survives one failed card, and lists what it lost after the second" 
     run(["EJECT A", "INSERT A NEW 1GB", "SIM WAIT 1s"])
 
     lines = list("TAKE 1")
-    expect lines[0].ends_with(" lost=480000 erased=0 destroyed=0")
+    expect lines[0].ends_with(" lost=480000 erased=0 mirrored=0 destroyed=0")
     expect lines[1..] == [
       "saved from=0 to=48000 in=00:00:00:00 out=00:00:01:00 card=1",
       "saved from=48000 to=96000 in=00:00:01:00 out=00:00:02:00 card=2",
@@ -408,7 +408,7 @@ test "a take lists what it lost to a card that stalled for too long" with scenar
     run(["ARM 1", "INSERT A NEW 1GB", "SIM SPEED A 0", "ROLL", "SIM WAIT 31s"])
     run(["SIM SPEED A 20MB", "SIM WAIT 1s"])
     lines = list("TAKE 1")
-    expect lines[0].ends_with(" lost=48000 erased=0 destroyed=0")
+    expect lines[0].ends_with(" lost=48000 erased=0 mirrored=0 destroyed=0")
     expect lines[1..] == [
       "lost from=0 to=48000 in=00:00:00:00 out=00:00:01:00 reason=slow_card",
       "saved from=48000 to=1536000 in=00:00:01:00 out=00:00:32:00 card=1",
@@ -445,7 +445,7 @@ test "a destroyed card loses its sound, and the take carries on with the other" 
     expect ask("SIM DESTROY 1") == "OK"
     run(["SIM WAIT 1s"])
     lines = list("TAKE 1")
-    expect lines[0].ends_with(" lost=0 erased=0 destroyed=48000")
+    expect lines[0].ends_with(" lost=0 erased=0 mirrored=0 destroyed=48000")
     expect lines[1..] == [
       "destroyed from=0 to=48000 in=00:00:00:00 out=00:00:01:00 card=1",
       "saved from=48000 to=96000 in=00:00:01:00 out=00:00:02:00 card=2",
@@ -465,7 +465,7 @@ test "a card stays destroyed, and is otherwise a failed card" with scenarios {
     expect status("remaining") == "0"
 
     // Its sound had already been erased.
-    expect list("TAKE 1")[0].ends_with(" erased=48000 destroyed=0")
+    expect list("TAKE 1")[0].ends_with(" erased=48000 mirrored=0 destroyed=0")
   })
 }
 
@@ -493,7 +493,7 @@ test "the only card can't be erased until its take is done" with scenarios {
     run(["ARM 1", "INSERT A NEW 1440kB", "ROLL", "SIM WAIT 20s"])
     expect ask("ERASE 1") == "ERR take_not_done"
     lines = list("TAKE 1")
-    expect lines[0].ends_with(" erased=0 destroyed=0")
+    expect lines[0].ends_with(" erased=0 mirrored=0 destroyed=0")
     expect lines[1] == "saved from=0 to=480000 in=00:00:00:00 out=00:00:10:00 card=1"
 
     run(["STOP"])
@@ -501,7 +501,7 @@ test "the only card can't be erased until its take is done" with scenarios {
     run(["INSERT B NEW 1GB", "SIM WAIT 1s"])
     expect list("TAKE 1")[0].starts_with("take=1 state=done ")
     expect ask("ERASE 1") == "OK"
-    expect list("TAKE 1")[0].ends_with(" erased=480000 destroyed=0")
+    expect list("TAKE 1")[0].ends_with(" erased=480000 mirrored=0 destroyed=0")
   })
 }
 
@@ -515,7 +515,7 @@ test "two cards can take turns if they're copied, and the take lists what was er
     for line in ["ERASE 1", "ERASE 2"] { expect ask(line) == "ERR take_not_done" }
 
     lines = list("TAKE 1")
-    expect lines[0].ends_with(" lost=0 erased=96000 destroyed=0")
+    expect lines[0].ends_with(" lost=0 erased=96000 mirrored=0 destroyed=0")
     expect lines[1..] == [
       "erased from=0 to=96000 in=00:00:00:00 out=00:00:02:00 card=1",
       "saved from=96000 to=192000 in=00:00:02:00 out=00:00:04:00 card=2",
@@ -529,8 +529,8 @@ test "sound of a take that's done doesn't protect its card" with scenarios {
   with_server(() => {
     run(["ARM 1", "INSERT A NEW 288kB", "INSERT B NEW 1GB", "ROLL", "SIM WAIT 3s", "STOP"])
     run(["ROLL", "SIM WAIT 1s", "ERASE 1"])
-    expect list("TAKE 1")[0].ends_with(" erased=96000 destroyed=0")
-    expect list("TAKE 2")[0].ends_with(" erased=0 destroyed=0")
+    expect list("TAKE 1")[0].ends_with(" erased=96000 mirrored=0 destroyed=0")
+    expect list("TAKE 2")[0].ends_with(" erased=0 mirrored=0 destroyed=0")
   })
 }
 
@@ -560,7 +560,7 @@ test "an erasure that races with an ejection never gets the take's sound" with s
     replies = race(["ERASE 1", "EJECT A"])
     expect replies == ["ERR take_not_done", "OK card=1"]
       or replies == ["ERR card_not_inserted", "OK card=1"]
-    expect list("TAKE 1")[0].ends_with(" erased=0 destroyed=0")
+    expect list("TAKE 1")[0].ends_with(" erased=0 mirrored=0 destroyed=0")
   })
 }
 

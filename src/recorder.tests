@@ -1,4 +1,5 @@
 import ./card { Bytes, Volume }
+import ./copies { Copies }
 import ./takes { Piece, Place, Take }
 
 const second = samples.per_second
@@ -22,7 +23,9 @@ fn mono_recorder(capacities: [Bytes]) -> Recorder {
   recorder
 }
 
-fn on_card(number: Int) -> Place { :on_card(Volume { card: number, erasures: 0 }) }
+fn unerased(number: Int) -> Volume { Volume { card: number, erasures: 0 } }
+
+fn on_card(number: Int) -> Place { :on_cards(Copies { first: unerased(number) }) }
 
 // A piece between two whole seconds.
 fn piece(from: Int, to: Int, place: Place) -> Piece {
@@ -291,7 +294,7 @@ test "a take as long as the remaining time fits on the cards" (
   recorder.advance_to(recorder.now + promised)
   _ = recorder.stop()
   recorder.wait(1s)
-  expect recorder.pieces(1).all(each => each.place is :on_card(_))
+  expect recorder.pieces(1).all(each => each.place is :on_cards(_))
 }
 
 // ## Quotas
@@ -418,6 +421,17 @@ fn Recorder.all_takes(self) -> List<Take> {
   List.filled_by(@reel.count(), index => @reel.get(index + 1) else panic("a take is missing"))
 }
 
+// How many of its samples are in such a place.
+fn Take.count_samples(self, matches: fn(Place) -> Bool) -> Int {
+  @pieces().sum(piece => if matches(piece.place) { piece.to - piece.from } else { 0 })
+}
+
+// Every copy that was made, whatever has become of it.
+fn Place.volumes(self) -> List<Volume> {
+  :on_cards(copies) = self else return []
+  if copies.second is some(other) { [copies.first, other] } else { [copies.first] }
+}
+
 fn Recorder.lost(self) -> Int {
   @all_takes().sum(recording => recording.count_samples(place => place is :lost(_)))
 }
@@ -428,7 +442,8 @@ fn expect_cards_match_pieces(recorder: Recorder) {
   for recording in recorder.all_takes() {
     track_count = recording.tracks.text().split(',').count()
     for each in recording.pieces() {
-      if each.place is :on_card(volume) and recorder.slots.fate_of(volume) is not :erased {
+      for volume in each.place.volumes() {
+        if recorder.slots.fate_of(volume) is :erased { continue }
         listed[volume.card - 1] += (each.to - each.from) * track_count * 3
       }
     }
@@ -572,7 +587,7 @@ test "a card that's filling up can't be erased" (speed: Speed, steps: List<Step>
 // How many of a take's samples are listed on a card, whether or not they've been erased since.
 fn Recorder.written_to(self, card_number: Int, take_number: Int) -> Int {
   recording = @reel.get(take_number) else return 0
-  recording.count_samples(place => place is :on_card(volume) and volume.card == card_number)
+  recording.count_samples(place => place.volumes().any(volume => volume.card == card_number))
 }
 
 fn Recorder.is_done(self, number: Int) -> Bool {

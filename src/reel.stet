@@ -1,7 +1,8 @@
 // All of the takes, in order. The newest ones still have sound in the buffer, which is written to
 // the cards oldest first.
 import shared_state { Table, Visitor }
-import ./card { Bytes, Card }
+import ./card { Bytes }
+import ./copies { Destination }
 import ./refusal { Refusal }
 import ./samples { Sample }
 import ./takes { Loss, Note, Take }
@@ -242,50 +243,44 @@ pub spec fn Reel.keeps_recording(self, before: Reel) -> Bool {
     and @last_stop == before.last_stop
 }
 
-// Writes up to `allowed` bytes, and returns how many samples that was.
-pub fn Reel.write_to(edit self, edit card: Card, allowed: Bytes) -> Int {
-  claim card.used - old card.used == (old self).space_needed() - @space_needed()
-  claim card.used >= old card.used + result
-    and card.capacity == old card.capacity
-    and card.has_failed == old card.has_failed
+// Writes up to `allowed` bytes to each of the cards, and returns how many samples that was.
+pub fn Reel.write_to(edit self, edit cards: Destination, allowed: Bytes) -> Int {
+  spec widest = (old self).widest_sample()
+  claim cards.has_taken((old self).space_needed() - @space_needed(), old cards)
+  claim result <= (old self).space_needed() - @space_needed() <= min(allowed, result * widest)
   claim @keeps_recording(old self)
 
-  // The card remembers every take whose sound it got, and forgets none.
-  claim card.uncopied_take >= old card.uncopied_take
+  // Each card remembers every take whose sound it got.
   claim every number: Int {
-    if @listed(number)?.settled != (old self).listed(number)?.settled {
-      card.uncopied_take >= number
-    }
+    if @listed(number)?.settled != (old self).listed(number)?.settled { cards.remembers(number) }
   }
 
-  // It writes until the buffer is empty, the card is full or another sample might not be allowed.
-  spec widest = (old self).widest_sample()
-  claim @space_needed() == 0 or card.free() < 24 or allowed < (result + 1) * widest
+  // It writes until the buffer is empty, a card is full or another sample might not be allowed.
+  claim @space_needed() == 0 or cards.free() < 24 or allowed < (result + 1) * widest
   claim result >= 0 and @samples_waiting() == (old self).samples_waiting() - result
   claim @widest_sample() <= widest
 
   var budget: Bytes = allowed, written = 0
   for index, edit recording in @draining {
-    invariant space_for(@draining) + card.used == space_for(old @draining) + old card.used
+    invariant space_for(@draining) - budget == space_for(old @draining) - allowed
     invariant samples_in(@draining) + written == samples_in(old @draining)
-    invariant budget + card.used == allowed + old card.used
+    invariant cards.has_taken(allowed - budget, old cards)
     invariant 0 <= written <= allowed - budget <= written * widest
     invariant space_for(@draining[..index]) == 0
-    invariant card.uncopied_take >= old card.uncopied_take
     invariant every i, now in @draining {
-      now.settled == (old @draining)[i].settled or card.uncopied_take >= now.number
+      now.settled == (old @draining)[i].settled or cards.remembers(now.number)
     }
 
-    written += recording.write_to(edit card, edit budget)
+    written += recording.write_to(edit cards, edit budget)
     if recording.buffered() > 0 { break }
   }
 
   prove allowed - budget <= written * widest
-  prove space_for(@draining) == 0 or min(budget, card.free()) < widest
+  prove space_for(@draining) == 0 or min(budget, cards.free()) < widest
   prove samples_in(@draining) + written == samples_in(old @draining)
   @finish_drained()
   if @draining.is_empty() and edit @rolling is some(recording) {
-    written += recording.write_to(edit card, edit budget)
+    written += recording.write_to(edit cards, edit budget)
   }
 
   written

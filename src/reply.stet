@@ -1,8 +1,9 @@
 // The wording of replies.
-import ./card { Card, Fate }
+import ./card { Card }
 import ./recorder { Recorder }
 import ./refusal { Refusal }
 import ./samples { Sample }
+import ./slots { Standing }
 import ./takes { Piece, Take }
 
 const takes_per_page = 1_000
@@ -68,6 +69,7 @@ pub fn take_details(recorder: Recorder, number: Int) -> Reply {
 }
 
 fn take_line(recorder: Recorder, recording: Take) -> Text {
+  totals = add_up(recorder, recording)
   fields: List<Text> = [
     "take={recording.number}",
     "state={take_state_name(recorder, recording)}",
@@ -75,18 +77,36 @@ fn take_line(recorder: Recorder, recording: Take) -> Text {
     "rolled_at={recording.rolled_at}",
     "rate={recording.generator.rate().label}",
     "tracks={recording.tracks}",
-    "lost={recording.count_samples(place => place is :lost(_))}",
-    "erased={count_with_fate(recorder, recording, :erased)}",
-    "destroyed={count_with_fate(recorder, recording, :destroyed)}",
+    "lost={totals.lost}",
+    "erased={totals.erased}",
+    "mirrored={totals.mirrored}",
+    "destroyed={totals.destroyed}",
   ]
 
   fields.join(" ")
 }
 
-fn count_with_fate(recorder: Recorder, recording: Take, fate: Fate) -> Int {
-  recording.count_samples(
-    place => place is :on_card(volume) and recorder.slots.fate_of(volume) == fate
-  )
+type Totals { lost: Int = 0, erased: Int = 0, mirrored: Int = 0, destroyed: Int = 0 }
+
+fn add_up(recorder: Recorder, recording: Take) -> Totals {
+  var totals = Totals {}
+  for piece in recording.pieces() {
+    count = piece.to - piece.from
+    match piece.place {
+      :on_cards(copies) => {
+        Standing { fate, named } = recorder.slots.standing_of(copies)
+        match fate {
+          :saved => if named.second is not none { totals.mirrored += count }
+          :erased => totals.erased += count
+          :destroyed => totals.destroyed += count
+        }
+      }
+      :in_buffer => {}
+      :lost(_) => totals.lost += count
+    }
+  }
+
+  totals
 }
 
 fn take_state_name(recorder: Recorder, recording: Take) -> Str {
@@ -97,7 +117,10 @@ fn take_state_name(recorder: Recorder, recording: Take) -> Str {
 fn piece_line(recorder: Recorder, recording: Take, piece: Piece) -> Text {
   span = span_fields(recording, piece.from, piece.to)
   match piece.place {
-    :on_card(volume) => "{recorder.slots.fate_of(volume).name} {span} card={volume.card}"
+    :on_cards(copies) => {
+      Standing { fate, named } = recorder.slots.standing_of(copies)
+      "{fate.name} {span} card={named}"
+    }
     :in_buffer => "buffered {span}"
     :lost(loss) => "lost {span} reason={loss.name}"
   }

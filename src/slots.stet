@@ -1,5 +1,6 @@
 // The recorder's two card slots, and the cards that have been taken out of them.
 import ./card { Bytes, Card, Fate, Volume }
+import ./copies { Copies, Destination }
 import ./reel { Reel }
 import ./refusal { Refusal }
 
@@ -215,9 +216,10 @@ fn Slots.write_to(edit self, slot: Slot, edit reel: Reel) -> Int {
     }
   }
 
-  var card = @card_in(slot) else panic("the target slot has a card")
-  written = reel.write_to(edit card, card.bytes_per_write())
-  @put(slot, card)
+  card = @card_in(slot) else panic("the target slot has a card")
+  var cards = Destination { card }
+  written = reel.write_to(edit cards, card.bytes_per_write())
+  @put(slot, cards.card)
   @current = slot
   written
 }
@@ -255,9 +257,50 @@ pub fn Slots.erase(edit self, number: Int, reel: Reel) {
   @put(slot, card)
 }
 
+// ## What's left
+
 pub fn Slots.fate_of(self, volume: Volume) -> Fate {
   card = @card(volume.card) else panic("a card is never forgotten")
   card.fate_of(volume)
+}
+
+// What a listing says of a piece that was written: its fate, and the cards that it names.
+pub data Standing { fate: Fate, named: Copies }
+
+// A saved piece names the copies that are left. Any other names all that there were.
+pub fn Slots.standing_of(self, copies: Copies) -> Standing {
+  first = @fate_of(copies.first)
+  other = copies.second else return Standing { fate: first, named: copies }
+  match (first, @fate_of(other)) {
+    (:saved, :saved) => Standing { fate: :saved, named: copies }
+    (:saved, _) => Standing { fate: :saved, named: Copies { first: copies.first } }
+    (_, :saved) => Standing { fate: :saved, named: Copies { first: other } }
+    (:erased, :erased) => Standing { fate: :erased, named: copies }
+    (:destroyed, _) | (_, :destroyed) => Standing { fate: :destroyed, named: copies }
+  }
+}
+
+test "a piece stands by its better copy, and a destroyed one outweighs an erased one" {
+  (first, second, fate, named) = each(
+    (Fate.saved, Fate.saved, Fate.saved, "1,2"),
+    (Fate.saved, Fate.erased, Fate.saved, "1"),
+    (Fate.saved, Fate.destroyed, Fate.saved, "1"),
+    (Fate.erased, Fate.saved, Fate.saved, "2"),
+    (Fate.erased, Fate.erased, Fate.erased, "1,2"),
+    (Fate.erased, Fate.destroyed, Fate.destroyed, "1,2"),
+    (Fate.destroyed, Fate.saved, Fate.saved, "2"),
+    (Fate.destroyed, Fate.erased, Fate.destroyed, "1,2"),
+    (Fate.destroyed, Fate.destroyed, Fate.destroyed, "1,2"),
+  )
+  var slots = Slots()
+  for (slot, befalls) in [(Slot.b, first), (Slot.a, second)] {
+    number = slots.insert_new(slot, 100)
+    if befalls is :erased { slots.erase(number, Reel()) }
+    if befalls is not :saved { slots.destroy(number) }
+  }
+
+  standing = slots.standing_of(Destination { card: Card(2, 100), mirror: Card(1, 100) }.copies())
+  expect standing.fate == fate and standing.named.text() == named
 }
 
 test "there's a quota of cards" {

@@ -1,5 +1,6 @@
 // One take, and the account of where each of its samples went.
-import ./card { Bytes, Card, Volume }
+import ./card { Bytes }
+import ./copies { Copies, Destination }
 import ./refusal { Refusal }
 import ./samples { Sample }
 import ./timecode { Generator }
@@ -18,7 +19,7 @@ pub data Mark { sample: Sample, note: Note }
 // Why samples didn't leave the buffer in time.
 pub type Loss = no_card | slow_card
 
-pub type Place = on_card(Volume) | in_buffer | lost(Loss)
+pub type Place = on_cards(Copies) | in_buffer | lost(Loss)
 
 // The samples from `from` up to, but not including, `to`.
 pub data Piece { from: Sample, to: Sample, place: Place }
@@ -117,11 +118,6 @@ pub fn Take.is_too_fragmented(self) -> Bool {
   @history.size >= max_pieces
 }
 
-// How many of its samples are in such a place.
-pub fn Take.count_samples(self, matches: fn(Place) -> Bool) -> Int {
-  @pieces().sum(piece => if matches(piece.place) { piece.to - piece.from } else { 0 })
-}
-
 pub fn Take.record_until(edit self, end: Sample) {
   require end >= @end
 
@@ -136,37 +132,39 @@ pub fn Take.mark(edit self, note: Note) -> Int {
   @marks.size
 }
 
-// Moves as many whole samples to the card as it has space for and `budget` allows, and returns
+// Moves as many whole samples to the cards as each has space for and `budget` allows, and returns
 // how many that was.
-pub fn Take.write_to(edit self, edit card: Card, edit budget: Bytes) -> Int {
-  // The card is charged for exactly the samples that left the buffer.
-  claim card.used - old card.used == (@settled - old @settled) * @tracks.sample_size()
-  claim card.used - old card.used == (old self).space_needed() - @space_needed()
-  claim card.used >= old card.used
-    and card.capacity == old card.capacity
-    and card.has_failed == old card.has_failed
+pub fn Take.write_to(edit self, edit cards: Destination, edit budget: Bytes) -> Int {
+  // Each card is charged for exactly the samples that left the buffer.
+  claim cards.has_taken((@settled - old @settled) * @tracks.sample_size(), old cards)
+  claim cards.has_taken((old self).space_needed() - @space_needed(), old cards)
 
   // The result counts them, and the budget pays for them.
   claim result == @settled - old @settled
     and result >= 0
-    and card.used - old card.used == result * @tracks.sample_size()
-  claim budget + card.used == old budget + old card.used
+    and old budget - budget == result * @tracks.sample_size()
+  claim cards.has_taken(old budget - budget, old cards) and budget <= old budget
 
-  // They're listed on that card.
-  claim @has_settled_in(:on_card(card.volume()), old self)
+  // They're listed on those cards.
+  claim @has_settled_in(:on_cards(cards.copies()), old self)
 
-  // The card remembers this take if it got any of its sound, and otherwise stays as it was.
-  claim card.uncopied_take
-    == if result > 0 { max(old card.uncopied_take, @number) } else { old card.uncopied_take }
+  // Each card remembers this take if it got any of its sound, and otherwise stays as it was.
+  claim if result > 0 {
+    cards.card.uncopied_take == max((old cards).card.uncopied_take, @number)
+      and cards.mirror?.uncopied_take
+        == (old cards).mirror.map(was => max(was.uncopied_take, @number))
+  } else {
+    cards == old cards
+  }
 
   // It only leaves sound behind if another sample wouldn't fit.
-  claim @buffered() == 0 or min(budget, card.free()) < @tracks.sample_size()
+  claim @buffered() == 0 or min(budget, cards.free()) < @tracks.sample_size()
 
   sample_size = @tracks.sample_size()
-  count = min(@buffered(), min(budget, card.free()) / sample_size)
-  card.write(count * sample_size, @number)
+  count = min(@buffered(), min(budget, cards.free()) / sample_size)
+  cards.write(count * sample_size, @number)
   budget -= count * sample_size
-  @settle(count, :on_card(card.volume()))
+  @settle(count, :on_cards(cards.copies()))
   count
 }
 

@@ -1,4 +1,8 @@
-fn on_card(number: Int) -> Place { :on_card(Volume { card: number, erasures: 0 }) }
+import ./card { Card, Volume }
+
+fn unerased(number: Int) -> Volume { Volume { card: number, erasures: 0 } }
+
+fn on_card(number: Int) -> Place { :on_cards(Copies { first: unerased(number) }) }
 
 // A stereo take, whose samples are 6 bytes each.
 fn stereo_take(start: Sample, end: Sample) -> Take {
@@ -10,7 +14,9 @@ fn stereo_take(start: Sample, end: Sample) -> Take {
 
 fn Take.write_bytes(edit self, edit card: Card, allowed: Bytes) {
   var budget: Bytes = allowed
-  _ = @write_to(edit card, edit budget)
+  var cards = Destination { card }
+  _ = @write_to(edit cards, edit budget)
+  card = cards.card
 }
 
 test "an empty take has no pieces" { expect stereo_take(5, 5).pieces().is_empty() }
@@ -26,6 +32,25 @@ test "writes to one card make one piece, and a sample is never split between car
     Piece { from: 100, to: 110, place: on_card(1) },
     Piece { from: 110, to: 115, place: on_card(2) },
     Piece { from: 115, to: 200, place: :in_buffer },
+  ]
+}
+
+test "two cards take the samples that both have room for, as one piece in either order" {
+  var recording = stereo_take(100, 200), budget: Bytes = 20
+  var cards = Destination { card: Card(1, 65), mirror: Card(2, 1000) }
+  expect recording.write_to(edit cards, edit budget) == 3
+
+  cards = Destination { card: cards.mirror else panic("no mirror"), mirror: cards.card }
+  budget = 1000
+  expect recording.write_to(edit cards, edit budget) == 7
+  expect cards.card.used == 60 and cards.mirror?.used == 60 and budget == 1000 - 42
+  expect recording.pieces() == [
+    Piece {
+      from: 100,
+      to: 110,
+      place: :on_cards(Copies { first: unerased(1), second: unerased(2) }),
+    },
+    Piece { from: 110, to: 200, place: :in_buffer },
   ]
 }
 
