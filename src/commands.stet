@@ -32,6 +32,7 @@ fn carry_out(edit state: State, command: Command, now: MonotonicTime) -> Reply {
     :arm(tracks) => recorder.arm(tracks)
     :set_prerecord(seconds) => recorder.set_prerecord(seconds)
     :set_clock(timecode) => recorder.set_clock(timecode)
+    :set_mirroring(is_on) => recorder.set_mirroring(is_on)
     :roll => return reply.take_number(recorder.roll())
     :mark(note) => {
       number = recorder.mark(note)

@@ -16,6 +16,9 @@ import ./timeline { Timeline }
 // Nothing can erase a card without going through the recorder's check.
 claim never uses Card.erase except [Recorder.erase]
 
+// Nor can anything change mirroring in the middle of a take.
+claim never uses Slots.set_mirroring except [Recorder.set_mirroring]
+
 // A card only counts as copied when it leaves the recorder.
 claim never uses Card.count_as_copied except [Slots.eject]
 
@@ -24,7 +27,7 @@ claim never uses Take.write_to except [Recorder.advance_to]
 claim never uses Take.lose except [Recorder.advance_to]
 
 // Nor is there a way around the claims on what a card remembers, or on how much is given up.
-claim never uses Take.write_to except [Slots.write_to]
+claim never uses Take.write_to except [Slots.write_to, Slots.write_together]
 claim never uses Take.lose except [Recorder.write_buffer]
 
 data Options is cli.Cli {

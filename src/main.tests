@@ -105,7 +105,7 @@ test "the session in README.md goes as it's written" with scenarios {
     ]
     expect ask("STATUS")
       == "OK state=idle take=1 sample=4800000 timecode=10:01:40:00 rate=25 tracks=1,2 "
-        + "prerecord=5 writing=none buffered=0 remaining=5331413329 remaining_time=30:51:11"
+        + "prerecord=5 writing=none buffered=0 remaining=5331413329 remaining_time=30:51:11 mirror=off"
   })
 }
 
@@ -593,6 +593,176 @@ test "the remaining time follows the armed tracks and the cards that work" with 
   })
 }
 
+// ## Mirroring
+
+fn with_mirroring(scenario: fn()) {
+  with_server(() => {
+    run(["ARM 1", "MIRROR on"])
+    scenario()
+  })
+}
+
+fn insert_two_big_cards() { run(["INSERT A NEW 1GB", "INSERT B NEW 1GB"]) }
+
+// The lines of a take's pieces, without their timecodes.
+fn pieces(number: Int) -> List<Text> {
+  list("TAKE {number}")[1..]
+    .map(line => line.words().filter(word => word.cut('=').0 is not "in" | "out").join(" "))
+}
+
+// The totals that end a take's line.
+fn totals(number: Int) -> Text {
+  list("TAKE {number}")[0].words().list().last_items(4).join(" ")
+}
+
+test "a mirrored take survives losing one card, but not both" with scenarios {
+  with_mirroring(() => {
+    insert_two_big_cards()
+    run(["SIM WAIT 10s", "ROLL", "SIM WAIT 10s"])
+    expect status("writing") == "A,B" and status("mirror") == "on"
+    for line in ["ERASE 1", "ERASE 2"] { expect ask(line) == "ERR card_being_written" }
+    for line in ["MIRROR off", "MIRROR on"] { expect ask(line) == "ERR rolling" }
+
+    run(["STOP"])
+    span = "from=240000 to=960000 in=00:00:05:00 out=00:00:20:00"
+    expect totals(1) == "lost=0 erased=0 mirrored=720000 destroyed=0"
+    expect list("TAKE 1")[1..] == ["saved {span} card=1,2"]
+
+    run(["EJECT A", "SIM DESTROY 1"])
+    expect totals(1) == "lost=0 erased=0 mirrored=0 destroyed=0"
+    expect list("TAKE 1")[1..] == ["saved {span} card=2"]
+    expect list("CARDS")[0] == "card=1 slot=none state=destroyed capacity=1000000000 free=997840000"
+
+    run(["SIM DESTROY 2"])
+    expect totals(1) == "lost=0 erased=0 mirrored=0 destroyed=720000"
+    expect list("TAKE 1")[1..] == ["destroyed {span} card=1,2"]
+    expect ask("ERASE 2") == "ERR card_failed" and ask("SIM DESTROY 3") == "ERR no_such_card"
+  })
+}
+
+test "a mirror that fills can be copied and erased, and then joins again" with scenarios {
+  with_mirroring(() => {
+    run(["INSERT A NEW 1440kB", "INSERT B NEW 2880kB"])
+    run(["ROLL", "SIM WAIT 12s"])
+    expect status("writing") == "B"
+    expect ask("ERASE 1") == "ERR take_not_done"
+    run(["EJECT A", "INSERT A 1", "ERASE 1", "SIM WAIT 3s", "STOP"])
+    expect totals(1) == "lost=0 erased=0 mirrored=144000 destroyed=0"
+    expect pieces(1) == [
+      "saved from=0 to=480000 card=2",
+      "saved from=480000 to=576000 card=2",
+      "saved from=576000 to=720000 card=1,2",
+    ]
+  })
+}
+
+test "copying one card of a mirrored take doesn't let the other be erased" with scenarios {
+  (slot, copied, other) = each(("A", 1, 2), ("B", 2, 1))
+  with_mirroring(() => {
+    run(["INSERT A NEW 144kB", "INSERT B NEW 144kB", "ROLL", "SIM WAIT 2s"])
+    run(["EJECT {slot}", "INSERT {slot} {copied}", "ERASE {copied}"])
+    expect ask("ERASE {other}") == "ERR take_not_done"
+    expect pieces(1)[0] == "saved from=0 to=48000 card={other}"
+  })
+}
+
+test "a short stall costs no copy" with scenarios {
+  with_mirroring(() => {
+    insert_two_big_cards()
+    run(["SIM SPEED B 0", "ROLL", "SIM WAIT 15s", "STOP"])
+    expect status("buffered") == "720000" and status("writing") == "A,B"
+    for line in ["MIRROR off", "MIRROR on"] { expect ask(line) == "ERR draining" }
+    run(["SIM SPEED B 20MB", "SIM WAIT 1s"])
+    expect list("TAKE 1")[0].starts_with("take=1 state=done ") and status("writing") == "none"
+    expect pieces(1) == ["saved from=0 to=720000 card=1,2"]
+  })
+}
+
+test "when a card fills partway through a write, the other has the speed that's left"
+    with scenarios {
+  (small, large) = each(("A", "B"), ("B", "A"))
+  with_mirroring(() => {
+    run(["INSERT {small} NEW 7200", "INSERT {large} NEW 1GB", "SIM SPEED {large} 144kB"])
+    run(["SIM WAIT 5s", "ROLL", "SIM WAIT 4800"])
+    expect pieces(1) == [
+      "saved from=0 to=2400 card=1,2",
+      "saved from=2400 to=4800 card=2",
+      "buffered from=4800 to=244800",
+    ]
+  })
+}
+
+test "cards join and leave a take, and each piece goes by its own copies" with scenarios {
+  with_mirroring(() => {
+    run(["INSERT B NEW 1GB", "ROLL", "SIM WAIT 1s", "INSERT A NEW 1GB", "SIM WAIT 1s"])
+    run(["SIM FAIL B", "SIM WAIT 1s", "STOP"])
+    expect totals(1) == "lost=0 erased=0 mirrored=48000 destroyed=0"
+    expect pieces(1) == [
+      "saved from=0 to=48000 card=1",
+      "saved from=48000 to=96000 card=1,2",
+      "saved from=96000 to=144000 card=2",
+    ]
+
+    run(["ERASE 2", "SIM DESTROY 2", "SIM DESTROY 1"])
+    expect totals(1) == "lost=0 erased=48000 mirrored=0 destroyed=96000"
+    expect pieces(1) == [
+      "destroyed from=0 to=48000 card=1",
+      "destroyed from=48000 to=96000 card=1,2",
+      "erased from=96000 to=144000 card=2",
+    ]
+  })
+}
+
+test "cards that change slots between two writes stay in one piece" with scenarios {
+  with_mirroring(() => {
+    insert_two_big_cards()
+    run(["ROLL", "SIM WAIT 1s", "EJECT A", "EJECT B", "INSERT A 2", "INSERT B 1", "SIM WAIT 1s"])
+    expect pieces(1) == ["saved from=0 to=96000 card=1,2"]
+  })
+}
+
+test "two stalled cards lose what doesn't fit, and then both get the rest" with scenarios {
+  with_mirroring(() => {
+    insert_two_big_cards()
+    run(["SIM SPEED A 0", "SIM SPEED B 0", "ROLL", "SIM WAIT 31s"])
+    run(["SIM SPEED A 20MB", "SIM SPEED B 20MB", "SIM WAIT 1s"])
+    expect pieces(1)
+      == ["lost from=0 to=48000 reason=slow_card", "saved from=48000 to=1536000 card=1,2"]
+  })
+}
+
+test "turning mirroring off starts writing again in slot A" with scenarios {
+  with_mirroring(() => {
+    for line in ["MIRROR", "MIRROR yes"] { expect ask(line) == "ERR bad_argument" }
+    run(["INSERT B NEW 1GB", "ROLL", "SIM WAIT 1s", "STOP", "INSERT A NEW 1GB", "MIRROR off"])
+    run(["ROLL", "SIM WAIT 1s"])
+    expect status("writing") == "A" and status("mirror") == "off"
+    run(["SIM DESTROY 2", "SIM WAIT 1s"])
+    expect totals(2) == "lost=0 erased=0 mirrored=0 destroyed=48000"
+    expect pieces(2)
+      == ["destroyed from=48000 to=96000 card=2", "saved from=96000 to=144000 card=1"]
+  })
+}
+
+test "MIRROR off doesn't move the writing if it was off already" with scenarios {
+  with_server(() => {
+    run(["ARM 1", "INSERT B NEW 1GB", "ROLL", "SIM WAIT 1s", "STOP", "INSERT A NEW 1GB"])
+    run(["MIRROR off", "ROLL"])
+    expect status("writing") == "B"
+  })
+}
+
+test "a MIRROR that races with the button applies to all of the take or none" with scenarios {
+  with_mirroring(() => {
+    insert_two_big_cards()
+    replies = race(["MIRROR off", "ROLL"])
+    run(["SIM WAIT 1s"])
+    is_off = replies == ["OK", "OK take=1"]
+    expect is_off or replies == ["ERR rolling", "OK take=1"]
+    expect pieces(1) == ["saved from=0 to=48000 card={if is_off { "1" } else { "1,2" }}"]
+  })
+}
+
 // ## Refusals
 
 // Whether most of these are refused depends on what came before.
@@ -604,6 +774,8 @@ table Request         | line: Str {
   set_prerecord       | "PRERECORD 10"
   set_prerecord_badly | "PRERECORD 11"
   set_clock           | "CLOCK 10:00:00:00 24"
+  mirror_on           | "MIRROR on"
+  mirror_off          | "MIRROR off"
   roll                | "ROLL"
   mark                | "MARK door"
   stop                | "STOP"

@@ -15,6 +15,7 @@ pub type Command =
   | arm(Tracks)
   | set_prerecord(PrerecordSeconds)
   | set_clock(Timecode)
+  | set_mirroring(Bool)
   | roll
   | mark(Note)
   | stop
@@ -51,6 +52,11 @@ fn parse_arguments(verb: Str, rest: Str) -> Command? {
     "CLOCK" => {
       [time, rate] = words else return none
       :set_clock(try timecode.parse(time, try timecode.parse_rate(rate)))
+    }
+    "MIRROR" => match words {
+      ["on"] => :set_mirroring(true)
+      ["off"] => :set_mirroring(false)
+      else => none
     }
     "ROLL" => without_arguments(:roll, words)
     "MARK" => :mark(try Note.of(rest.trim()))
@@ -123,6 +129,7 @@ expect parse(each("SIM WAIT 72000", "SIM WAIT 1.5s", "SIM WAIT 1s500ms")) == :wa
 expect parse("SIM WAIT {each("-1s", "24h1s", "soon", "9".repeat(30))}") fails :bad_argument
 expect parse("INSERT B NEW {each("2000000", "2000kB", "2MB")}") == :insert_new(:b, 2_000_000)
 expect parse("INSERT A NEW {each("GB", "-1", "1.5GB", "1001TB", "99999999TB")}") fails :bad_argument
+expect parse("MIRROR {each("", "yes", "ON", "on off")}") fails :bad_argument
 expect parse("SIM DESTROY {each("", "A", "-1", "1 2")}") fails :bad_argument
 expect parse("MARK  she said  “no” ") == :mark("she said  “no”")
 expect parse("MARK {each("a\rb", "a\u{2028}b", "x".repeat(201))}") fails :bad_argument
@@ -137,7 +144,7 @@ test "any line is parsed or refused" (line: List<u8>) {
 
 // An unknown command ends the connection, which is too much for a mistake in an argument.
 test "a command is known, whatever bytes its arguments are" (arguments: List<u8>) {
-  verbs = "STATUS ARM PRERECORD CLOCK ROLL MARK STOP TAKES TAKE INSERT EJECT ERASE CARDS SIM"
+  verbs = "STATUS ARM PRERECORD CLOCK MIRROR ROLL MARK STOP TAKES TAKE INSERT EJECT ERASE CARDS SIM"
   for verb in verbs.words() {
     _ = parse(concat([verb, " ", arguments])) catch refusal { expect refusal == :bad_argument }
   }

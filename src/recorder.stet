@@ -97,6 +97,15 @@ pub fn Recorder.set_clock(edit self, timecode: Timecode) {
   @generator = Generator { set_at: @now, set_to: timecode }
 }
 
+pub fn Recorder.set_mirroring(edit self, is_on: Bool) {
+  claim succeeds == not @reel.is_busy()
+  claim if succeeds { @slots.is_mirroring == is_on }
+
+  @check_not_rolling()
+  if @reel.is_busy() { fail Refusal.draining }
+  @slots.set_mirroring(is_on)
+}
+
 // ## Takes
 
 // Returns the new take's number.
@@ -168,12 +177,12 @@ pub fn Recorder.stop(edit self) -> Int {
 
 // ## Cards
 
-pub fn Recorder.slot_being_written(self) -> Slot? { @slots.being_written(@reel) }
+pub fn Recorder.is_being_written(self, slot: Slot) -> Bool { @slots.is_being_written(slot, @reel) }
 
 pub fn Recorder.erase(edit self, number: Int) {
-  // The card being written is never touched, and neither is any card but the one that was named.
+  // A card being written is never touched, and neither is any card but the one that was named.
   claim every slot: Slot {
-    if (old self).slot_being_written() == slot or (old @slots).card_in(slot)?.number != number {
+    if (old self).is_being_written(slot) or (old @slots).card_in(slot)?.number != number {
       @slots.card_in(slot) == (old @slots).card_in(slot)
     }
   }
@@ -182,7 +191,7 @@ pub fn Recorder.erase(edit self, number: Int) {
   // What it held then counts as erased.
   claim succeeds
     == ((old @slots).slot_of(number) is some(slot)
-      and (old self).slot_being_written() != slot
+      and not (old self).is_being_written(slot)
       and (old @slots).card_in(slot) is some(inserted)
       and not inserted.has_failed
       and @reel.is_done_through(inserted.uncopied_take))
@@ -328,7 +337,7 @@ fn Recorder.write_buffer(edit self) {
   // A card that has just taken sound counts as being written, until it's full or there's no more.
   claim every slot: Slot {
     if @slots.card_in(slot) is some(inserted) and (old @slots).card_in(slot) != inserted {
-      @slot_being_written() == slot or inserted.free() < 24 or not @reel.is_busy()
+      @is_being_written(slot) or inserted.free() < 24 or not @reel.is_busy()
     }
   }
 

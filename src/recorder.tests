@@ -610,7 +610,7 @@ test "a card is protected by just the unfinished sound that hasn't been out of t
         continue
       }
 
-      if recorder.slot_being_written() == slot { continue }
+      if recorder.is_being_written(slot) { continue }
       if recorder.slots.card(number)?.has_failed == true { continue }
       is_protected = take_numbers.any(
         each => not recorder.is_done(each)

@@ -13,7 +13,8 @@ pub type Refusal =
   | card_failed
   | take_not_done  // The card has taken sound of an unfinished take since it was last ejected.
   | too_many_cards
-  | rolling  // That can't be done during a take.
+  | rolling   // That can't be done during a take.
+  | draining  // Nor can that, while a stopped take is in the buffer.
   | not_rolling
   | no_tracks  // No track is armed.
   | no_card    // Neither slot has a card that can be written.

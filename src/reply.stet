@@ -3,7 +3,7 @@ import ./card { Card }
 import ./recorder { Recorder }
 import ./refusal { Refusal }
 import ./samples { Sample }
-import ./slots { Standing }
+import ./slots { Slot, Standing }
 import ./takes { Piece, Take }
 
 const takes_per_page = 1_000
@@ -19,10 +19,11 @@ pub fn status(recorder: Recorder) -> Reply {
     "rate={recorder.generator.rate().label}",
     "tracks={recorder.tracks}",
     "prerecord={recorder.prerecord_seconds}",
-    "writing={recorder.slot_being_written()?.label else "none"}",
+    "writing={slots_being_written(recorder)}",
     "buffered={recorder.reel.buffered()}",
     "remaining={recorder.remaining()}",
     "remaining_time={samples.as_time(recorder.remaining())}",
+    "mirror={if recorder.slots.is_mirroring { "on" } else { "off" }}",
   ]
 
   :fields(fields.join(" "))
@@ -31,6 +32,11 @@ pub fn status(recorder: Recorder) -> Reply {
 fn state_name(recorder: Recorder) -> Str {
   if recorder.reel.rolling is not none { return "rolling" }
   if recorder.reel.is_busy() { "draining" } else { "idle" }
+}
+
+fn slots_being_written(recorder: Recorder) -> Text {
+  written = Slot.all.filter(slot => recorder.is_being_written(slot))
+  if written.is_empty() { "none" } else { written.map(slot => slot.label).join(",") }
 }
 
 // ## Takes

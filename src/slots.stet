@@ -19,7 +19,8 @@ fn Slot.other(self) -> Slot {
 pub type Slots {
   a: Card? = none,
   b: Card? = none,
-  current: Slot = :a,  // Writing stays in this slot for as long as it can.
+  current: Slot = :a,  // Writing to one card stays in this slot for as long as it can.
+  pub readonly is_mirroring: Bool = false,
   ejected: Map<Int, Card> = Map(),
   pub readonly card_count: Size = 0,
 }
@@ -33,6 +34,8 @@ pub type Slots {
       }
     }
   }
+
+  claim every method except [set_mirroring] { @is_mirroring == old @is_mirroring }
 
 pub fn Slots.new() -> Slots { Slots {} }
 
@@ -108,6 +111,11 @@ pub fn Slots.set_speed(edit self, slot: Slot, bytes_per_second: Bytes) {
 
 // ## Writing
 
+pub fn Slots.set_mirroring(edit self, is_on: Bool) {
+  if @is_mirroring and not is_on { @current = :a }
+  @is_mirroring = is_on
+}
+
 fn Slots.is_writable(self, slot: Slot) -> Bool {
   @card_in(slot) is some(card) and card.is_writable()
 }
@@ -124,6 +132,10 @@ spec fn Slots.free_in(self, slot: Slot) -> Int {
   if @card_in(slot) is some(card) and not card.has_failed { card.capacity - card.used } else { 0 }
 }
 
+spec fn Slots.taken_in(self, slot: Slot, before: Slots) -> Int {
+  before.free_in(slot) - @free_in(slot)
+}
+
 spec fn Slots.fast_space_in(self, slot: Slot, sample_size: Int) -> Int {
   if @card_in(slot) is some(card) and card.is_fast_enough(sample_size) {
     card.usable_space()
@@ -137,7 +149,7 @@ pub spec fn Slots.fast_space(self, sample_size: Int) -> Int {
   @fast_space_in(:a, sample_size) + @fast_space_in(:b, sample_size)
 }
 
-// The slot that the next write goes to.
+// The slot that the next write goes to, unless it goes to both.
 pub fn Slots.target(self) -> Slot? {
   if @is_writable(@current) { return @current }
   if @is_writable(@current.other()) { @current.other() } else { none }
@@ -148,9 +160,12 @@ pub spec fn Slots.is_target_fast(self, sample_size: Int) -> Bool {
 }
 
 // This lasts past the end of a take, until the buffer has drained.
-pub fn Slots.being_written(self, reel: Reel) -> Slot? {
-  if reel.is_busy() { @target() } else { none }
+pub fn Slots.is_being_written(self, slot: Slot, reel: Reel) -> Bool {
+  reel.is_busy() and if @is_mirroring { @is_writable(slot) } else { @target() == slot }
 }
+
+// Whether the next write puts the same samples on both cards.
+fn Slots.writes_both(self) -> Bool { @is_mirroring and @is_writable(:a) and @is_writable(:b) }
 
 // Moves to the other slot if its card is faster. A tie stays put, to spare the take a split.
 pub fn Slots.prefer_faster(edit self) {
@@ -161,15 +176,20 @@ fn Slots.speed(self, slot: Slot) -> Bytes {
   if @card_in(slot) is some(card) and card.is_writable() { card.bytes_per_second } else { 0 }
 }
 
-// Makes one write from the buffer. If that fills its card, the other card takes over at once.
+// Makes one write from the buffer. If that fills a card, the other card carries on at once.
 // Returns how many samples were written.
 pub fn Slots.write_from(edit self, edit reel: Reel) -> Int {
   claim reel.keeps_recording(old reel) and reel.keeps_takes(old reel)
   claim result >= 0 and reel.samples_waiting() == (old reel).samples_waiting() - result
 
-  // The cards in the slots are charged for exactly the sound that left the buffer.
-  claim @free_in(:a) + @free_in(:b) - reel.space_needed()
-    == (old self).free_in(:a) + (old self).free_in(:b) - (old reel).space_needed()
+  // The cards in the slots are charged for exactly the sound that left the buffer. If both are
+  // written, one of them gets all of that sound.
+  claim (old reel).space_needed() - reel.space_needed()
+    == if (old self).writes_both() {
+      max(@taken_in(:a, old self), @taken_in(:b, old self))
+    } else {
+      @taken_in(:a, old self) + @taken_in(:b, old self)
+    }
 
   // Any sound that's saved takes up space.
   claim if result > 0 { @usable_space() < (old self).usable_space() }
@@ -187,21 +207,40 @@ pub fn Slots.write_from(edit self, edit reel: Reel) -> Int {
     reel.space_needed() == 0 or result >= 4_800
   }
 
-  // Sound only goes to the card that counts as being written, unless this write fills that card.
+  // Sound only goes to a card that counts as being written, unless this write fills that card.
   claim every slot: Slot {
     @card_in(slot) == (old self).card_in(slot)
-      or (old self).being_written(old reel) == slot
-      or ((old self).being_written(old reel) == slot.other() and not @is_writable(slot.other()))
+      or (old self).is_being_written(slot, old reel)
+      or ((old self).is_being_written(slot.other(), old reel) and not @is_writable(slot.other()))
   }
 
-  first = @being_written(reel) else return 0
+  if not reel.is_busy() { return 0 }
+  if @writes_both() { @write_together(edit reel) } else { @write_in_turn(edit reel) }
+}
+
+fn Slots.write_in_turn(edit self, edit reel: Reel) -> Int {
+  first = @target() else return 0
   var written = @write_to(first, edit reel)
   if @target() is some(second) and second != first { written += @write_to(second, edit reel) }
 
   written
 }
 
-fn Slots.write_to(edit self, slot: Slot, edit reel: Reel) -> Int {
+fn Slots.write_together(edit self, edit reel: Reel) -> Int {
+  (some(a), some(b)) = (@a, @b) else panic("both slots have a card")
+  var cards = Destination { card: a, mirror: b }
+  var written = reel.write_to(edit cards, min(a.bytes_per_write(), b.bytes_per_write()))
+  @a = cards.card
+  @b = cards.mirror
+  if @target() is some(survivor) and not @is_writable(survivor.other()) {
+    written += @write_to(survivor, edit reel, spent: cards.card.used - a.used)
+  }
+
+  written
+}
+
+// Writes to one card, with the speed that it has left after `spent` bytes of this write.
+fn Slots.write_to(edit self, slot: Slot, edit reel: Reel, spent: Bytes = 0) -> Int {
   spec widest = (old reel).widest_sample()
   claim result >= 0 and reel.samples_waiting() == (old reel).samples_waiting() - result
   claim reel.widest_sample() <= widest
@@ -218,7 +257,7 @@ fn Slots.write_to(edit self, slot: Slot, edit reel: Reel) -> Int {
 
   card = @card_in(slot) else panic("the target slot has a card")
   var cards = Destination { card }
-  written = reel.write_to(edit cards, card.bytes_per_write())
+  written = reel.write_to(edit cards, card.bytes_per_write() - spent)
   @put(slot, cards.card)
   @current = slot
   written
@@ -228,9 +267,9 @@ fn Slots.write_to(edit self, slot: Slot, edit reel: Reel) -> Int {
 
 // This names the card and not its slot, so that another client's swap can't redirect it.
 pub fn Slots.erase(edit self, number: Int, reel: Reel) {
-  // The card being written is never touched, and neither is any card but the one that was named.
-  claim if (old self).being_written(reel) is some(slot) {
-    @card_in(slot) == (old self).card_in(slot)
+  // A card being written is never touched, and neither is any card but the one that was named.
+  claim every slot: Slot {
+    if (old self).is_being_written(slot, reel) { @card_in(slot) == (old self).card_in(slot) }
   }
 
   claim every slot: Slot {
@@ -242,7 +281,7 @@ pub fn Slots.erase(edit self, number: Int, reel: Reel) {
   // Any other working card in a slot can be erased, unless an unfinished take protects it.
   claim succeeds
     == ((old self).slot_of(number) is some(slot)
-      and (old self).being_written(reel) != slot
+      and not (old self).is_being_written(slot, reel)
       and (old self).card_in(slot) is some(was)
       and not was.has_failed
       and reel.is_done_through(was.uncopied_take))
@@ -250,7 +289,7 @@ pub fn Slots.erase(edit self, number: Int, reel: Reel) {
 
   var card = @card(number) else fail Refusal.no_such_card
   slot = @slot_of(number) else fail Refusal.card_not_inserted
-  if @being_written(reel) == slot { fail Refusal.card_being_written }
+  if @is_being_written(slot, reel) { fail Refusal.card_being_written }
   if card.has_failed { fail Refusal.card_failed }
   if not reel.is_done_through(card.uncopied_take) { fail Refusal.take_not_done }
   card.erase()
