@@ -678,6 +678,23 @@ test "a short stall costs no copy" with scenarios {
   })
 }
 
+test "a slow card sits out until the faster one has emptied the buffer" with scenarios {
+  (fast, slow) = each(("A", "B"), ("B", "A"))
+  with_mirroring(() => {
+    run(["INSERT {fast} NEW 1GB", "INSERT {slow} NEW 1GB"])
+    run(["SIM SPEED {fast} 288kB", "SIM SPEED {slow} 72kB", "ROLL", "SIM WAIT 50s"])
+    expect status("writing") == "A,B" and ask("ERASE 2") == "ERR card_being_written"
+    run(["SIM WAIT 20s"])
+    expect totals(1) == "lost=0 erased=0 mirrored=1200000 destroyed=0"
+    expect pieces(1) == [
+      "saved from=0 to=957600 card=1,2",
+      "saved from=957600 to=2875200 card=1",
+      "saved from=2875200 to=3117600 card=1,2",
+      "buffered from=3117600 to=3360000",
+    ]
+  })
+}
+
 test "when a card fills partway through a write, the other has the speed that's left"
     with scenarios {
   (small, large) = each(("A", "B"), ("B", "A"))

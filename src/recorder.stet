@@ -16,6 +16,7 @@ const write_interval = samples.per_second / card.writes_per_second
 const buffer_capacity = 30 * samples.per_second  // on each track
 
 // Once sound has waited this long for a slow card, a faster one in the other slot takes over.
+// With mirroring on, it's then written alone until it has emptied the buffer.
 const patience = 20 * samples.per_second
 
 // When a slow card lets the buffer overflow, this much more is given up. Otherwise every later
@@ -33,12 +34,16 @@ pub type Recorder {
   pub readonly generator: Generator = Generator.at_power_on(),
   pub slots: Slots = Slots(),
   pub readonly reel: Reel = Reel(),
+  is_catching_up: Bool = false,  // A slower mirror is sitting out until the buffer is empty.
 }
   // No sample is dropped on the way to the buffer.
   claim if @reel.rolling is some(recording) {
     recording.end == @now and recording.tracks == @tracks
   }
   claim @reel.last_stop <= @now
+
+  // A card never sits out because of a take that's done.
+  claim if @is_catching_up { @reel.space_needed() > 0 }
 
   claim every method { @reel.keeps_takes(old @reel) }
 
@@ -314,6 +319,11 @@ fn Recorder.listen_until(edit self, to: Sample) {
   @reel.record_until(to)
 }
 
+// Whether the next write has to go to the faster card, if there is one.
+fn Recorder.needs_faster_card(self) -> Bool {
+  @is_catching_up or (@reel.oldest_buffered() is some(oldest) and @now - oldest > patience)
+}
+
 fn Recorder.write_buffer(edit self) {
   claim @spare_space() >= (old self).spare_space() and @reel.keeps_recording(old @reel)
   claim before Reel.lose(_, _, loss) { loss is not :no_card or (old self).spare_space() < 0 }
@@ -341,20 +351,23 @@ fn Recorder.write_buffer(edit self) {
     }
   }
 
-  if @reel.oldest_buffered() is some(oldest) and @now - oldest > patience { @slots.prefer_faster() }
+  only_faster = @needs_faster_card()
+  if only_faster { @slots.prefer_faster() }
 
   // Patience runs out before the buffer does, so by then it's the turn of a card that keeps up.
   prove if @reel.samples_waiting() > buffer_capacity and @spare_fast_space() >= 0 {
-    @slots.is_target_fast(@reel.widest_sample())
+    only_faster and @slots.is_target_fast(@reel.widest_sample())
   }
 
   prove @spare_fast_space() == (old self).spare_fast_space()
-  written = @slots.write_from(edit @reel)
+  written = @slots.write_from(edit @reel, only_faster)
+  buffered = @reel.buffered()
+  @is_catching_up = @slots.is_mirroring and only_faster and buffered > 0
   prove @spare_fast_space() >= (old self).spare_fast_space()
 
   // A prerecord can take the buffer past its capacity at a stroke. That's no fault of a card that
   // writes sound as fast as it arrives, so it's left to carry on.
-  excess = @reel.buffered() - buffer_capacity
+  excess = buffered - buffer_capacity
   if excess <= 0 { return }
   prove @reel.space_needed() > 0
   prove if (old self).spare_fast_space() >= 0 { @slots.target() is not none }

@@ -264,6 +264,86 @@ test "a write that fills the only card doesn't cost the 5 seconds" {
   expect recorder.pieces(1)[1] == Piece { from: 100, to: 4_800, place: :lost(:no_card) }
 }
 
+// ## Mirroring
+
+// One track is armed, and cards of these sizes and speeds are mirrored in slots A and B.
+fn mirrored_recorder(capacities: [Bytes], speeds: [Bytes]) -> Recorder {
+  var recorder = mono_recorder(capacities)
+  recorder.set_mirroring(true)
+  for index, speed in speeds { recorder.slots.set_speed(Slot.all[index], speed) }
+  recorder
+}
+
+fn on_both() -> Place {
+  :on_cards(Copies { first: unerased(1), second: unerased(2) })
+}
+
+test "a stalled mirror is waited for until sound is over 20 seconds old" {
+  var recorder = mirrored_recorder([1_000_000_000, 1_000_000_000], [0, 20_000_000])
+  _ = recorder.roll()
+  recorder.wait(20s)
+  expect recorder.pieces(1) == [piece(0, 20, :in_buffer)]
+  recorder.wait(100ms)
+  expect recorder.pieces(1)[0].place == on_card(2)
+}
+
+test "a card that's sitting out takes over, at its full speed, when the faster one fills" {
+  var recorder = mirrored_recorder([3_000, 1_000_000_000], [20_000_000, 0])
+  _ = recorder.roll()
+  recorder.wait(20s)
+  recorder.slots.set_speed(:b, mono_second)
+  recorder.wait(100ms)
+  expect recorder.pieces(1)[..2] == [
+    Piece { from: 0, to: 1_000, place: on_card(1) },
+    Piece { from: 1_000, to: 5_800, place: on_card(2) },
+  ]
+}
+
+test "the speeds are compared at each write, until one has emptied the buffer" {
+  var recorder = mirrored_recorder([1_000_000_000, 1_000_000_000], [0, 0])
+  _ = recorder.roll()
+  recorder.wait(21s)
+  for (a, b) in [(5, 2), (2, 5), (5, 5), (5, 2)] {
+    recorder.slots.set_speed(:a, a * mono_second)
+    recorder.slots.set_speed(:b, b * mono_second)
+    recorder.wait(1s)
+  }
+
+  expect recorder.pieces(1) == [
+    piece(0, 5, on_card(1)),
+    piece(5, 10, on_card(2)),
+    piece(10, 15, on_both()),
+    piece(15, 20, on_card(1)),
+    piece(20, 25, :in_buffer),
+  ]
+}
+
+test "a card sits out past STOP, and is back for a take that's rolled from idle" {
+  var recorder = mirrored_recorder([1_000_000_000, 1_000_000_000], [2 * mono_second, 0])
+  _ = recorder.roll()
+  recorder.wait(21s)
+  _ = recorder.stop()
+  recorder.slots.set_speed(:b, mono_second)
+  recorder.wait(39s)
+  _ = recorder.roll()
+  recorder.wait(1m)
+  expect recorder.pieces(1) == [piece(0, 21, on_card(1))]
+  expect recorder.pieces(2) == [piece(55, 115, on_both()), piece(115, 120, :in_buffer)]
+}
+
+test "two slow cards of equal speed lose just what one would" {
+  var mirrored = mirrored_recorder([1_000_000_000, 1_000_000_000], [72_000, 72_000])
+  var single = copy mirrored
+  single.set_mirroring(false)
+  _ = mirrored.roll()
+  _ = single.roll()
+  mirrored.wait(75s)
+  single.wait(75s)
+  expect single.lost() > 0
+  expect mirrored.pieces(1) == single.pieces(1)
+    .map(each => if each.place == on_card(1) { Piece { ..each, place: on_both() } } else { each })
+}
+
 // ## Remaining time
 
 test "the remaining time allows for the prerecord, and for a wider take that's still buffered" {

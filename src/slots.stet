@@ -164,8 +164,13 @@ pub fn Slots.is_being_written(self, slot: Slot, reel: Reel) -> Bool {
   reel.is_busy() and if @is_mirroring { @is_writable(slot) } else { @target() == slot }
 }
 
-// Whether the next write puts the same samples on both cards.
-fn Slots.writes_both(self) -> Bool { @is_mirroring and @is_writable(:a) and @is_writable(:b) }
+// Whether the next write puts the same samples on both cards. Those of equal speed always do.
+fn Slots.writes_both(self, only_faster: Bool) -> Bool {
+  @is_mirroring
+    and @is_writable(:a)
+    and @is_writable(:b)
+    and (not only_faster or @speed(:a) == @speed(:b))
+}
 
 // Moves to the other slot if its card is faster. A tie stays put, to spare the take a split.
 pub fn Slots.prefer_faster(edit self) {
@@ -177,15 +182,16 @@ fn Slots.speed(self, slot: Slot) -> Bytes {
 }
 
 // Makes one write from the buffer. If that fills a card, the other card carries on at once.
+// With `only_faster`, the card that `prefer_faster` chose doesn't wait for a slower mirror.
 // Returns how many samples were written.
-pub fn Slots.write_from(edit self, edit reel: Reel) -> Int {
+pub fn Slots.write_from(edit self, edit reel: Reel, only_faster: Bool) -> Int {
   claim reel.keeps_recording(old reel) and reel.keeps_takes(old reel)
   claim result >= 0 and reel.samples_waiting() == (old reel).samples_waiting() - result
 
   // The cards in the slots are charged for exactly the sound that left the buffer. If both are
   // written, one of them gets all of that sound.
   claim (old reel).space_needed() - reel.space_needed()
-    == if (old self).writes_both() {
+    == if (old self).writes_both(only_faster) {
       max(@taken_in(:a, old self), @taken_in(:b, old self))
     } else {
       @taken_in(:a, old self) + @taken_in(:b, old self)
@@ -203,7 +209,7 @@ pub fn Slots.write_from(edit self, edit reel: Reel) -> Int {
   spec widest = (old reel).widest_sample()
   spec spare = (old self).fast_space(widest) - (old reel).space_needed()
   claim @fast_space(widest) - reel.space_needed() >= spare and reel.widest_sample() <= widest
-  claim if spare >= 0 and (old self).is_target_fast(widest) {
+  claim if spare >= 0 and (old self).is_target_fast(widest) and (only_faster or not @is_mirroring) {
     reel.space_needed() == 0 or result >= 4_800
   }
 
@@ -215,7 +221,7 @@ pub fn Slots.write_from(edit self, edit reel: Reel) -> Int {
   }
 
   if not reel.is_busy() { return 0 }
-  if @writes_both() { @write_together(edit reel) } else { @write_in_turn(edit reel) }
+  if @writes_both(only_faster) { @write_together(edit reel) } else { @write_in_turn(edit reel) }
 }
 
 fn Slots.write_in_turn(edit self, edit reel: Reel) -> Int {
