@@ -21,8 +21,10 @@ fn carry_out(edit state: State, command: Command, now: MonotonicTime) -> Reply {
   // No command drops a take from the list, or rewrites one of its pieces.
   claim state.recorder.reel.keeps_takes((old state).recorder.reel)
 
-  // Space only goes to new sound, or with a card that's ejected, fails or is destroyed.
-  claim if command is not :roll | :wait(_) | :eject(_) | :break_card(_) | :destroy(_) {
+  // Space only goes to new sound, or with a card that's ejected, fails or is destroyed, or to
+  // the second copy once mirroring is on.
+  claim if command is not :roll | :wait(_) | :eject(_) | :break_card(_) | :destroy(_)
+      and command != :set_mirroring(true) {
     state.recorder.spare_space() >= (old state).recorder.spare_space()
   }
 

@@ -105,7 +105,8 @@ test "the session in README.md goes as it's written" with scenarios {
     ]
     expect ask("STATUS")
       == "OK state=idle take=1 sample=4800000 timecode=10:01:40:00 rate=25 tracks=1,2 "
-        + "prerecord=5 writing=none buffered=0 remaining=5331413329 remaining_time=30:51:11 mirror=off"
+        + "prerecord=5 writing=none buffered=0 remaining=5331413329 remaining_time=30:51:11 "
+        + "mirror=off mirror_remaining=0"
   })
 }
 
@@ -619,7 +620,10 @@ test "a mirrored take survives losing one card, but not both" with scenarios {
   with_mirroring(() => {
     insert_two_big_cards()
     run(["SIM WAIT 10s", "ROLL", "SIM WAIT 10s"])
-    expect status("writing") == "A,B" and status("mirror") == "on"
+    expect ask("STATUS").ends_with(
+      " writing=A,B buffered=0 remaining=332613325 remaining_time=01:55:29 "
+        + "mirror=on mirror_remaining=332613325"
+    )
     for line in ["ERASE 1", "ERASE 2"] { expect ask(line) == "ERR card_being_written" }
     for line in ["MIRROR off", "MIRROR on"] { expect ask(line) == "ERR rolling" }
 
@@ -643,8 +647,10 @@ test "a mirrored take survives losing one card, but not both" with scenarios {
 test "a mirror that fills can be copied and erased, and then joins again" with scenarios {
   with_mirroring(() => {
     run(["INSERT A NEW 1440kB", "INSERT B NEW 2880kB"])
+    expect status("remaining") == "719992" and status("mirror_remaining") == "239992"
     run(["ROLL", "SIM WAIT 12s"])
     expect status("writing") == "B"
+    expect status("remaining") == "383992" and status("mirror_remaining") == "0"
     expect ask("ERASE 1") == "ERR take_not_done"
     run(["EJECT A", "INSERT A 1", "ERASE 1", "SIM WAIT 3s", "STOP"])
     expect totals(1) == "lost=0 erased=0 mirrored=144000 destroyed=0"
@@ -653,6 +659,16 @@ test "a mirror that fills can be copied and erased, and then joins again" with s
       "saved from=480000 to=576000 card=2",
       "saved from=576000 to=720000 card=1,2",
     ]
+  })
+}
+
+test "the mirrored time allows for the buffer, and needs two cards that work" with scenarios {
+  fault = each("EJECT B", "SIM FAIL B", "SIM DESTROY 2")
+  with_mirroring(() => {
+    run(["INSERT A NEW 1440023", "INSERT B NEW 2880023", "SIM SPEED A 0", "ROLL", "SIM WAIT 4s"])
+    expect status("remaining") == "768000" and status("mirror_remaining") == "288000"
+    run([fault])
+    expect status("remaining") == "288000" and status("mirror_remaining") == "0"
   })
 }
 
@@ -753,7 +769,10 @@ test "turning mirroring off starts writing again in slot A" with scenarios {
     for line in ["MIRROR", "MIRROR yes"] { expect ask(line) == "ERR bad_argument" }
     run(["INSERT B NEW 1GB", "ROLL", "SIM WAIT 1s", "STOP", "INSERT A NEW 1GB", "MIRROR off"])
     run(["ROLL", "SIM WAIT 1s"])
-    expect status("writing") == "A" and status("mirror") == "off"
+    expect ask("STATUS").ends_with(
+      " writing=A buffered=0 remaining=666570651 remaining_time=03:51:26 "
+        + "mirror=off mirror_remaining=0"
+    )
     run(["SIM DESTROY 2", "SIM WAIT 1s"])
     expect totals(2) == "lost=0 erased=0 mirrored=0 destroyed=48000"
     expect pieces(2)

@@ -234,17 +234,36 @@ pub fn Recorder.remaining(self) -> Int {
     result == 0
   }
 
+  @remaining_in(@slots.usable_space())
+}
+
+// The same, for the space that's on both cards.
+pub fn Recorder.mirror_remaining(self) -> Int {
+  spec held_back = if @reel.rolling is none { @prerecord_seconds * 48_000 } else { 0 }
+  spec spare = @slots.mirror_space() - @reel.space_needed()
+  claim result >= 0
+  claim result == 0 or (result + held_back) * @tracks.sample_size() <= spare
+  claim if @tracks.sample_size() > 0 {
+    (result + held_back + 1) * @tracks.sample_size() > spare
+  } else {
+    result == 0
+  }
+
+  @remaining_in(@slots.mirror_space())
+}
+
+fn Recorder.remaining_in(self, space: Int) -> Int {
   sample_size = @tracks.sample_size()
   if sample_size == 0 { return 0 }
   prerecord = if @reel.rolling is none { @prerecord_seconds * samples.per_second } else { 0 }
-  max((@slots.usable_space() - @reel.buffered_bytes()) / sample_size - prerecord, 0)
+  max((space - @reel.buffered_bytes()) / sample_size - prerecord, 0)
 }
 
 // ## Time
 
 // What it means that the cards can keep up. Those that work, and are fast enough for every take in
-// the buffer, have room for all that's in it and all that will arrive by then. It asks nothing of
-// the other card, or of which one is being written.
+// the buffer, have room for all that's in it and all that will arrive by then. With mirroring on,
+// one of them has that room alone. It asks nothing of the other card, or of which is being written.
 spec fn Recorder.can_keep_up_until(self, sample: Int) -> Bool {
   @spare_fast_space() >= @bytes_arriving_by(sample)
 }
@@ -340,7 +359,7 @@ fn Recorder.write_buffer(edit self) {
 
   // If no card took anything, or no take is rolling, a loss leaves a full buffer behind.
   claim if Reel.lose called
-      and (@reel.rolling is none or @slots.usable_space() == (old @slots).usable_space()) {
+      and (@reel.rolling is none or @slots.pooled_space() == (old @slots).pooled_space()) {
     @reel.samples_waiting() == 30 * 48_000
   }
 

@@ -24,6 +24,7 @@ pub fn status(recorder: Recorder) -> Reply {
     "remaining={recorder.remaining()}",
     "remaining_time={samples.as_time(recorder.remaining())}",
     "mirror={if recorder.slots.is_mirroring { "on" } else { "off" }}",
+    "mirror_remaining={recorder.mirror_remaining()}",
   ]
 
   :fields(fields.join(" "))

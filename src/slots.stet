@@ -120,13 +120,30 @@ fn Slots.is_writable(self, slot: Slot) -> Bool {
   @card_in(slot) is some(card) and card.is_writable()
 }
 
+// The bytes of sound that are sure to fit on one card or the other.
 pub fn Slots.usable_space(self) -> Int {
-  // It never overstates the working cards' free bytes, and holds back at most 23 on each.
+  // It never overstates the working cards' free bytes, and holds back at most 23 on each. Mirrored
+  // cards don't pool their room.
   spec free = @free_in(:a) + @free_in(:b)
-  claim free - 2 * 23 <= result <= free
+  spec most = max(@free_in(:a), @free_in(:b))
+  claim if @is_mirroring { result == max(most - 23, 0) } else { free - 2 * 23 <= result <= free }
 
-  (@a?.usable_space() else 0) + (@b?.usable_space() else 0)
+  a = @space_in(:a)
+  b = @space_in(:b)
+  if @is_mirroring { max(a, b) } else { a + b }
 }
+
+// The bytes of sound that are sure to fit on both cards.
+pub fn Slots.mirror_space(self) -> Int {
+  claim result == if @is_mirroring { max(min(@free_in(:a), @free_in(:b)) - 23, 0) } else { 0 }
+
+  if @is_mirroring { min(@space_in(:a), @space_in(:b)) } else { 0 }
+}
+
+fn Slots.space_in(self, slot: Slot) -> Bytes { @card_in(slot)?.usable_space() else 0 }
+
+// This falls whenever either card takes any sound.
+pub spec fn Slots.pooled_space(self) -> Int { @space_in(:a) + @space_in(:b) }
 
 spec fn Slots.free_in(self, slot: Slot) -> Int {
   if @card_in(slot) is some(card) and not card.has_failed { card.capacity - card.used } else { 0 }
@@ -146,7 +163,9 @@ spec fn Slots.fast_space_in(self, slot: Slot, sample_size: Int) -> Int {
 
 // The usable space on just the cards that are fast enough for samples of this size.
 pub spec fn Slots.fast_space(self, sample_size: Int) -> Int {
-  @fast_space_in(:a, sample_size) + @fast_space_in(:b, sample_size)
+  a = @fast_space_in(:a, sample_size)
+  b = @fast_space_in(:b, sample_size)
+  if @is_mirroring { max(a, b) } else { a + b }
 }
 
 // The slot that the next write goes to, unless it goes to both.
@@ -198,7 +217,7 @@ pub fn Slots.write_from(edit self, edit reel: Reel, only_faster: Bool) -> Int {
     }
 
   // Any sound that's saved takes up space.
-  claim if result > 0 { @usable_space() < (old self).usable_space() }
+  claim if result > 0 { @pooled_space() < (old self).pooled_space() }
 
   // Writing never uses up more space than the buffered sound needed.
   claim @usable_space() - reel.space_needed()
