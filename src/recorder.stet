@@ -340,7 +340,14 @@ fn Recorder.listen_until(edit self, to: Sample) {
 
 // Whether the next write has to go to the faster card, if there is one.
 fn Recorder.needs_faster_card(self) -> Bool {
-  @is_catching_up or (@reel.oldest_buffered() is some(oldest) and @now - oldest > patience)
+  if @is_catching_up { return true }
+  if @reel.oldest_buffered() is some(oldest) and @now - oldest > patience { return true }
+
+  // A slow mirror makes two pieces each time that it rejoins and drops out. Left to go on, it would
+  // stop a take that the other card can keep up with.
+  @reel.rolling is some(recording)
+    and recording.is_short_of_pieces()
+    and @slots.has_slow_mirror(samples.per_second * @tracks.sample_size())
 }
 
 fn Recorder.write_buffer(edit self) {

@@ -419,6 +419,36 @@ test "a take stops by itself at 50,000 pieces" {
   expect not recorder.reel.is_busy() and recorder.pieces(1).size == 50_001
 }
 
+test "a slow mirror doesn't make a take stop by itself while the other card keeps up" {
+  var recorder = mirrored_recorder([1_000_000_000_000, 1_000_000_000_000], [20_000_000, 1_000])
+  _ = recorder.roll()
+  recorder.wait(7 * 24h)
+  expect recorder.reel.rolling is not none and recorder.lost() == 0
+  expect recorder.pieces(1).size == 49_000 and recorder.pieces(1).last()?.place == on_card(1)
+
+  // The slow card rejoins once it's fast enough, or with the next take.
+  recorder.slots.set_speed(:b, mono_second - 1)
+  recorder.wait(1s)
+  expect recorder.pieces(1).size == 49_000
+  recorder.slots.set_speed(:b, mono_second)
+  recorder.wait(1s)
+  expect recorder.pieces(1).last()?.place == on_both()
+  _ = recorder.stop()
+  recorder.slots.set_speed(:b, 1_000)
+  _ = recorder.roll()
+  recorder.wait(1s)
+  expect recorder.pieces(2)[0].place == on_both()
+}
+
+test "a mirrored take still stops by itself if neither card keeps up" {
+  var recorder = mirrored_recorder([1_000_000_000_000, 1_000_000_000_000], [14_400, 1_000])
+  _ = recorder.roll()
+  recorder.wait(48h)
+
+  // Its last piece is a saved one, which grows as it drains.
+  expect not recorder.reel.is_busy() and recorder.pieces(1).size == 50_000
+}
+
 // ## Generated shoots
 // These check the rules from the crew's side, after any sequence of commands and faults.
 

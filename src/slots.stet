@@ -200,6 +200,11 @@ fn Slots.speed(self, slot: Slot) -> Bytes {
   if @card_in(slot) is some(card) and card.is_writable() { card.bytes_per_second } else { 0 }
 }
 
+// Whether two cards are mirrored, and one of them can't write this many bytes in a second.
+pub fn Slots.has_slow_mirror(self, bytes_per_second: Int) -> Bool {
+  @writes_both(only_faster: false) and min(@speed(:a), @speed(:b)) < bytes_per_second
+}
+
 // Makes one write from the buffer. If that fills a card, the other card carries on at once.
 // With `only_faster`, the card that `prefer_faster` chose doesn't wait for a slower mirror.
 // Returns how many samples were written.

@@ -11,6 +11,9 @@ const max_marks = 999
 // It takes more than a day on a card that can't keep up to make this many.
 const max_pieces = 50_000
 
+// A slow mirror mustn't use up the last of them, which are left for swaps and faults.
+const reserved_pieces = 1_000
+
 // A note ends a line of a listing, so it mustn't be able to start another.
 pub type Note = Text where it.size <= 200 and not it.chars.any(c => c.is_unsafe_to_print())
 
@@ -117,6 +120,8 @@ pub fn Take.is_too_fragmented(self) -> Bool {
 
   @history.size >= max_pieces
 }
+
+pub fn Take.is_short_of_pieces(self) -> Bool { @history.size >= max_pieces - reserved_pieces }
 
 pub fn Take.record_until(edit self, end: Sample) {
   require end >= @end
