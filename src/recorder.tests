@@ -484,6 +484,7 @@ table Pause | count: Int {
 type Step =
   | arm(Arming)
   | prerecord(PrerecordSeconds)
+  | mirror(Bool)
   | roll
   | stop
   | wait(Pause)
@@ -492,6 +493,7 @@ type Step =
   | reinsert_first(Slot)
   | erase(Slot)
   | break_card(Slot)
+  | destroy(Slot)
   | set_speed(Slot, Speed)
 
 // A step that's refused is as much a part of a shoot as one that isn't.
@@ -503,6 +505,7 @@ fn Recorder.apply(edit self, step: Step) {
   match step {
     :arm(arming) => @arm_tracks(arming.word)
     :prerecord(seconds) => @set_prerecord(seconds)
+    :mirror(is_on) => @set_mirroring(is_on)
     :roll => _ = @roll()
     :stop => _ = @stop()
     :wait(pause) => @advance_to(@now + pause.count)
@@ -512,16 +515,21 @@ fn Recorder.apply(edit self, step: Step) {
     }
     :eject(slot) => _ = @slots.eject(slot)
     :reinsert_first(slot) => @slots.reinsert(slot, 1)
-    :erase(slot) => if @slots.card_in(slot) is some(inserted) { @erase(inserted.number) }
+    :erase(slot) => if @card_number(slot) is some(number) { @erase(number) }
     :break_card(slot) => @slots.break_card(slot)
+    :destroy(slot) => if @card_number(slot) is some(number) { @slots.destroy(number) }
     :set_speed(slot, speed) => @slots.set_speed(slot, speed.bytes)
   }
 }
 
+fn Recorder.card_number(self, slot: Slot) -> Int? { @slots.card_in(slot)?.number }
+
 // Generated steps seldom get a take going by themselves, so a shoot starts in the middle of one.
+// Each shoot is tried with mirroring off and on.
 fn rolling_recorder(capacities: [Bytes], speed: Speed) -> Recorder {
   var recorder = mono_recorder(capacities)
   recorder.arm_tracks("1,2")
+  recorder.set_mirroring(each(false, true))
   recorder.slots.set_speed(:a, speed.bytes)
   _ = recorder.roll()
   recorder
@@ -604,6 +612,7 @@ test "whatever befalls slot A, nothing is lost while B just keeps up" (
   recorder.slots.set_speed(:b, 8 * mono_second)
   for step in steps {
     if step is :swap(:b, _) | :eject(:b) | :break_card(:b) | :set_speed(:b, _) { continue }
+    if step is :destroy(:b) { continue }
     recorder.attempt(step)
   }
 
@@ -614,9 +623,9 @@ test "whatever befalls slot A, nothing is lost while B just keeps up" (
 
 fn Step.slot(self) -> Slot? {
   match self {
-    :swap(slot, _) | :set_speed(slot, _) => slot
+    :swap(slot, _) | :set_speed(slot, _) | :destroy(slot) => slot
     :eject(slot) | :reinsert_first(slot) | :erase(slot) | :break_card(slot) => slot
-    :arm(_) | :prerecord(_) | :roll | :stop | :wait(_) => none
+    :arm(_) | :prerecord(_) | :mirror(_) | :roll | :stop | :wait(_) => none
   }
 }
 
@@ -756,4 +765,80 @@ test "the remaining time can be recorded after any shoot" (speed: Speed, steps: 
   _ = recorder.stop()
   recorder.wait(1m)
   expect recorder.lost() == lost and recorder.reel.buffered() == 0
+}
+
+test "a take from idle is whole on two cards that keep up, whatever came before" (
+  speed: Speed,
+  before: List<Step>,
+  during: List<Step>,
+) {
+  var recorder = rolling_recorder([9_000_001, 5_000_000], speed)
+  for step in before { recorder.attempt(step) }
+  recorder.attempt(:stop)
+  for (slot, bytes_per_second) in [(Slot.a, 8 * mono_second), (Slot.b, 20_000_000)] {
+    recorder.attempt(:eject(slot))
+    _ = recorder.slots.insert_new(slot, 1_000_000_000_000)
+    recorder.slots.set_speed(slot, bytes_per_second)
+  }
+
+  recorder.arm_tracks("1,2,3,4,5,6,7,8")
+  recorder.wait(1m)
+  recorder.set_mirroring(true)
+  first = recorder.roll()
+  for step in during {
+    if step.slot() is none and step is not :mirror(_) { recorder.attempt(step) }
+  }
+
+  recorder.attempt(:stop)
+  recorder.wait(1m)
+  for recording in recorder.all_takes()[first - 1..] {
+    expect recording.count_samples(place => place.volumes().size != 2) == 0
+  }
+}
+
+// The cards that a listing gives for a piece if it's saved, lowest number first.
+fn Recorder.saved_on(self, place: Place) -> List<Int> {
+  :on_cards(copies) = place else return []
+  standing = @slots.standing_of(copies)
+  if standing.fate is not :saved { return [] }
+  Place.on_cards(standing.named).volumes().map(volume => volume.card)
+}
+
+// This goes by what befell each card, and not by what the card remembers.
+test "sound is saved on the cards that took it, until each is erased or destroyed" (
+  speed: Speed,
+  steps: List<Step>,
+) {
+  var recorder = rolling_recorder([9_000_001, 5_000_000], speed)
+  var wiped_until = Map<Int, Int>()  // For each card, the oldest sample that it could still hold.
+  for step in [Step.wait(:medium)] + steps {
+    recorder.apply(step) catch _ { continue }
+    if step is :erase(slot) | :destroy(slot) and recorder.card_number(slot) is some(number) {
+      wiped_until[number] = recorder.reel.oldest_buffered() else recorder.reel.last_stop
+    }
+
+    for each in recorder.all_takes().flat_map(recording => recording.pieces()) {
+      written_to = each.place.volumes().map(volume => volume.card)
+      expect recorder.saved_on(each.place)
+        == written_to.filter(number => each.from >= (wiped_until.get(number) else 0))
+    }
+  }
+}
+
+test "a mirrored take can run for the remaining time, and is whole on both for the mirrored time" (
+  first: u32,
+  second_card: u32,
+  tracks: Tracks,
+) {
+  var recorder = mirrored_recorder([first % 10_000_000, second_card % 10_000_000], [])
+  recorder.arm(tracks)
+  recorder.wait(1m)
+  (promised, copy_count) = each((recorder.remaining(), 1), (recorder.mirror_remaining(), 2))
+  if promised == 0 { return }
+
+  _ = recorder.roll()
+  recorder.advance_to(recorder.now + promised)
+  _ = recorder.stop()
+  recorder.wait(1s)
+  expect recorder.pieces(1).all(each => each.place.volumes().size >= copy_count)
 }
