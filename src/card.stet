@@ -2,17 +2,21 @@
 import ./tracks
 
 pub const writes_per_second = 10
+pub const max_cards = 999
+
+type CardNumber = Int where 1 <= it <= max_cards
 
 pub type Bytes = Int where 0 <= it <= 1_000_000_000_000_000
 
-// What a card holds between one erasure and the next.
-pub data Volume { card: Int, erasures: Int }
+// What a card holds between one erasure and the next. A long take has many of these, and every
+// command copies them, so the number is kept small.
+pub data Volume { card: u16, erasures: Int }
 
 // What has become of sound that was written.
 pub type Fate = saved | erased | destroyed
 
 pub type Card {
-  pub readonly number: Int,
+  pub readonly number: CardNumber,
   pub readonly capacity: Bytes,
   pub readonly used: Bytes = 0,
   erasures: Int = 0,
@@ -26,9 +30,9 @@ pub type Card {
   claim @used <= @capacity
   claim if @is_destroyed { @has_failed }
 
-pub fn Card.new(number: Int, capacity: Bytes) -> Card { Card { number, capacity } }
+pub fn Card.new(number: CardNumber, capacity: Bytes) -> Card { Card { number, capacity } }
 
-pub fn Card.volume(self) -> Volume { Volume { card: @number, erasures: @erasures } }
+pub fn Card.volume(self) -> Volume { Volume { card: u16(@number), erasures: @erasures } }
 
 // A destroyed card can't be erased, so any erasure came first.
 pub fn Card.fate_of(self, volume: Volume) -> Fate {

@@ -23,7 +23,7 @@ fn mono_recorder(capacities: [Bytes]) -> Recorder {
   recorder
 }
 
-fn unerased(number: Int) -> Volume { Volume { card: number, erasures: 0 } }
+fn unerased(number: Int) -> Volume { Volume { card: u16(number), erasures: 0 } }
 
 fn on_card(number: Int) -> Place { :on_cards(Copies { first: unerased(number) }) }
 
@@ -801,7 +801,7 @@ fn Recorder.saved_on(self, place: Place) -> List<Int> {
   :on_cards(copies) = place else return []
   standing = @slots.standing_of(copies)
   if standing.fate is not :saved { return [] }
-  Place.on_cards(standing.named).volumes().map(volume => volume.card)
+  Place.on_cards(standing.named).volumes().map(volume => Int(volume.card))
 }
 
 // This goes by what befell each card, and not by what the card remembers.
@@ -818,7 +818,7 @@ test "sound is saved on the cards that took it, until each is erased or destroye
     }
 
     for each in recorder.all_takes().flat_map(recording => recording.pieces()) {
-      written_to = each.place.volumes().map(volume => volume.card)
+      written_to = each.place.volumes().map(volume => Int(volume.card))
       expect recorder.saved_on(each.place)
         == written_to.filter(number => each.from >= (wiped_until.get(number) else 0))
     }

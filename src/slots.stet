@@ -1,10 +1,8 @@
 // The recorder's two card slots, and the cards that have been taken out of them.
-import ./card { Bytes, Card, Fate, Volume }
+import ./card { Bytes, Card, Fate, Volume, max_cards }
 import ./copies { Copies, Destination }
 import ./reel { Reel }
 import ./refusal { Refusal }
-
-const max_cards = 999
 
 pub table Slot | label: Str {
   a            | "A"

@@ -1,6 +1,6 @@
 import ./card { Card, Volume }
 
-fn unerased(number: Int) -> Volume { Volume { card: number, erasures: 0 } }
+fn unerased(number: Int) -> Volume { Volume { card: u16(number), erasures: 0 } }
 
 fn on_card(number: Int) -> Place { :on_cards(Copies { first: unerased(number) }) }
 
