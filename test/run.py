@@ -130,6 +130,21 @@ def the_largest_take_is_listed():
             assert [reader.receive() for _ in range(len(lines) + 1)][1:] == lines
 
 
+def the_largest_mirrored_take_survives_losing_a_card():
+    with server("--manual-time", memory="128M"):
+        client = Client()
+        client.do("ARM 1,2,3,4,5,6,7,8", "MIRROR on", "INSERT A NEW 1000TB", "INSERT B NEW 1000TB")
+        client.do("SIM SPEED A 1GB", "SIM SPEED B 1kB", "ROLL", *["SIM WAIT 24h"] * 7)
+        assert client.do("STATUS")["state"] == "rolling"
+        check_answers_quickly(client)
+
+        client.do("STOP", "SIM DESTROY 2")
+        lines = client.list("TAKE 1")
+        assert len(lines) == 1 + 49_000, len(lines)
+        check_pieces_meet(lines)
+        assert all(line.startswith("saved ") and line.endswith(" card=1") for line in lines[1:])
+
+
 def the_longest_wait_passes_with_the_most_takes_stuck():
     with server("--manual-time"):
         client = Client()
@@ -225,6 +240,7 @@ def stalled_readers_dont_hold_up_a_short_reply():
             client.do("MARK", "STOP", "ARM 2", "PRERECORD 1", "CLOCK 10:00:00:00 25", "STATUS")
             client.do("INSERT B NEW 1GB", "EJECT B", "INSERT B 2", "ERASE 2", "ROLL")
             client.do("SIM SPEED B 1MB", "SIM FAIL A", "SIM WAIT 1s")
+            client.do("STOP", "SIM WAIT 1s", "MIRROR on", "SIM DESTROY 1")
 
 
 for check in [
@@ -232,6 +248,7 @@ for check in [
     a_full_server_keeps_quiet_apps_but_not_stuck_ones,
     a_take_fills_a_card_in_real_time,
     the_largest_take_is_listed,
+    the_largest_mirrored_take_survives_losing_a_card,
     the_longest_wait_passes_with_the_most_takes_stuck,
     the_most_takes_and_cards_are_listed,
     stalled_readers_dont_hold_up_a_short_reply,
