@@ -43,7 +43,7 @@ pub type Recorder {
   claim @reel.last_stop <= @now
 
   // A card never sits out because of a take that's done.
-  claim if @is_catching_up { @reel.space_needed() > 0 }
+  claim if @is_catching_up { @reel.samples_waiting() > 0 }
 
   claim every method { @reel.keeps_takes(old @reel) }
 

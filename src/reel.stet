@@ -243,6 +243,15 @@ pub spec fn Reel.keeps_recording(self, before: Reel) -> Bool {
     and @last_stop == before.last_stop
 }
 
+// This many samples have left the buffer, and the takes are otherwise as they were.
+pub spec fn Reel.has_written(self, count: Int, before: Reel) -> Bool {
+  @keeps_recording(before)
+    and @keeps_takes(before)
+    and @samples_waiting() == before.samples_waiting() - count
+    and 0 <= count <= before.space_needed() - @space_needed()
+    and @widest_sample() <= before.widest_sample()
+}
+
 // Writes up to `allowed` bytes to each of the cards, and returns how many samples that was.
 pub fn Reel.write_to(edit self, edit cards: Destination, allowed: Bytes) -> Int {
   spec widest = (old self).widest_sample()

@@ -147,6 +147,22 @@ spec fn Slots.free_in(self, slot: Slot) -> Int {
   if @card_in(slot) is some(card) and not card.has_failed { card.capacity - card.used } else { 0 }
 }
 
+spec fn Slots.is_full(self, slot: Slot) -> Bool {
+  @card_in(slot) is some(card) and card.capacity - card.used < 24
+}
+
+// The same card is in this slot, with this many more bytes on it.
+spec fn Slots.has_taken(self, slot: Slot, bytes: Int, before: Slots) -> Bool {
+  before.card_in(slot) is some(was) and @card_in(slot) is some(card) and card.has_taken(bytes, was)
+}
+
+// The slot is as it was, unless its card could be written and has taken some bytes.
+spec fn Slots.only_took_sound(self, slot: Slot, before: Slots) -> Bool {
+  bytes = @taken_in(slot, before)
+  @card_in(slot) == before.card_in(slot)
+    or (before.is_writable(slot) and bytes >= 0 and @has_taken(slot, bytes, before))
+}
+
 spec fn Slots.taken_in(self, slot: Slot, before: Slots) -> Int {
   before.free_in(slot) - @free_in(slot)
 }
@@ -178,7 +194,12 @@ pub spec fn Slots.is_target_fast(self, sample_size: Int) -> Bool {
 
 // This lasts past the end of a take, until the buffer has drained.
 pub fn Slots.is_being_written(self, slot: Slot, reel: Reel) -> Bool {
-  reel.is_busy() and if @is_mirroring { @is_writable(slot) } else { @target() == slot }
+  reel.is_busy() and @is_in_use(slot)
+}
+
+// A mirror is in use even while it sits out.
+fn Slots.is_in_use(self, slot: Slot) -> Bool {
+  if @is_mirroring { @is_writable(slot) } else { @target() == slot }
 }
 
 // Whether the next write puts the same samples on both cards. Those of equal speed always do.
@@ -207,8 +228,7 @@ pub fn Slots.has_slow_mirror(self, bytes_per_second: Int) -> Bool {
 // With `only_faster`, the card that `prefer_faster` chose doesn't wait for a slower mirror.
 // Returns how many samples were written.
 pub fn Slots.write_from(edit self, edit reel: Reel, only_faster: Bool) -> Int {
-  claim reel.keeps_recording(old reel) and reel.keeps_takes(old reel)
-  claim result >= 0 and reel.samples_waiting() == (old reel).samples_waiting() - result
+  claim reel.has_written(result, old reel)
 
   // The cards in the slots are charged for exactly the sound that left the buffer. If both are
   // written, one of them gets all of that sound.
@@ -230,7 +250,7 @@ pub fn Slots.write_from(edit self, edit reel: Reel, only_faster: Bool) -> Int {
   // empties the buffer or writes as much as arrives between two writes.
   spec widest = (old reel).widest_sample()
   spec spare = (old self).fast_space(widest) - (old reel).space_needed()
-  claim @fast_space(widest) - reel.space_needed() >= spare and reel.widest_sample() <= widest
+  claim @fast_space(widest) - reel.space_needed() >= spare
   claim if spare >= 0 and (old self).is_target_fast(widest) and (only_faster or not @is_mirroring) {
     reel.space_needed() == 0 or result >= 4_800
   }
@@ -242,11 +262,32 @@ pub fn Slots.write_from(edit self, edit reel: Reel, only_faster: Bool) -> Int {
       or ((old self).is_being_written(slot.other(), old reel) and not @is_writable(slot.other()))
   }
 
+  // A card that has taken sound is written next time too, unless it's full.
+  claim every slot: Slot {
+    @card_in(slot) == (old self).card_in(slot) or @is_full(slot) or @is_in_use(slot)
+  }
+
   if not reel.is_busy() { return 0 }
   if @writes_both(only_faster) { @write_together(edit reel) } else { @write_in_turn(edit reel) }
 }
 
+// Writes to the target, and then to the other card if the target fills.
 fn Slots.write_in_turn(edit self, edit reel: Reel) -> Int {
+  spec widest = (old reel).widest_sample()
+  claim reel.has_written(result, old reel)
+  claim @only_took_sound(:a, old self) and @only_took_sound(:b, old self)
+  claim (old reel).space_needed() - reel.space_needed()
+    == @taken_in(:a, old self) + @taken_in(:b, old self)
+  claim if (old self).is_target_fast(widest) {
+    reel.space_needed() == 0 or result >= 4_800 or @fast_space(widest) == 0
+  }
+
+  claim every slot: Slot {
+    @card_in(slot) == (old self).card_in(slot)
+      or (((old self).target() == slot or @is_full(slot.other()))
+        and (@target() == slot or @is_full(slot)))
+  }
+
   first = @target() else return 0
   var written = @write_to(first, edit reel)
   if @target() is some(second) and second != first { written += @write_to(second, edit reel) }
@@ -254,26 +295,90 @@ fn Slots.write_in_turn(edit self, edit reel: Reel) -> Int {
   written
 }
 
+// Writes to both cards, and then to the one that's left if the other fills.
 fn Slots.write_together(edit self, edit reel: Reel) -> Int {
-  (some(a), some(b)) = (@a, @b) else panic("both slots have a card")
-  var cards = Destination { card: a, mirror: b }
-  var written = reel.write_to(edit cards, min(a.bytes_per_write(), b.bytes_per_write()))
-  @a = cards.card
-  @b = cards.mirror
-  if @target() is some(survivor) and not @is_writable(survivor.other()) {
-    written += @write_to(survivor, edit reel, spent: cards.card.used - a.used)
+  proved require @is_writable(:a) and @is_writable(:b)
+
+  spec widest = (old reel).widest_sample()
+  claim reel.has_written(result, old reel)
+  claim @only_took_sound(:a, old self) and @only_took_sound(:b, old self)
+  claim if (old self).fast_space_in(:a, widest) > 0 and (old self).fast_space_in(:b, widest) > 0 {
+    reel.space_needed() == 0 or result >= 4_800 or @target() is none
   }
 
+  // One card gets all the sound that left the buffer, and so does the other unless it fills.
+  claim (old reel).space_needed() - reel.space_needed()
+    == max(@taken_in(:a, old self), @taken_in(:b, old self))
+  claim @taken_in(:a, old self) == @taken_in(:b, old self) or @is_full(:a) or @is_full(:b)
+
+  waiting = reel.buffered_bytes()
+  var written = @write_to_both(edit reel)
+  if @target() is some(survivor) and not @is_writable(survivor.other()) {
+    spent = waiting - reel.buffered_bytes()
+    spec narrowed = reel.widest_sample()
+    spec was_fast = (old self).fast_space_in(survivor, widest) > 0
+    prove spent <= written * widest
+    prove if was_fast {
+      @card_in(survivor) is some(card) and card.bytes_per_write() >= 4_800 * widest
+    }
+
+    alone = @write_to(survivor, edit reel, spent)
+    prove if was_fast and reel.space_needed() > 0 and not @is_full(survivor) {
+      written + alone >= 4_800
+    } by {
+      share_a_write(written, alone, widest, narrowed, spent)
+    }
+
+    written += alone
+  }
+
+  written
+}
+
+proof fn share_a_write(together: Int, alone: Int, widest: Int, narrowed: Int, spent: Int) {
+  require alone >= 0 and 0 <= narrowed <= widest and spent <= together * widest
+  require 4_800 * widest - spent < (alone + 1) * narrowed
+
+  claim together + alone >= 4_800
+}
+
+fn Slots.write_to_both(edit self, edit reel: Reel) -> Int {
+  spec widest = (old reel).widest_sample()
+  claim reel.has_written(result, old reel)
+  claim @has_taken(:a, (old reel).space_needed() - reel.space_needed(), old self)
+    and @has_taken(:b, (old reel).space_needed() - reel.space_needed(), old self)
+  claim (old reel).space_needed() - reel.space_needed() <= result * widest
+  claim if (old self).fast_space_in(:a, widest) > 0 and (old self).fast_space_in(:b, widest) > 0 {
+    reel.space_needed() == 0 or @is_full(:a) or @is_full(:b) or result >= 4_800
+  }
+
+  // Each card remembers every take whose sound it got.
+  claim every number: Int {
+    if reel.listed(number)?.settled != (old reel).listed(number)?.settled {
+      @a is some(a) and a.uncopied_take >= number and @b is some(b) and b.uncopied_take >= number
+    }
+  }
+
+  (some(card), some(mirror)) = (@a, @b) else panic("both slots have a card")
+  var cards = Destination { card, mirror }
+  written = reel.write_to(edit cards, min(card.bytes_per_write(), mirror.bytes_per_write()))
+  @a = cards.card
+  @b = cards.mirror
   written
 }
 
 // Writes to one card, with the speed that it has left after `spent` bytes of this write.
 fn Slots.write_to(edit self, slot: Slot, edit reel: Reel, spent: Bytes = 0) -> Int {
   spec widest = (old reel).widest_sample()
-  claim result >= 0 and reel.samples_waiting() == (old reel).samples_waiting() - result
-  claim reel.widest_sample() <= widest
-  claim if (old self).fast_space_in(slot, widest) > 0 {
-    reel.space_needed() == 0 or not @is_writable(slot) or result >= 4_800
+  claim reel.has_written(result, old reel)
+  claim @has_taken(slot, (old reel).space_needed() - reel.space_needed(), old self)
+  claim @card_in(slot.other()) == (old self).card_in(slot.other()) and @current == slot
+  claim reel.space_needed() == 0
+    or @is_full(slot)
+    or (@card_in(slot) is some(card) and card.bytes_per_write() - spent < (result + 1) * widest)
+
+  claim if (old self).fast_space_in(slot, widest) > 0 and spent == 0 {
+    reel.space_needed() == 0 or @is_full(slot) or result >= 4_800
   }
 
   // The card that's left in the slot remembers every take whose sound it got.
