@@ -96,6 +96,20 @@ pub fn Slots.break_card(edit self, slot: Slot) {
 
 // The card may be in a slot or not.
 pub fn Slots.destroy(edit self, number: Int) {
+  claim succeeds == ((old self).card(number) is not none)
+
+  // All of that card's sound goes, and no other's.
+  claim every volume: Volume {
+    @holds(volume) == ((old self).holds(volume) and volume.card != number)
+  }
+
+  // So sound that two cards held is still listed as saved.
+  claim every copies: Copies {
+    if copies.second is some(other) and (old self).holds(copies.first) and (old self).holds(other) {
+      @standing_of(copies).fate is :saved
+    }
+  }
+
   var card = @card(number) else fail Refusal.no_such_card
   card.destroy()
   if @slot_of(number) is some(slot) { @put(slot, card) } else { @ejected[number] = card }
@@ -431,6 +445,16 @@ pub fn Slots.erase(edit self, number: Int, reel: Reel) {
 
 // ## What's left
 
+// Its card has been neither erased nor destroyed since.
+spec fn Slots.holds(self, volume: Volume) -> Bool {
+  @card(volume.card) is some(card) and card.volume() == volume and not card.is_destroyed
+}
+
+// Its card was destroyed while it still held this.
+spec fn Slots.was_destroyed(self, volume: Volume) -> Bool {
+  @card(volume.card) is some(card) and card.volume() == volume and card.is_destroyed
+}
+
 pub fn Slots.fate_of(self, volume: Volume) -> Fate {
   card = @card(volume.card) else panic("a card is never forgotten")
   card.fate_of(volume)
@@ -441,6 +465,17 @@ pub data Standing { fate: Fate, named: Copies }
 
 // A saved piece names the copies that are left. Any other names all that there were.
 pub fn Slots.standing_of(self, copies: Copies) -> Standing {
+  // It's listed as saved on exactly the cards that still hold it.
+  claim every volume: Volume {
+    (result.fate is :saved and result.named.has(volume)) == (copies.has(volume) and @holds(volume))
+  }
+
+  claim if result.fate is not :saved {
+    result.named == copies
+      and (result.fate is :destroyed)
+        == (@was_destroyed(copies.first) or (copies.second is some(last) and @was_destroyed(last)))
+  }
+
   first = @fate_of(copies.first)
   other = copies.second else return Standing { fate: first, named: copies }
   match (first, @fate_of(other)) {
