@@ -124,6 +124,9 @@ pub fn Recorder.roll(edit self) -> Int {
   // Pressing the button takes nothing off the time that was shown.
   claim @remaining() >= (old self).remaining()
 
+  // A take that's rolled from idle starts out on time.
+  claim if not (old @reel).is_busy() or (old self).is_on_time() { @is_on_time() }
+
   claim if succeeds {
     @reel.rolling is some(recording)
       and recording.number == result
@@ -276,6 +279,25 @@ spec fn Recorder.spare_fast_space(self) -> Int {
   @slots.fast_space(@reel.widest_sample()) - @reel.space_needed()
 }
 
+// The same, for each of two mirrored cards.
+spec fn Recorder.can_both_keep_up_until(self, sample: Int) -> Bool {
+  @spare_fast_mirror_space() >= @bytes_arriving_by(sample)
+}
+
+spec fn Recorder.spare_fast_mirror_space(self) -> Int {
+  @slots.fast_mirror_space(@reel.widest_sample()) - @reel.space_needed()
+}
+
+// No card is sitting out, and no sound has waited for longer than this.
+spec fn Recorder.lags_by_at_most(self, count: Int) -> Bool {
+  not @is_catching_up
+    and @reel.is_tidy()
+    and (@reel.oldest_buffered() is not some(oldest) or @now - oldest <= count)
+}
+
+// The last write left no sound older than the longest prerecord.
+pub spec fn Recorder.is_on_time(self) -> Bool { @lags_by_at_most(10 * 48_000 + @now % 4_800) }
+
 pub fn Recorder.advance_to(edit self, to: Sample) {
   require to >= @now
 
@@ -298,11 +320,19 @@ pub fn Recorder.advance_to(edit self, to: Sample) {
   spec keeps_up = (old self).can_keep_up_until(to)
   claim before Take.lose(_, _, _) { not keeps_up }
 
+  // If it's on time and both mirrored cards can keep up, all the sound that leaves the buffer goes
+  // to both. It's then still on time, so that carries over from one call to the next.
+  spec is_whole = (old self).is_on_time() and (old self).can_both_keep_up_until(to)
+  claim before Slots.write_to(_, _, waiting, _) { not is_whole or waiting.space_needed() == 0 }
+  claim before Take.lose(_, _, _) { not is_whole }
+  claim if is_whole { @is_on_time() }
+
   while @reel.is_busy() {
     invariant @now <= to and @tracks == old @tracks
     invariant @reel.keeps_takes(old @reel) and @reel.rolls_on(old @reel)
     invariant @spare_space() - @bytes_arriving_by(to) >= (old self).spare_space() - arriving
     invariant if keeps_up { @can_keep_up_until(to) }
+    invariant if is_whole { keeps_up and @is_on_time() and @can_both_keep_up_until(to) }
 
     next_write = (@now / write_interval + 1) * write_interval
     if next_write > to { break }
@@ -323,8 +353,21 @@ fn Recorder.write_at(edit self, sample: Sample) {
   claim before Reel.lose(_, _, loss) { loss is not :no_card or (old self).spare_space() < arriving }
   claim before Take.lose(_, _, _) { (old self).spare_fast_space() < arriving }
 
+  spec is_whole = (old self).is_on_time()
+    and (old self).can_both_keep_up_until(sample)
+    and sample == old @now - old @now % 4_800 + 4_800
+  claim @spare_fast_mirror_space() >= (old self).spare_fast_mirror_space() - arriving
+  claim before Slots.write_to(_, _, waiting, _) { not is_whole or waiting.space_needed() == 0 }
+  claim if is_whole { @is_on_time() }
+
   @listen_until(sample)
+  prove if is_whole {
+    @spare_fast_mirror_space() >= 0 and @lags_by_at_most(10 * 48_000 + 4_800)
+  }
+
   @write_buffer()
+  prove @now == sample and (old @reel.rolling is not none or @reel.rolling is none)
+  prove if is_whole { @lags_by_at_most(10 * 48_000) }
   if @reel.rolling is some(recording) and recording.is_too_fragmented() { _ = @reel.stop() }
 }
 
@@ -333,6 +376,9 @@ fn Recorder.listen_until(edit self, to: Sample) {
 
   claim @spare_space() >= (old self).spare_space() - (old self).bytes_arriving_by(to)
   claim @spare_fast_space() == (old self).spare_fast_space() - (old self).bytes_arriving_by(to)
+  claim @spare_fast_mirror_space()
+    == (old self).spare_fast_mirror_space() - (old self).bytes_arriving_by(to)
+  claim @reel.has_moved_on(0, old @reel)
 
   @now = to
   @reel.record_until(to)
@@ -355,6 +401,13 @@ fn Recorder.write_buffer(edit self) {
   claim before Reel.lose(_, _, loss) { loss is not :no_card or (old self).spare_space() < 0 }
   claim @spare_fast_space() >= (old self).spare_fast_space()
   claim before Take.lose(_, _, _) { (old self).spare_fast_space() < 0 }
+
+  // Two mirrored cards that keep up both take the oldest 100 ms of sound, or all that there is.
+  spec is_whole =
+    (old self).spare_fast_mirror_space() >= 0 and (old self).lags_by_at_most(10 * 48_000 + 4_800)
+  claim @spare_fast_mirror_space() >= (old self).spare_fast_mirror_space()
+  claim before Slots.write_to(_, _, waiting, _) { not is_whole or waiting.space_needed() == 0 }
+  claim if is_whole { @lags_by_at_most(10 * 48_000) }
 
   // It only gives up what's beyond 30 seconds, and 5 more if it saved sound while a take rolls.
   claim before Reel.lose(losing, count, loss) {
@@ -386,10 +439,22 @@ fn Recorder.write_buffer(edit self) {
   }
 
   prove @spare_fast_space() == (old self).spare_fast_space()
+  prove @spare_fast_mirror_space() == (old self).spare_fast_mirror_space()
+  prove if is_whole and @reel.space_needed() > 0 { not only_faster }
+  spec both_keep_up = @spare_fast_mirror_space() >= 0 and not only_faster
   written = @slots.write_from(edit @reel, only_faster)
+  prove if both_keep_up { @reel.space_needed() == 0 or written >= 4_800 }
+  prove if is_whole { @reel.space_needed() == 0 or both_keep_up }
   buffered = @reel.buffered()
   @is_catching_up = @slots.is_mirroring and only_faster and buffered > 0
   prove @spare_fast_space() >= (old self).spare_fast_space()
+  prove @spare_fast_mirror_space() >= (old self).spare_fast_mirror_space()
+  prove if is_whole { buffered <= 20 * 48_000 and not @is_catching_up }
+  prove if @reel.space_needed() == 0 { buffered == 0 }
+  prove if is_whole { buffered == 0 or written >= 4_800 }
+  prove if is_whole and buffered == 0 { @reel.draining.is_empty() }
+  prove if is_whole and buffered == 0 { @lags_by_at_most(0) }
+  prove if is_whole { @lags_by_at_most(10 * 48_000) }
 
   // A prerecord can take the buffer past its capacity at a stroke. That's no fault of a card that
   // writes sound as fast as it arrives, so it's left to carry on.

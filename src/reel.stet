@@ -120,6 +120,8 @@ pub fn Reel.buffered(self) -> Int {
 }
 
 pub spec fn Reel.samples_waiting(self) -> Int {
+  claim result >= 0
+
   // The buffer can't hold more sound than has arrived since its oldest sample.
   claim if @oldest_buffered() is some(oldest) {
     result <= (@rolling?.end else @last_stop) - oldest
@@ -226,6 +228,7 @@ pub fn Reel.stop(edit self) -> Int {
 
   claim @space_needed() == (old self).space_needed()
   claim @widest_sample() <= (old self).widest_sample()
+  claim @has_moved_on(0, old self)
 
   recording = @rolling.take() else panic("a take is rolling")
   number = recording.number
@@ -250,6 +253,21 @@ pub spec fn Reel.has_written(self, count: Int, before: Reel) -> Bool {
     and @samples_waiting() == before.samples_waiting() - count
     and 0 <= count <= before.space_needed() - @space_needed()
     and @widest_sample() <= before.widest_sample()
+    and @has_moved_on(count, before)
+}
+
+// The oldest sample that's waiting, if any, is at least this many samples later than it was.
+pub spec fn Reel.has_moved_on(self, count: Int, before: Reel) -> Bool {
+  (@is_tidy() or not before.is_tidy())
+    and (@oldest_buffered() is not some(oldest)
+      or (before.oldest_buffered() is some(was) and oldest >= was + count))
+}
+
+// The oldest take that's draining still has sound to write.
+pub spec fn Reel.is_tidy(self) -> Bool {
+  claim if result and @samples_waiting() == 0 { @draining.is_empty() }
+
+  @draining.is_empty() or @draining[0].buffered() > 0
 }
 
 // Writes up to `allowed` bytes to each of the cards, and returns how many samples that was.
@@ -257,7 +275,7 @@ pub fn Reel.write_to(edit self, edit cards: Destination, allowed: Bytes) -> Int 
   spec widest = (old self).widest_sample()
   claim cards.has_taken((old self).space_needed() - @space_needed(), old cards)
   claim result <= (old self).space_needed() - @space_needed() <= min(allowed, result * widest)
-  claim @keeps_recording(old self)
+  claim @keeps_recording(old self) and @has_moved_on(result, old self)
 
   // Each card remembers every take whose sound it got.
   claim every number: Int {
@@ -269,6 +287,7 @@ pub fn Reel.write_to(edit self, edit cards: Destination, allowed: Bytes) -> Int 
   claim result >= 0 and @samples_waiting() == (old self).samples_waiting() - result
   claim @widest_sample() <= widest
 
+  spec oldest = @oldest_buffered() else 0
   var budget: Bytes = allowed, written = 0
   for index, edit recording in @draining {
     invariant space_for(@draining) - budget == space_for(old @draining) - allowed
@@ -276,6 +295,9 @@ pub fn Reel.write_to(edit self, edit cards: Destination, allowed: Bytes) -> Int 
     invariant cards.has_taken(allowed - budget, old cards)
     invariant 0 <= written <= allowed - budget <= written * widest
     invariant space_for(@draining[..index]) == 0
+    invariant every i in 0..index { @draining[i].buffered() == 0 }
+    invariant every i in index..@draining.size { @draining[i].settled >= oldest + written }
+    invariant written == 0 or oldest + written <= @last_stop
     invariant every i, now in @draining {
       now.settled == (old @draining)[i].settled or cards.remembers(now.number)
     }
@@ -287,7 +309,10 @@ pub fn Reel.write_to(edit self, edit cards: Destination, allowed: Bytes) -> Int 
   prove allowed - budget <= written * widest
   prove space_for(@draining) == 0 or min(budget, cards.free()) < widest
   prove samples_in(@draining) + written == samples_in(old @draining)
+  prove every each in @draining { each.buffered() == 0 or each.settled >= oldest + written }
+  prove written == 0 or oldest + written <= @last_stop
   @finish_drained()
+  prove @has_moved_on(written, old self)
   if @draining.is_empty() and edit @rolling is some(recording) {
     written += recording.write_to(edit cards, edit budget)
   }
@@ -321,6 +346,9 @@ fn Reel.finish_drained(edit self) {
   claim @widest_sample() <= (old self).widest_sample()
   claim samples_in(@draining) == samples_in(old @draining)
   claim @draining.is_empty() == (space_for(old @draining) == 0)
+  claim @is_tidy() and @draining.size <= (old @draining).size
+  claim @draining.is_empty()
+    or @draining[0] == (old @draining)[(old @draining).size - @draining.size]
   claim every number: Int {
     @listed(number)?.settled == (old self).listed(number)?.settled
   }
@@ -328,6 +356,8 @@ fn Reel.finish_drained(edit self) {
   while @draining.size > 0 and @draining[0].buffered() == 0 {
     invariant space_for(@draining) == space_for(old @draining)
     invariant widest_of(@draining) <= widest_of(old @draining)
+    invariant @draining.size <= (old @draining).size
+    invariant @draining == (old @draining)[(old @draining).size - @draining.size..]
     invariant every number: Int {
       @listed(number)?.settled == (old self).listed(number)?.settled
     }

@@ -196,6 +196,15 @@ pub spec fn Slots.fast_space(self, sample_size: Int) -> Int {
   if @is_mirroring { max(a, b) } else { a + b }
 }
 
+// The usable space that's on both cards, if they're mirrored and fast enough.
+pub spec fn Slots.fast_mirror_space(self, sample_size: Int) -> Int {
+  if @is_mirroring {
+    min(@fast_space_in(:a, sample_size), @fast_space_in(:b, sample_size))
+  } else {
+    0
+  }
+}
+
 // The slot that the next write goes to, unless it goes to both.
 pub fn Slots.target(self) -> Slot? {
   if @is_writable(@current) { return @current }
@@ -269,6 +278,13 @@ pub fn Slots.write_from(edit self, edit reel: Reel, only_faster: Bool) -> Int {
     reel.space_needed() == 0 or result >= 4_800
   }
 
+  // If two mirrored cards are both fast and have room, neither is written alone.
+  spec spare_on_both = (old self).fast_mirror_space(widest) - (old reel).space_needed()
+  spec both_keep_up = spare_on_both >= 0 and not only_faster
+  claim @fast_mirror_space(widest) - reel.space_needed() >= spare_on_both
+  claim if both_keep_up { reel.space_needed() == 0 or result >= 4_800 }
+  claim before Slots.write_to(_, _, waiting, _) { not both_keep_up or waiting.space_needed() == 0 }
+
   // Sound only goes to a card that counts as being written, unless this write fills that card.
   claim every slot: Slot {
     @card_in(slot) == (old self).card_in(slot)
@@ -324,6 +340,9 @@ fn Slots.write_together(edit self, edit reel: Reel) -> Int {
   claim (old reel).space_needed() - reel.space_needed()
     == max(@taken_in(:a, old self), @taken_in(:b, old self))
   claim @taken_in(:a, old self) == @taken_in(:b, old self) or @is_full(:a) or @is_full(:b)
+  claim before Slots.write_to(_, _, left, _) {
+    left.space_needed() == 0 or (old self).mirror_space() < (old reel).space_needed()
+  }
 
   waiting = reel.buffered_bytes()
   var written = @write_to_both(edit reel)
