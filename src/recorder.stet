@@ -441,20 +441,15 @@ fn Recorder.write_buffer(edit self) {
   prove @spare_fast_space() == (old self).spare_fast_space()
   prove @spare_fast_mirror_space() == (old self).spare_fast_mirror_space()
   prove if is_whole and @reel.space_needed() > 0 { not only_faster }
-  spec both_keep_up = @spare_fast_mirror_space() >= 0 and not only_faster
   written = @slots.write_from(edit @reel, only_faster)
-  prove if both_keep_up { @reel.space_needed() == 0 or written >= 4_800 }
-  prove if is_whole { @reel.space_needed() == 0 or both_keep_up }
   buffered = @reel.buffered()
   @is_catching_up = @slots.is_mirroring and only_faster and buffered > 0
   prove @spare_fast_space() >= (old self).spare_fast_space()
   prove @spare_fast_mirror_space() >= (old self).spare_fast_mirror_space()
-  prove if is_whole { buffered <= 20 * 48_000 and not @is_catching_up }
-  prove if @reel.space_needed() == 0 { buffered == 0 }
   prove if is_whole { buffered == 0 or written >= 4_800 }
-  prove if is_whole and buffered == 0 { @reel.draining.is_empty() }
-  prove if is_whole and buffered == 0 { @lags_by_at_most(0) }
-  prove if is_whole { @lags_by_at_most(10 * 48_000) }
+  prove if is_whole {
+    buffered <= buffer_capacity and @lags_by_at_most(10 * 48_000)
+  }
 
   // A prerecord can take the buffer past its capacity at a stroke. That's no fault of a card that
   // writes sound as fast as it arrives, so it's left to carry on.

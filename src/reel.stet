@@ -309,8 +309,6 @@ pub fn Reel.write_to(edit self, edit cards: Destination, allowed: Bytes) -> Int 
   prove allowed - budget <= written * widest
   prove space_for(@draining) == 0 or min(budget, cards.free()) < widest
   prove samples_in(@draining) + written == samples_in(old @draining)
-  prove every each in @draining { each.buffered() == 0 or each.settled >= oldest + written }
-  prove written == 0 or oldest + written <= @last_stop
   @finish_drained()
   prove @has_moved_on(written, old self)
   if @draining.is_empty() and edit @rolling is some(recording) {

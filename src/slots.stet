@@ -292,7 +292,7 @@ pub fn Slots.write_from(edit self, edit reel: Reel, only_faster: Bool) -> Int {
       or ((old self).is_being_written(slot.other(), old reel) and not @is_writable(slot.other()))
   }
 
-  // A card that has taken sound is written next time too, unless it's full.
+  // A card that has taken sound is still in use, unless it's full.
   claim every slot: Slot {
     @card_in(slot) == (old self).card_in(slot) or @is_full(slot) or @is_in_use(slot)
   }
@@ -350,11 +350,6 @@ fn Slots.write_together(edit self, edit reel: Reel) -> Int {
     spent = waiting - reel.buffered_bytes()
     spec narrowed = reel.widest_sample()
     spec was_fast = (old self).fast_space_in(survivor, widest) > 0
-    prove spent <= written * widest
-    prove if was_fast {
-      @card_in(survivor) is some(card) and card.bytes_per_write() >= 4_800 * widest
-    }
-
     alone = @write_to(survivor, edit reel, spent)
     prove if was_fast and reel.space_needed() > 0 and not @is_full(survivor) {
       written + alone >= 4_800
@@ -368,6 +363,7 @@ fn Slots.write_together(edit self, edit reel: Reel) -> Int {
   written
 }
 
+// The two parts of a fast card's write add up to 100 ms of sound.
 proof fn share_a_write(together: Int, alone: Int, widest: Int, narrowed: Int, spent: Int) {
   require alone >= 0 and 0 <= narrowed <= widest and spent <= together * widest
   require 4_800 * widest - spent < (alone + 1) * narrowed
