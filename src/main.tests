@@ -110,6 +110,23 @@ test "the session in README.md goes as it's written" with scenarios {
   })
 }
 
+test "the mirrored take in README.md goes as it's written" with scenarios {
+  with_server(() => {
+    run(["INSERT A NEW 32GB", "INSERT B NEW 16GB", "ARM 1,2", "MIRROR on", "ROLL", "SIM WAIT 1m"])
+    expect ask("STATUS")
+      == "OK state=rolling take=1 sample=2880000 timecode=00:01:00:00 rate=25 tracks=1,2 "
+        + "prerecord=5 writing=A,B buffered=0 remaining=5330453329 remaining_time=30:50:51 "
+        + "mirror=on mirror_remaining=2663786662"
+    run(["SIM DESTROY 1", "SIM WAIT 30s", "STOP"])
+    expect list("TAKE 1") == [
+      "take=1 state=done from=0 to=4320000 in=00:00:00:00 out=00:01:30:00 "
+        + "rolled_at=0 rate=25 tracks=1,2 lost=0 erased=0 mirrored=0 destroyed=0",
+      "saved from=0 to=2880000 in=00:00:00:00 out=00:01:00:00 card=2",
+      "saved from=2880000 to=4320000 in=00:01:00:00 out=00:01:30:00 card=2",
+    ]
+  })
+}
+
 // ## Quiet clients
 
 test "an app can be quiet for any length of time, in a take or out of one" with scenarios {
