@@ -134,7 +134,11 @@ pub spec fn Reel.samples_waiting(self) -> Int {
   samples_in(@draining) + (@rolling?.buffered() else 0)
 }
 
-spec fn samples_in(recordings: [Take]) -> Int { recordings.sum(recording => recording.buffered()) }
+spec fn samples_in(recordings: [Take]) -> Int {
+  claim result >= 0
+
+  recordings.sum(recording => recording.buffered())
+}
 
 proof fn fits_in_its_span(recordings: [Take]) {
   require every i in 1..recordings.size { recordings[i - 1].end <= recordings[i].start }
@@ -333,7 +337,6 @@ pub fn Reel.lose(edit self, count: Size, loss: Loss) {
   }
 
   prove left == 0 or samples_in(@draining) == 0
-  prove samples_in(@draining) >= 0
   if edit @rolling is some(recording) { recording.lose(edit left, loss) }
   prove @samples_waiting() == max((old self).samples_waiting() - count, 0)
   @finish_drained()
