@@ -1,7 +1,7 @@
 # Notes
 
 ## Open questions
-- **May a slow card stay out of a very long mirrored take?** For now it does, by rule 13. A card that can't keep up drops out and rejoins as often as every 20 seconds, which makes two pieces each time. In under six days the take would stop by itself at 50,000 pieces, though the other card keeps up. So from 49,000 pieces on, such a card doesn't rejoin. The alternatives are to let the take stop, or to raise the quota.
+- **Should a long prerecord wait for the slower mirror, if that card keeps up?** For now it does, by rule 12. A prerecord of 20 seconds or more has waited over 20 seconds by its first write. Handled as today, it would go to the faster card alone, though both keep up. So both are written for as long as both keep up. The cost is that the buffer empties at the slower card's pace, which leaves less room if both cards then stall. The alternative is to give up the second copy of such a take's start.
 
 ## Rules that must always hold
 1. The pieces of my take meet exactly, from its first sample to its last. Any span that was lost is listed, in its place.
@@ -9,7 +9,7 @@
 3. A card that's being written can't be erased.
 4. The remaining time is for the tracks that are armed now, and I can always record at least that long before the space runs out.
 5. A card that fills, fails or stalls costs me no sound while the other card can keep up. A card can keep up if it's in a slot, hasn't failed, has room for what's in the buffer and still to come, and writes 144kB a second for each track of the widest take that's rolling or draining. With mirroring off, two cards that are that fast can pool their room.
-6. My take begins with the seconds before I pressed the button.
+6. My take begins with all of the prerecord that I set, as far back as its tracks were armed and the last take allows.
 7. A timecode names exactly one frame of the day, and a take's timecodes never jump.
 8. A command that gets `ERR` has changed nothing.
 9. Sound of a take that isn't done is never erased, unless its card has been out of the recorder since that sound was written.
@@ -18,11 +18,14 @@
 12. With mirroring on, a take that I roll from idle is written whole to both cards, if each can keep up throughout.
 13. Mirroring never costs me sound while either card alone can keep up, and I can always record for the remaining time shown.
 14. A piece is listed as saved on exactly the cards that still hold it, so destroying one card never takes away sound that two held.
+15. If I never set a prerecord of more than 10 seconds, every answer is as it was when 10 was the limit.
 
 ## Other rules
 - `ARM` and `CLOCK` are refused during a take. Each take keeps the tracks and the clock that it rolled with, and the clock is counted back over its prerecord.
 - The clock starts at 00:00:00:00 and 25 frames a second, and wraps at midnight.
 - A prerecord never reaches into the last take, or back before one of its tracks was armed. So arming one more track cuts the whole take's prerecord. A track that isn't in the take never shortens it.
+- A new `PRERECORD` setting applies in full at the next `ROLL`, however recently it was set.
+- Sound has waited since it was heard, so a prerecord's length counts toward the 20 seconds below.
 - A new take can roll while earlier ones drain. They share the buffer, and the oldest sound is written first.
 - Buffered sound waits for a card for as long as it isn't pushed out, even after its take has stopped.
 - A card is full when it has fewer than 24 bytes free.
@@ -30,8 +33,9 @@
 - `MIRROR` gets `rolling` during a take, or else `draining` while one drains, even if it would change nothing. Going from on to off, writing starts again in slot A if it can. `ROLL` needs only one card either way.
 - With mirroring on, each write puts the same samples on both cards, as many as both have the speed and room for. When one fills, fails or is ejected, the other carries on alone from the next sample, even partway through a write, with the speed that it has left. A card that becomes writable joins at the next write, and earlier sound is never copied to it.
 - With mirroring on, once sound has waited over 20 seconds, only the faster card is written, until a write empties the buffer. Cards of equal speed stay together. The speeds are compared at each write, so a slower card that's inserted meanwhile sits out too.
+- That doesn't apply while both mirrored cards have kept up at every write since a `ROLL` from idle, even if more takes have rolled since. Each needs the speed of rule 5, and room for what's in the buffer. From the first write at which either doesn't, the 20 seconds apply as usual.
 - Once a mirrored take that's rolling has 49,000 pieces, a card that's too slow for it sits out while the other is faster. That leaves 1,000 pieces for swaps and faults.
-- After each write, sound beyond the buffer's 30 seconds is lost, oldest first. If a take is rolling, the write saved some sound and a card can still be written, 5 more seconds go with it, so that a slow card leaves usable pieces. But if the write saved a full 100 ms of sound and a card can still be written, nothing is lost, so a prerecord can stretch the buffer to 40 seconds. A mirrored sample counts once.
+- After each write, sound beyond the buffer's 30 seconds is lost, oldest first. If a take is rolling, the write saved some sound and a card can still be written, 5 more seconds go with it, so that a slow card leaves usable pieces. But if the write saved a full 100 ms of sound and a card can still be written, nothing is lost, so a prerecord can stretch the buffer to 60 seconds. A mirrored sample counts once.
 - A card counts as being written from `ROLL` until the buffer has drained, if it's the one that writing has reached, and isn't full or failed. With mirroring on, every writable card in a slot counts, even one that's sitting out. It can still be ejected, and keeps what it holds.
 - A failed card keeps what it held, and can't be erased. A destroyed card holds nothing, for good, and in every other way it's a failed card.
 - A new piece begins when the set of cards taking sound changes, or when one of them has been erased. Which slot each is in doesn't matter, and pieces never merge afterward.
