@@ -356,7 +356,7 @@ test "a take lists its pieces, with the timecodes that it was recorded with" wit
 test "the prerecord has the timecodes that lead up to the button" with scenarios {
   with_server(() => {
     expect status("prerecord") == "5"
-    expect ask("PRERECORD 11") == "ERR bad_argument"
+    expect ask("PRERECORD 31") == "ERR bad_argument"
     run(["ARM 1", "INSERT A NEW 1GB", "SIM WAIT 1m", "PRERECORD 10", "CLOCK 00:00:02:00 25"])
     expect status("prerecord") == "10"
     run(["ROLL", "STOP", "SIM WAIT 100ms"])
@@ -816,6 +816,93 @@ test "a MIRROR that races with the button applies to all of the take or none" wi
   })
 }
 
+// ## Long prerecords
+
+test "the prerecord can be set to 30 seconds, and no more" with scenarios {
+  with_server(() => {
+    run(["ARM 1"])
+    expect status("prerecord") == "5"
+    for line in ["PRERECORD 11", "PRERECORD 30"] { expect ask(line) == "OK" }
+    expect ask("PRERECORD 31") == "ERR bad_argument" and status("prerecord") == "30"
+  })
+}
+
+test "a longer prerecord applies in full as soon as it's set" with scenarios {
+  with_server(() => {
+    run(["ARM 1", "INSERT A NEW 1GB", "SIM WAIT 60s", "PRERECORD 30", "ROLL"])
+    expect status("buffered") == "1440000"
+    run(["SIM WAIT 10s", "STOP"])
+    lines = list("TAKE 1")
+    expect lines[0].contains(" rolled_at=2880000 ")
+    expect lines[1..] == ["saved from=1440000 to=3360000 in=00:00:30:00 out=00:01:10:00 card=1"]
+  })
+}
+
+test "a long prerecord stops at the last take, or where a track was armed" with scenarios {
+  with_server(() => {
+    run([
+      "ARM 1", "INSERT A NEW 1GB", "PRERECORD 30", "SIM WAIT 12s", "ROLL", "SIM WAIT 8s", "STOP",
+    ])
+    run(["SIM WAIT 18s", "ROLL", "SIM WAIT 2s", "STOP"])
+    run(["SIM WAIT 40s", "ARM 1,2", "SIM WAIT 15s", "ROLL"])
+    expect list("TAKES").map(line => "{line.words().list()[2]}")
+      == ["from=0", "from=960000", "from=3840000"]
+  })
+}
+
+test "the remaining time holds back all of a long prerecord" with scenarios {
+  with_server(() => {
+    run(["ARM 1", "INSERT A NEW 14400kB", "PRERECORD 30", "SIM WAIT 60s"])
+    expect status("remaining") == "3359992"
+    run(["ROLL"])
+    expect status("remaining") == "3359992"
+    run(["SIM WAIT 3359992", "STOP", "SIM WAIT 1s"])
+    expect list("TAKE 1")[0].starts_with("take=1 state=done ")
+    expect pieces(1) == ["saved from=1440000 to=6239992 card=1"]
+  })
+}
+
+test "a prerecord of 30 seconds leaves no room for a stall" with scenarios {
+  with_server(() => {
+    run(["ARM 1", "INSERT A NEW 1GB", "PRERECORD 30", "SIM SPEED A 0", "SIM WAIT 60s", "ROLL"])
+    run(["SIM WAIT 2s", "SIM SPEED A 20MB", "SIM WAIT 1s"])
+    expect pieces(1)
+      == ["lost from=1440000 to=1536000 reason=slow_card", "saved from=1536000 to=3024000 card=1"]
+  })
+}
+
+test "a prerecord can stretch the buffer to 60 seconds" with scenarios {
+  with_server(() => {
+    run(["ARM 1", "INSERT A NEW 1GB", "PRERECORD 30", "SIM SPEED A 0", "ROLL", "SIM WAIT 30s"])
+    run(["STOP", "SIM WAIT 30s", "SIM SPEED A 144kB", "ROLL"])
+    expect status("buffered") == "2880000"
+    run(["SIM WAIT 40s"])
+    expect status("buffered") == "2880000"
+    for number in [1, 2] { expect totals(number).starts_with("lost=0 ") }
+    expect list("TAKE 1")[0].starts_with("take=1 state=done ")
+  })
+}
+
+test "a long prerecord goes straight to the other card if the first has stalled" with scenarios {
+  with_server(() => {
+    run(["ARM 1"])
+    insert_two_big_cards()
+    run(["PRERECORD 30", "SIM SPEED A 0", "SIM WAIT 60s", "ROLL", "SIM WAIT 1s"])
+    expect totals(1).starts_with("lost=0 ")
+    expect pieces(1) == ["saved from=1440000 to=2928000 card=2"]
+  })
+}
+
+test "a long prerecord is mirrored, and is held back from the time on both cards" with scenarios {
+  with_mirroring(() => {
+    run(["INSERT A NEW 1GB", "INSERT B NEW 14400kB", "PRERECORD 15", "SIM WAIT 60s"])
+    expect status("remaining") == "332613325" and status("mirror_remaining") == "4079992"
+    run(["ROLL", "SIM WAIT 10s", "STOP"])
+    expect totals(1) == "lost=0 erased=0 mirrored=1200000 destroyed=0"
+    expect pieces(1) == ["saved from=2160000 to=3360000 card=1,2"]
+  })
+}
+
 // ## Refusals
 
 // Whether most of these are refused depends on what came before.
@@ -825,7 +912,8 @@ table Request         | line: Str {
   arm_none            | "ARM none"
   arm_badly           | "ARM 3,9"
   set_prerecord       | "PRERECORD 10"
-  set_prerecord_badly | "PRERECORD 11"
+  set_long_prerecord  | "PRERECORD 30"
+  set_prerecord_badly | "PRERECORD 31"
   set_clock           | "CLOCK 10:00:00:00 24"
   mirror_on           | "MIRROR on"
   mirror_off          | "MIRROR off"

@@ -24,7 +24,7 @@ const patience = 20 * samples.per_second
 // if the card writes nothing, or no more sound is coming.
 const slow_card_relief = 5 * samples.per_second
 
-pub type PrerecordSeconds = Int where 0 <= it <= 10
+pub type PrerecordSeconds = Int where 0 <= it <= 30
 
 pub type Recorder {
   pub readonly now: Sample = 0,  // The next sample that the microphones will deliver.
@@ -35,6 +35,10 @@ pub type Recorder {
   pub slots: Slots = Slots(),
   pub readonly reel: Reel = Reel(),
   is_catching_up: Bool = false,  // A slower mirror is sitting out until the buffer is empty.
+
+  // The last take that was rolled from idle had a prerecord long enough to use up the patience,
+  // and both mirrored cards have kept up ever since. So neither is to blame for the sound's age.
+  is_wait_excused: Bool = false,
 }
   // No sample is dropped on the way to the buffer.
   claim if @reel.rolling is some(recording) {
@@ -149,7 +153,9 @@ pub fn Recorder.roll(edit self) -> Int {
   if @tracks.sample_size() == 0 { fail Refusal.no_tracks }
   if @slots.target() is none { fail Refusal.no_card }
   if @reel.exceeded_quota() is some(refusal) { fail refusal }
-  @reel.roll(@tracks, @generator, @prerecord_start(), @now)
+  start = @prerecord_start()
+  if not @reel.is_busy() { @is_wait_excused = @now - start + write_interval > patience }
+  @reel.roll(@tracks, @generator, start, @now)
 }
 
 // Every track that's armed now has been listening since this sample.
@@ -387,6 +393,7 @@ fn Recorder.listen_until(edit self, to: Sample) {
 // Whether the next write has to go to the faster card, if there is one.
 fn Recorder.needs_faster_card(self) -> Bool {
   if @is_catching_up { return true }
+  if @is_wait_excused { return false }
   if @reel.oldest_buffered() is some(oldest) and @now - oldest > patience { return true }
 
   // A slow mirror makes two pieces each time that it rejoins and drops out. Left to go on, it would
@@ -430,6 +437,7 @@ fn Recorder.write_buffer(edit self) {
     }
   }
 
+  @is_wait_excused = @is_wait_excused and @slots.can_both_keep_up_with(@reel)
   only_faster = @needs_faster_card()
   if only_faster { @slots.prefer_faster() }
 

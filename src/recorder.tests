@@ -211,20 +211,21 @@ test "keeping up with the armed tracks isn't enough while a wider take is buffer
   expect recorder.pieces(2)[0].to < 25 * second
 }
 
-test "one prerecord after another doesn't stretch the buffer past 40 seconds" {
+test "one prerecord after another doesn't stretch the buffer any further" {
+  prerecord: PrerecordSeconds = each(10, 30)
   var recorder = mono_recorder([1_000_000_000])
-  recorder.set_prerecord(10)
+  recorder.set_prerecord(prerecord)
   recorder.slots.set_speed(:a, 0)
   _ = recorder.roll()
   recorder.wait(30s)
   for _ in 0..3 {
     _ = recorder.stop()
     recorder.slots.set_speed(:a, 0)
-    recorder.wait(10s)
+    recorder.wait(1s * prerecord)
     recorder.slots.set_speed(:a, mono_second)
     _ = recorder.roll()
     recorder.wait(1s)
-    expect 30 * second < recorder.reel.buffered() <= 40 * second
+    expect 30 * second < recorder.reel.buffered() <= (30 + prerecord) * second
   }
 }
 
@@ -342,6 +343,105 @@ test "two slow cards of equal speed lose just what one would" {
   expect single.lost() > 0
   expect mirrored.pieces(1) == single.pieces(1)
     .map(each => if each.place == on_card(1) { Piece { ..each, place: on_both() } } else { each })
+}
+
+// ## Mirroring a long prerecord
+
+// A mirrored take has just been rolled from idle, at 60 seconds.
+fn long_prerecord(seconds: PrerecordSeconds, capacities: [Bytes], speeds: [Bytes]) -> Recorder {
+  var recorder = mirrored_recorder(capacities, speeds)
+  recorder.set_prerecord(seconds)
+  recorder.wait(1m)
+  _ = recorder.roll()
+  recorder
+}
+
+test "a prerecord of any length goes whole to two cards that keep up" {
+  seconds: PrerecordSeconds = each(0..=30)
+  (a, b) = each((20_000_000, mono_second), (2 * mono_second, 20_000_000))
+  var recorder = long_prerecord(seconds, [1_000_000_000, 1_000_000_000], [a, b])
+  recorder.wait(1m)
+  _ = recorder.stop()
+  recorder.wait(1m)
+  expect recorder.pieces(1) == [piece(60 - seconds, 120, on_both())]
+}
+
+test "so does one that's cut short at about 20 seconds, wherever the first write falls" {
+  var recorder = mirrored_recorder([1_000_000_000, 1_000_000_000], [20_000_000, mono_second])
+  recorder.set_prerecord(30)
+  start = each(0, 1, 4_799)
+  recorder.arm_tracks("none")
+  recorder.advance_to(start)
+  recorder.arm_tracks("1")
+  recorder.advance_to(start + 20 * second + each(-4_801, -4_800, -4_799, -1, 0, 1))
+  _ = recorder.roll()
+  recorder.wait(1m)
+  expect recorder.pieces(1).map(each => each.place) == [on_both(), :in_buffer]
+}
+
+test "a take that rolls while a long prerecord drains goes to both cards too" {
+  var recorder = long_prerecord(30, [1_000_000_000, 1_000_000_000], [20_000_000, mono_second])
+  _ = recorder.stop()
+  recorder.wait(1s)
+  _ = recorder.roll()
+  recorder.wait(1m)
+  expect recorder.pieces(1) == [piece(30, 60, on_both())]
+  expect recorder.pieces(2) == [piece(60, 91, on_both()), piece(91, 121, :in_buffer)]
+}
+
+test "a mirror with room for exactly a long take gets all of it" {
+  var recorder = long_prerecord(30, [1_000_000_000, 40 * mono_second], [20_000_000, mono_second])
+  recorder.wait(10s)
+  _ = recorder.stop()
+  recorder.wait(1m)
+  expect recorder.pieces(1) == [piece(30, 70, on_both())]
+}
+
+test "a mirror that's a byte short of the speed or the room sits out a long prerecord" {
+  (capacity, speed) = each((1_000_000_000, mono_second - 1), (301 * 14_400 - 1, mono_second))
+  var recorder = long_prerecord(30, [1_000_000_000, capacity], [20_000_000, speed])
+  recorder.wait(300ms)
+  expect recorder.pieces(1) == [Piece { from: 30 * second, to: 2_894_400, place: on_card(1) }]
+}
+
+test "a mirror that stalls behind a long prerecord sits out at once, and costs no sound" {
+  var recorder = long_prerecord(30, [1_000_000_000, 1_000_000_000], [20_000_000, mono_second])
+  recorder.wait(5s)
+  recorder.slots.set_speed(:b, 0)
+  recorder.wait(300ms)
+  expect recorder.pieces(1)
+    == [piece(30, 35, on_both()), Piece { from: 35 * second, to: 3_134_400, place: on_card(1) }]
+}
+
+test "so does one that's too slow for a wider take, whether that's rolling or has stopped" {
+  var recorder = long_prerecord(30, [1_000_000_000, 1_000_000_000], [20_000_000, mono_second])
+  _ = recorder.stop()
+  recorder.arm_tracks("1,2")
+  _ = recorder.roll()
+  recorder.wait(50ms)
+  if each(false, true) { _ = recorder.stop() }
+  recorder.wait(1s)
+  expect recorder.pieces(1) == [piece(30, 60, on_card(1))]
+}
+
+test "once a card has stalled, a prerecord's length counts as waiting" {
+  seconds: PrerecordSeconds = each(10, 15, 20, 25)
+  var recorder = long_prerecord(seconds, [1_000_000_000, 1_000_000_000], [0, 0])
+  recorder.wait(1s * (26 - seconds))
+  recorder.slots.set_speed(:a, 20_000_000)
+  recorder.slots.set_speed(:b, 2 * mono_second)
+  recorder.wait(200ms)
+  expect recorder.pieces(1).map(each => each.place) == [on_card(1)]
+}
+
+test "with mirroring off, a long prerecord moves to the faster card" {
+  var recorder = mono_recorder([1_000_000_000, 1_000_000_000])
+  recorder.slots.set_speed(:a, mono_second)
+  recorder.set_prerecord(30)
+  recorder.wait(1m)
+  _ = recorder.roll()
+  recorder.wait(1s)
+  expect recorder.pieces(1) == [piece(30, 61, on_card(2))]
 }
 
 // ## Remaining time
@@ -653,12 +753,12 @@ test "nothing is lost while either slot keeps up, though they change places" (
   expect recorder.lost() == 0 and recorder.reel.buffered() == 0
 }
 
-test "only a prerecord takes the buffer past 30 seconds, and never past 40" (
+test "only a prerecord takes the buffer past 30 seconds, and only by its own length" (
   speed: Speed,
   steps: List<Step>,
 ) {
   var recorder = rolling_recorder([9_000_001, 5_000_000], speed)
-  prerecord: PrerecordSeconds = each(0, 10)
+  prerecord: PrerecordSeconds = each(0, 10, 30)
   for step in steps {
     recorder.set_prerecord(prerecord)
     recorder.attempt(step)

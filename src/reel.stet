@@ -181,6 +181,15 @@ pub fn Reel.buffered_bytes(self) -> Int {
   @draining.sum(recording => recording.buffered_bytes()) + (@rolling?.buffered_bytes() else 0)
 }
 
+// How fast a card has to write, to keep up with every take that's rolling or draining.
+pub fn Reel.bytes_per_second(self) -> Int {
+  claim result == 48_000 * @widest_sample()
+
+  var widest = 0
+  for recording in @draining { widest = max(widest, recording.tracks.sample_size()) }
+  samples.per_second * max(widest, @rolling?.tracks.sample_size() else 0)
+}
+
 pub fn Reel.oldest_buffered(self) -> Sample? { @draining.first()?.settled else @rolling?.settled }
 
 fn Reel.is_log_full(self) -> Bool {

@@ -247,6 +247,13 @@ pub fn Slots.has_slow_mirror(self, bytes_per_second: Int) -> Bool {
   @writes_both(only_faster: false) and min(@speed(:a), @speed(:b)) < bytes_per_second
 }
 
+// Whether two cards are mirrored, and each has the speed and the room for what's in the buffer.
+pub fn Slots.can_both_keep_up_with(self, reel: Reel) -> Bool {
+  @writes_both(only_faster: false)
+    and not @has_slow_mirror(reel.bytes_per_second())
+    and min(@a?.free() else 0, @b?.free() else 0) >= reel.buffered_bytes()
+}
+
 // Makes one write from the buffer. If that fills a card, the other card carries on at once.
 // With `only_faster`, the card that `prefer_faster` chose doesn't wait for a slower mirror.
 // Returns how many samples were written.
