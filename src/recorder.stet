@@ -49,6 +49,9 @@ pub type Recorder {
   // A card never sits out because of a take that's done.
   claim if @is_catching_up { @reel.samples_waiting() > 0 }
 
+  // Only ROLL can excuse a wait.
+  claim every method except [roll] { old @is_wait_excused or not @is_wait_excused }
+
   claim every method { @reel.keeps_takes(old @reel) }
 
   // A take rolls until it's stopped, whatever befalls the cards, unless it has too many pieces.
@@ -130,6 +133,9 @@ pub fn Recorder.roll(edit self) -> Int {
 
   // A take that's rolled from idle starts out on time.
   claim if not (old @reel).is_busy() or (old self).is_on_time() { @is_on_time() }
+
+  // A short prerecord never makes the recorder wait longer for a card.
+  claim if @prerecord_seconds < 20 and not old @is_wait_excused { not @is_wait_excused }
 
   claim if succeeds {
     @reel.rolling is some(recording)
@@ -294,15 +300,17 @@ spec fn Recorder.spare_fast_mirror_space(self) -> Int {
   @slots.fast_mirror_space(@reel.widest_sample()) - @reel.space_needed()
 }
 
-// No card is sitting out, and no sound has waited for longer than this.
+// No card is sitting out, and no sound has waited for longer than this unless that's excused.
 spec fn Recorder.lags_by_at_most(self, count: Int) -> Bool {
   not @is_catching_up
     and @reel.is_tidy()
-    and (@reel.oldest_buffered() is not some(oldest) or @now - oldest <= count)
+    and (@is_wait_excused or @reel.oldest_buffered() is not some(oldest) or @now - oldest <= count)
 }
 
-// The last write left no sound older than the longest prerecord.
-pub spec fn Recorder.is_on_time(self) -> Bool { @lags_by_at_most(10 * 48_000 + @now % 4_800) }
+// The next write won't find that sound has waited too long for two cards that keep up.
+pub spec fn Recorder.is_on_time(self) -> Bool {
+  @lags_by_at_most(20 * 48_000 - 4_800 + @now % 4_800)
+}
 
 pub fn Recorder.advance_to(edit self, to: Sample) {
   require to >= @now
@@ -368,12 +376,12 @@ fn Recorder.write_at(edit self, sample: Sample) {
 
   @listen_until(sample)
   prove if is_whole {
-    @spare_fast_mirror_space() >= 0 and @lags_by_at_most(10 * 48_000 + 4_800)
+    @spare_fast_mirror_space() >= 0 and @lags_by_at_most(20 * 48_000)
   }
 
   @write_buffer()
   prove @now == sample and (old @reel.rolling is not none or @reel.rolling is none)
-  prove if is_whole { @lags_by_at_most(10 * 48_000) }
+  prove if is_whole { @lags_by_at_most(20 * 48_000 - 4_800) }
   if @reel.rolling is some(recording) and recording.is_too_fragmented() { _ = @reel.stop() }
 }
 
@@ -411,10 +419,10 @@ fn Recorder.write_buffer(edit self) {
 
   // Two mirrored cards that keep up both take the oldest 100 ms of sound, or all that there is.
   spec is_whole =
-    (old self).spare_fast_mirror_space() >= 0 and (old self).lags_by_at_most(10 * 48_000 + 4_800)
+    (old self).spare_fast_mirror_space() >= 0 and (old self).lags_by_at_most(20 * 48_000)
   claim @spare_fast_mirror_space() >= (old self).spare_fast_mirror_space()
   claim before Slots.write_to(_, _, waiting, _) { not is_whole or waiting.space_needed() == 0 }
-  claim if is_whole { @lags_by_at_most(10 * 48_000) }
+  claim if is_whole { @lags_by_at_most(20 * 48_000 - 4_800) }
 
   // It only gives up what's beyond 30 seconds, and 5 more if it saved sound while a take rolls.
   claim before Reel.lose(losing, count, loss) {
@@ -443,7 +451,8 @@ fn Recorder.write_buffer(edit self) {
 
   // Patience runs out before the buffer does, so by then it's the turn of a card that keeps up.
   prove if @reel.samples_waiting() > buffer_capacity and @spare_fast_space() >= 0 {
-    only_faster and @slots.is_target_fast(@reel.widest_sample())
+    (only_faster and @slots.is_target_fast(@reel.widest_sample()))
+      or (not only_faster and @slots.are_both_fast(@reel.widest_sample()))
   }
 
   prove @spare_fast_space() == (old self).spare_fast_space()
@@ -455,9 +464,7 @@ fn Recorder.write_buffer(edit self) {
   prove @spare_fast_space() >= (old self).spare_fast_space()
   prove @spare_fast_mirror_space() >= (old self).spare_fast_mirror_space()
   prove if is_whole { buffered == 0 or written >= 4_800 }
-  prove if is_whole {
-    buffered <= buffer_capacity and @lags_by_at_most(10 * 48_000)
-  }
+  prove if is_whole { @lags_by_at_most(20 * 48_000 - 4_800) }
 
   // A prerecord can take the buffer past its capacity at a stroke. That's no fault of a card that
   // writes sound as fast as it arrives, so it's left to carry on.

@@ -186,7 +186,12 @@ pub fn Reel.bytes_per_second(self) -> Int {
   claim result == 48_000 * @widest_sample()
 
   var widest = 0
-  for recording in @draining { widest = max(widest, recording.tracks.sample_size()) }
+  for index, recording in @draining {
+    invariant widest == widest_of(@draining[..index])
+
+    widest = max(widest, recording.tracks.sample_size())
+  }
+
   samples.per_second * max(widest, @rolling?.tracks.sample_size() else 0)
 }
 

@@ -215,6 +215,10 @@ pub spec fn Slots.is_target_fast(self, sample_size: Int) -> Bool {
   @target() is some(slot) and @fast_space_in(slot, sample_size) > 0
 }
 
+pub spec fn Slots.are_both_fast(self, sample_size: Int) -> Bool {
+  @fast_mirror_space(sample_size) > 0
+}
+
 // This lasts past the end of a take, until the buffer has drained.
 pub fn Slots.is_being_written(self, slot: Slot, reel: Reel) -> Bool {
   reel.is_busy() and @is_in_use(slot)
@@ -249,6 +253,10 @@ pub fn Slots.has_slow_mirror(self, bytes_per_second: Int) -> Bool {
 
 // Whether two cards are mirrored, and each has the speed and the room for what's in the buffer.
 pub fn Slots.can_both_keep_up_with(self, reel: Reel) -> Bool {
+  claim result
+    == (@are_both_fast(reel.widest_sample())
+      and min(@free_in(:a), @free_in(:b)) >= reel.space_needed())
+
   @writes_both(only_faster: false)
     and not @has_slow_mirror(reel.bytes_per_second())
     and min(@a?.free() else 0, @b?.free() else 0) >= reel.buffered_bytes()
@@ -282,6 +290,11 @@ pub fn Slots.write_from(edit self, edit reel: Reel, only_faster: Bool) -> Int {
   spec spare = (old self).fast_space(widest) - (old reel).space_needed()
   claim @fast_space(widest) - reel.space_needed() >= spare
   claim if spare >= 0 and (old self).is_target_fast(widest) and (only_faster or not @is_mirroring) {
+    reel.space_needed() == 0 or result >= 4_800
+  }
+
+  // So do two fast cards that are written together, if either has room.
+  claim if spare >= 0 and (old self).are_both_fast(widest) and not only_faster {
     reel.space_needed() == 0 or result >= 4_800
   }
 
