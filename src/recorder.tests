@@ -925,6 +925,22 @@ test "sound is saved on the cards that took it, until each is erased or destroye
   }
 }
 
+test "two cards that keep up get all of the mirrored time, after any prerecord" (
+  seconds: PrerecordSeconds,
+  room: u16,
+) {
+  (a, b) = each((mono_second, 20_000_000), (20_000_000, mono_second))
+  var recorder = mirrored_recorder([1_000_000_000, 31 * mono_second + 100 * Int(room)], [a, b])
+  recorder.set_prerecord(seconds)
+  recorder.wait(1m)
+  end = recorder.now + recorder.mirror_remaining()
+  _ = recorder.roll()
+  recorder.advance_to(end)
+  _ = recorder.stop()
+  recorder.wait(1m)
+  expect recorder.pieces(1) == [Piece { from: (60 - seconds) * second, to: end, place: on_both() }]
+}
+
 test "a mirrored take can run for the remaining time, and is whole on both for the mirrored time" (
   first: u32,
   second_card: u32,

@@ -145,6 +145,19 @@ def the_largest_mirrored_take_survives_losing_a_card():
         assert all(line.startswith("saved ") and line.endswith(" card=1") for line in lines[1:])
 
 
+def the_longest_prerecord_is_mirrored_for_a_day():
+    with server("--manual-time"):
+        client = Client()
+        client.do("ARM 1,2,3,4,5,6,7,8", "MIRROR on", "INSERT A NEW 1000TB", "INSERT B NEW 1000TB")
+        client.do("SIM SPEED B 1152kB", "PRERECORD 30", "SIM WAIT 1m")
+        client.do(*["ROLL", "SIM WAIT 10ms", "STOP"] * 99, "ROLL", "SIM WAIT 24h", "STOP")
+        assert client.do("SIM WAIT 31s", "STATUS")["state"] == "idle"
+
+        takes = [fields(line) for line in client.list("TAKES")]
+        assert len(takes) == 100 and takes[0]["from"] == "1440000", takes[0]
+        assert all(int(take["mirrored"]) == int(take["to"]) - int(take["from"]) for take in takes)
+
+
 def the_longest_wait_passes_with_the_most_takes_stuck():
     with server("--manual-time"):
         client = Client()
@@ -249,6 +262,7 @@ for check in [
     a_take_fills_a_card_in_real_time,
     the_largest_take_is_listed,
     the_largest_mirrored_take_survives_losing_a_card,
+    the_longest_prerecord_is_mirrored_for_a_day,
     the_longest_wait_passes_with_the_most_takes_stuck,
     the_most_takes_and_cards_are_listed,
     stalled_readers_dont_hold_up_a_short_reply,
