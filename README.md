@@ -77,7 +77,7 @@ Positions and lengths are in samples, at 48,000 a second since the server starte
 |-|-|
 | `STATUS` | Shows the state, which is `idle`, `rolling` or `draining` (stopped, with sound still in the buffer), the latest take, the settings and the remaining time. `writing` is `none`, `A`, `B` or `A,B`. `mirror_remaining` is how many more samples fit on both cards, and is 0 unless mirroring is on and both can be written. |
 | `ARM 1,2,5`, `ARM none` | Arms exactly those of tracks 1 to 8. None is armed at first. |
-| `PRERECORD seconds` | Sets how much of the time before `ROLL` a take includes, from 0 to 10. It starts at 5. |
+| `PRERECORD seconds` | Sets how much of the time before `ROLL` a take includes, from 0 to 30. It starts at 5, and a new setting applies in full at the next `ROLL`. See the warning below. |
 | `CLOCK HH:MM:SS:FF rate` | Sets the timecode. The rate is `23.976`, `24`, `25`, `29.97`, `29.97df` or `30`. Drop-frame is shown as `HH:MM:SS;FF`. |
 | `MIRROR on`, `MIRROR off` | Sets whether sound is written to both cards at once. It starts off, and can't be set while a take rolls or drains. |
 | `ROLL`, `STOP` | Starts or stops a take. It needs an armed track and a card that can be written. |
@@ -93,7 +93,9 @@ Positions and lengths are in samples, at 48,000 a second since the server starte
 | `SIM FAIL A` | Makes that slot's card fail for good. Its sound can still be read. |
 | `SIM DESTROY card` | Destroys a card, in a slot or not. It has then failed, and all its sound is gone. |
 
-Sound goes into a 30-second buffer, which a prerecord may stretch to 40 seconds. It's written out every 100 ms. When a card fills, fails or is ejected, the other takes over at the next sample. With mirroring on, both cards get the same samples, at the pace of the slower one. Once sound has waited over 20 seconds, the faster card goes on alone until the buffer is empty. NOTES.md has the finer rules and the quotas.
+Sound goes into a 30-second buffer, which a prerecord may stretch to 60 seconds. It's written out every 100 ms. When a card fills, fails or is ejected, the other takes over at the next sample. With mirroring on, both cards get the same samples, at the pace of the slower one. Once sound has waited over 20 seconds, the faster card goes on alone until the buffer is empty, unless both cards have kept up ever since a `ROLL` from idle. NOTES.md has the finer rules and the quotas.
+
+**A long prerecord leaves less room for a stall just after `ROLL`.** The prerecord goes into the same buffer, and stays there until it's written. With `PRERECORD 5`, the only card can stall for 25 seconds and lose nothing. With `PRERECORD 30` the buffer starts full, so a 2-second stall costs the first 2 seconds of the take. A card that writes too slowly then costs 5 more, and one that only just keeps up never wins the room back. A second card that keeps up still prevents any loss.
 
 ## What's proved
 The numbers are those of the rules in NOTES.md. The proofs are about the recorder's own functions, for calls that return. They start after a command has been parsed, and stop before its reply is worded.
@@ -109,15 +111,16 @@ The numbers are those of the rules in NOTES.md. The proofs are about the recorde
 9. **Unfinished takes.** A card remembers the newest take whose sound it has taken. It only forgets when that card is ejected. It can't be erased until that take, and every take before it, has stopped and left the buffer.
 10. **Losses.** Sound is only given up when the buffer is over 30 seconds after a write. If that write saved nothing, or no take is rolling, exactly 30 seconds stay in the buffer. Otherwise 25 stay if the reason is `slow_card`, and 30 if it's `no_card`.
 11. **Quiet apps** are only tested.
-12. **Two copies.** With mirroring on, from a `ROLL` from idle and for as long as each card can keep up, no sound is lost, and none is written to one card alone.
+12. **Two copies.** With mirroring on, from a `ROLL` from idle with any prerecord, and for as long as each card can keep up, no sound is lost, and none is written to one card alone.
 13. **Mirroring costs no sound.** 4 and 5 hold with mirroring on, where a card has to have the room by itself.
 14. **Losing a card.** A piece is listed as saved on exactly those of its cards that have been neither erased nor destroyed since. Otherwise it names all of its cards, and is `destroyed` just if one of them was destroyed while it held the piece. Destroying a card takes away all of its sound and no other card's, so a piece that two cards held is still saved.
+15. **Short prerecords.** The exception for two cards that keep up never comes into play unless a take has rolled with a setting of 20 seconds or more. That the answers are otherwise as before is only tested.
 
 ## What's only tested
 - Parsing commands, calling the right function for each, and wording replies. That includes the `ERR` for a line that can't be parsed.
 - Each card has its own number and keeps its contents through swaps, so that over a whole shoot its used space matches its pieces, and just the erased or destroyed copies are shown as gone.
 - The totals on a take's line.
-- When a slow mirror sits out and rejoins, and how much the other card writes after one fills partway through a write.
+- When a slow mirror sits out and rejoins, after a long prerecord or a short one, and how much the other card writes after one fills partway through a write.
 - That a slow mirror doesn't make a take stop by itself at 50,000 pieces, and that a take as long as `mirror_remaining` is whole on both cards.
 - The buffer's size, that its oldest sound goes first, and that it empties in the end.
 - That over a whole shoot, `take_not_done` is given just when the listings call for it, and after every other refusal.
