@@ -100,21 +100,23 @@ Sound goes into a 30-second buffer, which a prerecord may stretch to 60 seconds.
 ## What's proved
 The numbers are those of the rules in NOTES.md. The proofs are about the recorder's own functions, for calls that return. They start after a command has been parsed, and stop before its reply is worded.
 
-1. **Pieces.** A take's pieces, including the lost ones, run from its first sample to its last with no gap or overlap. Sound that's given up is listed as lost. Sound that's written is listed on the cards that took it, and each is charged for exactly those samples. No command drops a take from the list, or changes a saved or lost piece, except that the last one can grow.
+A card *keeps up* if it's in a slot, hasn't failed, has room for the sound that's buffered and still to come, and writes 144kB a second for each track of the widest take that isn't done.
+
+1. **Pieces.** A take's pieces, including the lost ones, run from its first sample to its last with no gap or overlap. Sound that's given up is listed as lost. Sound that's written is listed on the cards that took it, and each is charged for exactly those samples. No command drops a take from the list, or changes where its sound was written or lost. A saved piece can still be erased or destroyed, as in 14.
 2. **No repeats.** No sample is in two takes.
-3. **Erasing.** Only `ERASE` erases, and it goes by what the recorder is writing at that moment. It never touches a card that's being written, or a card in a slot that it didn't name. Any other working card in a slot can be erased, unless it remembers an unfinished take, as in 9, and what it held then counts as erased. A card that has just taken sound counts as being written, unless it's full or no take is rolling or draining.
-4. **Remaining time.** It's the most that fits on the working cards, or with mirroring on, on the one with more room, at 3 bytes a sample for each track now armed, after what's in the buffer, 23 bytes on each card and, between takes, a full prerecord. Pressing `ROLL` doesn't shorten it. If the take then runs for no longer than that, with the cards left alone, nothing is lost for want of space, while it rolls or as it drains, up to the next `ROLL`. A slow card can still lose sound. `mirror_remaining` is the most that fits on the card with less room, in the same way.
-5. **Failover.** No sound is lost while a card can keep up, as NOTES.md defines that. It holds for either slot, whatever state the other card is in, and whatever came before. The recorder never stops a take by itself, short of 50,000 pieces.
-6. **Prerecord.** A take starts a full prerecord before the button, or at the end of the take before it, or at the last moment that one of its own tracks went from disarmed to armed, whichever is latest. `STOP` ends it at the button.
+3. **Erasing.** Only `ERASE` erases, and it goes by what the recorder is writing at that moment. It never touches a card that's being written, or a card in a slot that it didn't name. Any other working card in a slot can be erased, unless 9 protects it, and what it held then counts as erased. A card that has just taken sound counts as being written, unless it's full or no take is rolling or draining. That a mirror counts while it sits out is only tested.
+4. **Remaining time.** It's the most that fits on the working cards, at 3 bytes a sample for each track now armed. It allows for what's in the buffer, 23 bytes on each card and, between takes, a full prerecord. With mirroring on, only the card with more room counts. Pressing `ROLL` doesn't shorten it. If the take then runs for no longer than that, with the cards left alone, nothing is lost for want of space, while it rolls or as it drains, up to the next `ROLL`. A slow card can still lose sound. `mirror_remaining` is the most that fits on the card with less room, in the same way.
+5. **Failover.** No sound is lost while a card keeps up. That holds for either slot, whatever state the other card is in, and whatever came before. The recorder never stops a take by itself, short of 50,000 pieces.
+6. **Prerecord.** A take starts a full prerecord before the button, or at the end of the take before it, or at the last moment that one of its own tracks went from disarmed to armed, whichever is latest. `STOP` ends it at the button. That's the span that the take lists. If no card keeps up, its prerecord can be lost like any other sound.
 7. **Timecode.** No two frames of a day share a timecode, and from one sample to the next, a take's timecode stays or moves on by one frame.
 8. **Refusals.** A command that the recorder refuses changes nothing. Real time still passes.
-9. **Unfinished takes.** A card remembers the newest take whose sound it has taken. It only forgets when that card is ejected. It can't be erased until that take, and every take before it, has stopped and left the buffer.
-10. **Losses.** Sound is only given up when the buffer is over 30 seconds after a write. If that write saved nothing, or no take is rolling, exactly 30 seconds stay in the buffer. Otherwise 25 stay if the reason is `slow_card`, and 30 if it's `no_card`.
+9. **Unfinished takes.** A card that has taken sound of a take can't be erased until that take, and every take before it, has stopped and left the buffer. Only ejecting the card lifts that.
+10. **Losses.** Sound is only given up when the buffer is over 30 seconds after a write. If that write saved nothing, or no take is rolling, exactly 30 seconds stay in the buffer. Otherwise 25 stay if the reason is `slow_card`, and 30 if it's `no_card`. So if a prerecord has stretched the buffer to 60 seconds, one missed write costs 30.
 11. **Quiet apps** are only tested.
-12. **Two copies.** With mirroring on, from a `ROLL` from idle with any prerecord, and for as long as each card can keep up, no sound is lost, and none is written to one card alone.
-13. **Mirroring costs no sound.** 4 and 5 hold with mirroring on, where a card has to have the room by itself.
-14. **Losing a card.** A piece is listed as saved on exactly those of its cards that have been neither erased nor destroyed since. Otherwise it names all of its cards, and is `destroyed` just if one of them was destroyed while it held the piece. Destroying a card takes away all of its sound and no other card's, so a piece that two cards held is still saved.
-15. **Short prerecords.** The exception for two cards that keep up never comes into play unless a take has rolled with a setting of 20 seconds or more. That the answers are otherwise as before is only tested.
+12. **Two copies.** With mirroring on, from a `ROLL` from idle with any prerecord, and for as long as both cards keep up, no sound is lost, and none is written to one card alone. Once either stops keeping up, even sound that's already in the buffer may get just one copy.
+13. **Mirroring costs no sound while one card keeps up.** 4 and 5 hold with mirroring on, where that card has to have the room by itself. If both cards stall, you can lose more than with mirroring off, since the slower one may have left the buffer fuller.
+14. **Losing a card.** A piece is listed as saved on exactly those of its cards that have been neither erased nor destroyed since. If none is left, it names them all. It's then `destroyed` if one was destroyed while it held the piece, and otherwise `erased`. Destroying a card takes away all of its sound and no other card's, so a piece that two cards held is still saved. That a card keeps its contents through swaps is only tested.
+15. **Short prerecords.** Unless a take has rolled with a prerecord setting of 20 seconds or more, two cards that keep up get no exception from the 20-second wait for a slower mirror. The rest of the rule, that every answer is as it was when the limit was 10 seconds, is only tested.
 
 ## What's only tested
 - Parsing commands, calling the right function for each, and wording replies. That includes the `ERR` for a line that can't be parsed.
