@@ -903,6 +903,68 @@ test "a long prerecord is mirrored, and is held back from the time on both cards
   })
 }
 
+// ## Stalls in a stretched buffer
+
+test "a missed write costs 100 ms, however far the buffer has stretched" with scenarios {
+  with_server(() => {
+    run(["ARM 1", "INSERT A NEW 1GB", "PRERECORD 30", "SIM SPEED A 0", "ROLL", "SIM WAIT 30s"])
+    run(["STOP", "SIM WAIT 30s", "SIM SPEED A 144kB", "ROLL", "SIM WAIT 10m"])
+    run(["SIM SPEED A 0", "SIM WAIT 100ms"])
+    expect pieces(2) == [
+      "saved from=1440000 to=28800000 card=1",
+      "lost from=28800000 to=28804800 reason=slow_card",
+      "buffered from=28804800 to=31684800",
+    ]
+    expect status("buffered") == "2880000"
+  })
+}
+
+// Take 1 has 20 seconds waiting for a stalled card, and take 2 has just rolled with 30 more.
+fn with_stretched_buffer(scenario: fn()) {
+  with_server(() => {
+    run(["ARM 1", "INSERT A NEW 1GB", "PRERECORD 30", "SIM SPEED A 0", "ROLL", "SIM WAIT 20s"])
+    run(["STOP", "SIM WAIT 60s", "ROLL"])
+    scenario()
+  })
+}
+
+test "a stall pushes out an earlier take only as fast as time passes" with scenarios {
+  with_stretched_buffer(() => {
+    run(["SIM WAIT 100ms"])
+    expect list("TAKE 1")[0].starts_with("take=1 state=draining ")
+    expect pieces(1) == ["lost from=0 to=4800 reason=slow_card", "buffered from=4800 to=960000"]
+
+    run(["SIM WAIT 1900ms", "SIM SPEED A 20MB", "SIM WAIT 1s"])
+    expect pieces(1)
+      == ["lost from=0 to=96000 reason=slow_card", "saved from=96000 to=960000 card=1"]
+    expect pieces(2) == ["saved from=2400000 to=3984000 card=1"]
+    expect totals(2).starts_with("lost=0 ")
+  })
+}
+
+test "with no card, a stretched buffer shrinks to 30 seconds after STOP" with scenarios {
+  with_stretched_buffer(() => {
+    run(["STOP", "EJECT A", "SIM WAIT 5s"])
+    expect pieces(1) == ["lost from=0 to=240000 reason=no_card", "buffered from=240000 to=960000"]
+    expect status("buffered") == "2160000"
+
+    run(["SIM WAIT 60s"])
+    expect status("buffered") == "1440000"
+    expect totals(1).starts_with("lost=960000 ") and totals(2).starts_with("lost=0 ")
+  })
+}
+
+test "a slow write costs a stretched buffer what it fell short by, and 5 seconds" with scenarios {
+  with_stretched_buffer(() => {
+    run(["SIM SPEED A 72kB", "SIM WAIT 100ms"])
+    expect pieces(1) == [
+      "saved from=0 to=2400 card=1",
+      "lost from=2400 to=244800 reason=slow_card",
+      "buffered from=244800 to=960000",
+    ]
+  })
+}
+
 // ## Refusals
 
 // Whether most of these are refused depends on what came before.
