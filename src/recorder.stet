@@ -334,6 +334,11 @@ pub fn Recorder.advance_to(edit self, to: Sample) {
   spec keeps_up = (old self).can_keep_up_until(to)
   claim before Take.lose(_, _, _) { not keeps_up }
 
+  // If no card takes anything, each write that was missed costs 100 ms of sound at most.
+  claim if @slots.pooled_space() == (old @slots).pooled_space() {
+    @reel.samples_gone_since(old @reel) <= 4_800 * (to / 4_800 - old @now / 4_800)
+  }
+
   // If it's on time and both mirrored cards can keep up, all the sound that leaves the buffer goes
   // to both. It's then still on time, so that carries over from one call to the next.
   spec is_whole = (old self).is_on_time() and (old self).can_both_keep_up_until(to)
@@ -346,6 +351,11 @@ pub fn Recorder.advance_to(edit self, to: Sample) {
     invariant @reel.keeps_takes(old @reel) and @reel.rolls_on(old @reel)
     invariant @spare_space() - @bytes_arriving_by(to) >= (old self).spare_space() - arriving
     invariant if keeps_up { @can_keep_up_until(to) }
+    invariant @slots.pooled_space() <= (old @slots).pooled_space()
+    invariant if @slots.pooled_space() == (old @slots).pooled_space() {
+      @reel.samples_gone_since(old @reel) <= 4_800 * (@now / 4_800 - old @now / 4_800)
+    }
+
     invariant if is_whole { keeps_up and @is_on_time() and @can_both_keep_up_until(to) }
 
     next_write = (@now / write_interval + 1) * write_interval
@@ -366,6 +376,10 @@ fn Recorder.write_at(edit self, sample: Sample) {
   claim @spare_fast_space() >= (old self).spare_fast_space() - arriving
   claim before Reel.lose(_, _, loss) { loss is not :no_card or (old self).spare_space() < arriving }
   claim before Take.lose(_, _, _) { (old self).spare_fast_space() < arriving }
+  claim @slots.pooled_space() <= (old @slots).pooled_space()
+  claim if @slots.pooled_space() == (old @slots).pooled_space() {
+    @reel.samples_gone_since(old @reel) <= 4_800
+  }
 
   spec is_whole = (old self).is_on_time()
     and (old self).can_both_keep_up_until(sample)
@@ -436,6 +450,12 @@ fn Recorder.write_buffer(edit self) {
   claim if Reel.lose called
       and (@reel.rolling is none or @slots.pooled_space() == (old @slots).pooled_space()) {
     @reel.samples_waiting() == 30 * 48_000
+  }
+
+  // A write that no card took anything from costs no more than 100 ms of sound.
+  claim @slots.pooled_space() <= (old @slots).pooled_space()
+  claim if @slots.pooled_space() == (old @slots).pooled_space() {
+    @reel.samples_gone_since(old @reel) <= 4_800
   }
 
   // A card that has just taken sound counts as being written, until it's full or there's no more.

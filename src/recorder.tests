@@ -787,6 +787,35 @@ test "a loss leaves the buffer full, unless a card is saving sound while a take 
   }
 }
 
+// A stalled card has left 30 seconds in the buffer, and a prerecord has just added this many more.
+fn stretched_recorder(prerecord: PrerecordSeconds) -> Recorder {
+  var recorder = rolling_recorder([9_000_001, 5_000_000], :stalled)
+  recorder.slots.set_speed(:b, 0)
+  recorder.set_prerecord(prerecord)
+  recorder.wait(30s)
+  _ = recorder.stop()
+  recorder.wait(30s)
+  _ = recorder.roll()
+  recorder
+}
+
+test "a stall costs no more sound than it lasts, after any shoot" (
+  prerecord: PrerecordSeconds,
+  speed: Speed,
+  steps: List<Step>,
+  stall: Pause,
+) {
+  var recorder = stretched_recorder(prerecord)
+  for step in [Step.set_speed(:a, speed)] + steps {
+    recorder.attempt(step)
+    var stalled = copy recorder
+    for slot in Slot.all { stalled.attempt(:set_speed(slot, :stalled)) }
+    stalled.attempt(:wait(stall))
+    missed_writes = stalled.now / 4_800 - recorder.now / 4_800
+    expect stalled.lost() - recorder.lost() <= missed_writes * 4_800
+  }
+}
+
 test "a card that's filling up can't be erased" (speed: Speed, steps: List<Step>) {
   var recorder = rolling_recorder([9_000_001, 5_000_000], speed)
   for step in steps {

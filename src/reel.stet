@@ -134,6 +134,12 @@ pub spec fn Reel.samples_waiting(self) -> Int {
   samples_in(@draining) + (@rolling?.buffered() else 0)
 }
 
+// How many samples have left the buffer since `before`, written or lost, if no take has rolled.
+pub spec fn Reel.samples_gone_since(self, before: Reel) -> Int {
+  arrived = (@rolling?.end else @last_stop) - (before.rolling?.end else before.last_stop)
+  before.samples_waiting() + arrived - @samples_waiting()
+}
+
 spec fn samples_in(recordings: [Take]) -> Int {
   claim result >= 0
 
