@@ -18,7 +18,7 @@
 12. With mirroring on, a take that I roll from idle is written whole to both cards, if each can keep up throughout.
 13. Mirroring never costs me sound while either card alone can keep up, and I can always record for the remaining time shown.
 14. A piece is listed as saved on exactly the cards that still hold it, so destroying one card never takes away sound that two held.
-15. If I never set a prerecord of more than 10 seconds, every answer is as it was when 10 was the limit.
+15. When no card is writing anything, a stall costs me no more sound than it lasts, at 100 ms for each missed write.
 
 ## Other rules
 - `ARM` and `CLOCK` are refused during a take. Each take keeps the tracks and the clock that it rolled with, and the clock is counted back over its prerecord.
@@ -35,7 +35,8 @@
 - With mirroring on, once sound has waited over 20 seconds, only the faster card is written, until a write empties the buffer. Cards of equal speed stay together. The speeds are compared at each write, so a slower card that's inserted meanwhile sits out too.
 - That doesn't apply while both mirrored cards have kept up at every write since a `ROLL` from idle, even if more takes have rolled since. Each needs the speed of rule 5, and room for what's in the buffer. From the first write at which either doesn't, the 20 seconds apply as usual.
 - Once a mirrored take that's rolling has 49,000 pieces, a card that's too slow for it sits out while the other is faster. That leaves 1,000 pieces for swaps and faults.
-- After each write, sound beyond the buffer's 30 seconds is lost, oldest first. If a take is rolling, the write saved some sound and a card can still be written, 5 more seconds go with it, so that a slow card leaves usable pieces. But if the write saved a full 100 ms of sound and a card can still be written, nothing is lost, so a prerecord can stretch the buffer to 60 seconds. A mirrored sample counts once.
+- After each write, the smaller of two amounts is lost, oldest sound first: what's beyond 30 seconds in the buffer, and what the write fell short of saving 100 ms. If either is zero or less, nothing is lost. That holds whether a take is rolling or not, and with or without a card that can be written. So a prerecord can stretch the buffer to 60 seconds, and in a stall it only shrinks toward 30 after `STOP`. A mirrored sample counts once.
+- If sound is lost while a take is rolling, the write saved some and a card can still be written, 5 more seconds go with it, so that a slow card leaves usable pieces.
 - A card counts as being written from `ROLL` until the buffer has drained, if it's the one that writing has reached, and isn't full or failed. With mirroring on, every writable card in a slot counts, even one that's sitting out. It can still be ejected, and keeps what it holds.
 - A failed card keeps what it held, and can't be erased. A destroyed card holds nothing, for good, and in every other way it's a failed card.
 - A new piece begins when the set of cards taking sound changes, or when one of them has been erased. Which slot each is in doesn't matter, and pieces never merge afterward.

@@ -111,12 +111,12 @@ A card *keeps up* if it's in a slot, hasn't failed, has room for the sound that'
 7. **Timecode.** No two frames of a day share a timecode, and from one sample to the next, a take's timecode stays or moves on by one frame.
 8. **Refusals.** A command that the recorder refuses changes nothing. Real time still passes.
 9. **Unfinished takes.** A card that has taken sound of a take can't be erased until that take, and every take before it, has stopped and left the buffer. Only ejecting the card lifts that.
-10. **Losses.** Sound is only given up when the buffer is over 30 seconds after a write. If that write saved nothing, or no take is rolling, exactly 30 seconds stay in the buffer. Otherwise 25 stay if the reason is `slow_card`, and 30 if it's `no_card`. So if a prerecord has stretched the buffer to 60 seconds, one missed write costs 30.
+10. **Losses.** A write gives up what's beyond 30 seconds in the buffer, or what it fell short of saving 100 ms if that's less. If it saved nothing, or no take is rolling, that's all, and at least 30 seconds stay in the buffer. Otherwise 5 more seconds go with a loss whose reason is `slow_card`.
 11. **Quiet apps** are only tested.
 12. **Two copies.** With mirroring on, from a `ROLL` from idle with any prerecord, and for as long as both cards keep up, no sound is lost, and none is written to one card alone. Once either stops keeping up, even sound that's already in the buffer may get just one copy.
 13. **Mirroring costs no sound while one card keeps up.** 4 and 5 hold with mirroring on, where that card has to have the room by itself. If both cards stall, you can lose more than with mirroring off, since the slower one may have left the buffer fuller.
 14. **Losing a card.** A piece is listed as saved on exactly those of its cards that have been neither erased nor destroyed since. If none is left, it names them all. It's then `destroyed` if one was destroyed while it held the piece, and otherwise `erased`. Destroying a card takes away all of its sound and no other card's, so a piece that two cards held is still saved. That a card keeps its contents through swaps is only tested.
-15. **Short prerecords.** Unless a take has rolled with a prerecord setting of 20 seconds or more, two cards that keep up get no exception from the 20-second wait for a slower mirror. The rest of the rule, that every answer is as it was when the limit was 10 seconds, is only tested.
+15. **Stalls.** Over any span of time in which no card takes anything, at most 100 ms of sound is lost for each write, however far the buffer has stretched.
 
 ## What's only tested
 - Parsing commands, calling the right function for each, and wording replies. That includes the `ERR` for a line that can't be parsed.

@@ -438,18 +438,22 @@ fn Recorder.write_buffer(edit self) {
   claim before Slots.write_to(_, _, waiting, _) { not is_whole or waiting.space_needed() == 0 }
   claim if is_whole { @lags_by_at_most(20 * 48_000 - 4_800) }
 
-  // It only gives up what's beyond 30 seconds, and 5 more if it saved sound while a take rolls.
+  // It only gives up what's beyond 30 seconds, or what the write fell short by if that's less.
+  // 5 more seconds go if it saved sound while a take rolls.
   claim before Reel.lose(losing, count, loss) {
-    has_saved = losing.samples_waiting() < (old @reel).samples_waiting()
-    may_shred = has_saved and losing.rolling is not none and loss is :slow_card
-    losing.samples_waiting() > 30 * 48_000
-      and losing.samples_waiting() - count == (if may_shred { 25 } else { 30 }) * 48_000
+    saved = (old @reel).samples_waiting() - losing.samples_waiting()
+    due = min(losing.samples_waiting() - 30 * 48_000, 4_800 - saved)
+    may_shred = saved > 0 and losing.rolling is not none and loss is :slow_card
+    due > 0 and count == due + (if may_shred { 5 * 48_000 } else { 0 })
   }
+
+  // A buffer that's over 30 seconds always makes room for the next 100 ms.
+  claim @reel.samples_waiting() <= max((old @reel).samples_waiting() - 4_800, 30 * 48_000)
 
   // If no card took anything, or no take is rolling, a loss leaves a full buffer behind.
   claim if Reel.lose called
       and (@reel.rolling is none or @slots.pooled_space() == (old @slots).pooled_space()) {
-    @reel.samples_waiting() == 30 * 48_000
+    @reel.samples_waiting() >= 30 * 48_000
   }
 
   // A write that no card took anything from costs no more than 100 ms of sound.
@@ -486,17 +490,17 @@ fn Recorder.write_buffer(edit self) {
   prove if is_whole { buffered == 0 or written >= 4_800 }
   prove if is_whole { @lags_by_at_most(20 * 48_000 - 4_800) }
 
-  // A prerecord can take the buffer past its capacity at a stroke. That's no fault of a card that
-  // writes sound as fast as it arrives, so it's left to carry on.
-  excess = buffered - buffer_capacity
-  if excess <= 0 { return }
+  // A prerecord can take the buffer past its capacity at a stroke. That's no fault of the cards,
+  // so a write costs no more than it fell short by.
+  overflow = min(buffered - buffer_capacity, write_interval - written)
+  if overflow <= 0 { return }
   prove @reel.space_needed() > 0
   prove if (old self).spare_fast_space() >= 0 { @slots.target() is not none }
   prove if (old self).spare_fast_space() >= 0 { written >= write_interval }
   if @slots.target() is none {
-    @reel.lose(excess, :no_card)
-  } else if written < write_interval {
+    @reel.lose(overflow, :no_card)
+  } else {
     relief = if @reel.rolling is not none and written > 0 { slow_card_relief } else { 0 }
-    @reel.lose(excess + relief, :slow_card)
+    @reel.lose(overflow + relief, :slow_card)
   }
 }

@@ -265,6 +265,21 @@ test "a write that fills the only card doesn't cost the 5 seconds" {
   expect recorder.pieces(1)[1] == Piece { from: 100, to: 4_800, place: :lost(:no_card) }
 }
 
+test "a write that fills the only card costs a stretched buffer just what it fell short by" {
+  (room, lost) = each((4_799, 1), (4_800, 0), (4_801, 0))
+  var recorder = mono_recorder([3 * room])
+  recorder.set_prerecord(30)
+  recorder.slots.set_speed(:a, 0)
+  _ = recorder.roll()
+  recorder.wait(30s)
+  _ = recorder.stop()
+  recorder.wait(30s)
+  recorder.slots.set_speed(:a, 20_000_000)
+  _ = recorder.roll()
+  recorder.wait(100ms)
+  expect recorder.slots.target() is none and recorder.lost() == lost
+}
+
 // ## Mirroring
 
 // One track is armed, and cards of these sizes and speeds are mirrored in slots A and B.
@@ -767,26 +782,6 @@ test "only a prerecord takes the buffer past 30 seconds, and only by its own len
   }
 }
 
-test "a loss leaves the buffer full, unless a card is saving sound while a take rolls" (
-  speed: Speed,
-  steps: List<Step>,
-) {
-  var recorder = rolling_recorder([9_000_001, 5_000_000], :stalled)
-  recorder.slots.set_speed(:b, 0)
-  recorder.wait(30s)
-  for step in [Step.set_speed(:a, speed)] + steps {
-    recorder.attempt(step)
-    earlier = recorder
-    recorder.advance_to((recorder.now / 4_800 + 1) * 4_800)
-    if recorder.lost() == earlier.lost() { continue }
-
-    has_saved = Slot.all.any(slot => recorder.slots.card_in(slot) != earlier.slots.card_in(slot))
-    may_shred =
-      has_saved and recorder.reel.rolling is not none and recorder.slots.target() is not none
-    expect recorder.reel.buffered() == (if may_shred { 25 } else { 30 }) * second
-  }
-}
-
 // A stalled card has left 30 seconds in the buffer, and a prerecord has just added this many more.
 fn stretched_recorder(prerecord: PrerecordSeconds) -> Recorder {
   var recorder = rolling_recorder([9_000_001, 5_000_000], :stalled)
@@ -797,6 +792,30 @@ fn stretched_recorder(prerecord: PrerecordSeconds) -> Recorder {
   recorder.wait(30s)
   _ = recorder.roll()
   recorder
+}
+
+fn Recorder.written(self) -> Int {
+  @all_takes().sum(recording => recording.count_samples(place => place is :on_cards(_)))
+}
+
+test "a write loses what's beyond 30 seconds, or what it fell short by if that's less" (
+  prerecord: PrerecordSeconds,
+  speed: Speed,
+  steps: List<Step>,
+) {
+  var recorder = stretched_recorder(prerecord)
+  for step in [Step.set_speed(:a, speed)] + steps {
+    recorder.attempt(step)
+    earlier = recorder
+    recorder.advance_to((recorder.now / 4_800 + 1) * 4_800)
+
+    saved = recorder.written() - earlier.written()
+    lost = recorder.lost() - earlier.lost()
+    due = min(recorder.reel.buffered() + lost - 30 * second, 4_800 - saved)
+    may_shred =
+      saved > 0 and recorder.reel.rolling is not none and recorder.slots.target() is not none
+    expect lost == if due <= 0 { 0 } else if may_shred { due + 5 * second } else { due }
+  }
 }
 
 test "a stall costs no more sound than it lasts, after any shoot" (
