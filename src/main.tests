@@ -903,6 +903,70 @@ test "a long prerecord is mirrored, and is held back from the time on both cards
   })
 }
 
+// ## Mirrors that are fast enough
+
+test "inserting a faster mirror leaves no hole in the card that was keeping up" with scenarios {
+  with_mirroring(() => {
+    run(["INSERT A NEW 1GB", "SIM SPEED A 144kB", "PRERECORD 30", "SIM WAIT 1m", "ROLL"])
+    run(["SIM WAIT 1s", "INSERT B NEW 1GB", "SIM WAIT 1m"])
+    expect pieces(1) == [
+      "saved from=1440000 to=1488000 card=1",
+      "saved from=1488000 to=4368000 card=1,2",
+      "buffered from=4368000 to=5808000",
+    ]
+  })
+}
+
+test "running past the mirrored time costs only the second copy of what's past it" with scenarios {
+  with_mirroring(() => {
+    run(["INSERT A NEW 1GB", "INSERT B NEW 14400kB", "PRERECORD 30", "SIM SPEED B 144kB"])
+    run(["SIM WAIT 60s"])
+    expect status("mirror_remaining") == "3359992"
+    run(["ROLL", "SIM WAIT 71s", "STOP", "SIM WAIT 1m"])
+    expect pieces(1)
+      == ["saved from=1440000 to=6240000 card=1,2", "saved from=6240000 to=6288000 card=1"]
+    expect list("CARDS")[1] == "card=2 slot=B state=full capacity=14400000 free=0"
+  })
+}
+
+test "a wide take that's done, with no sound in it, doesn't make a mirror too slow" with scenarios {
+  with_mirroring(() => {
+    insert_two_big_cards()
+    run(["SIM SPEED B 144kB", "PRERECORD 30", "SIM WAIT 1m", "ROLL", "STOP"])
+    run(["ARM 1,2", "ROLL", "STOP"])
+    expect list("TAKE 2")[0].starts_with("take=2 state=done ")
+    run(["SIM WAIT 1m"])
+    expect pieces(1) == ["saved from=1440000 to=2880000 card=1,2"]
+  })
+}
+
+// Both mirrored cards have stalled for 25 seconds, and card 1 has just recovered.
+fn after_a_long_stall(scenario: fn()) {
+  with_mirroring(() => {
+    insert_two_big_cards()
+    run(["SIM SPEED A 0", "SIM SPEED B 0", "ROLL", "SIM WAIT 25s", "SIM SPEED A 20MB"])
+    scenario()
+  })
+}
+
+test "a mirror that's fast enough again gets all the sound that waited" with scenarios {
+  after_a_long_stall(() => {
+    run(["SIM SPEED B 288kB", "SIM WAIT 30s"])
+    expect pieces(1) == ["saved from=0 to=2640000 card=1,2"]
+  })
+}
+
+test "one that's a byte a second too slow sits out until the buffer is empty" with scenarios {
+  after_a_long_stall(() => {
+    run(["SIM SPEED B 143999", "SIM WAIT 1s"])
+    expect pieces(1) == [
+      "saved from=0 to=1209600 card=1",
+      "saved from=1209600 to=1247992 card=1,2",
+      "buffered from=1247992 to=1248000",
+    ]
+  })
+}
+
 // ## Stalls in a stretched buffer
 
 test "a missed write costs 100 ms, however far the buffer has stretched" with scenarios {
