@@ -291,6 +291,11 @@ spec fn Recorder.spare_fast_space(self) -> Int {
   @slots.fast_space(@reel.widest_sample()) - @reel.space_needed()
 }
 
+// The same, for one mirrored card by itself.
+spec fn Recorder.spare_fast_space_in(self, slot: Slot) -> Int {
+  @slots.fast_mirror_space_in(slot, @reel.widest_sample()) - @reel.space_needed()
+}
+
 // The same, for each of two mirrored cards.
 spec fn Recorder.can_both_keep_up_until(self, sample: Int) -> Bool {
   @spare_fast_mirror_space() >= @bytes_arriving_by(sample)
@@ -334,6 +339,18 @@ pub fn Recorder.advance_to(edit self, to: Sample) {
   spec keeps_up = (old self).can_keep_up_until(to)
   claim before Take.lose(_, _, _) { not keeps_up }
 
+  // A mirrored card that can keep up gets all the sound that leaves the buffer, whatever the other
+  // card does. None is lost, and none is written to the other alone.
+  claim before Take.lose(_, _, _) {
+    every slot: Slot { (old self).spare_fast_space_in(slot) < arriving }
+  }
+
+  claim before Slots.write_to(_, alone, waiting, _) {
+    waiting.space_needed() == 0 or every slot: Slot {
+      slot == alone or (old self).spare_fast_space_in(slot) < arriving
+    }
+  }
+
   // If no card takes anything, each write that was missed costs 100 ms of sound at most.
   claim if @slots.pooled_space() == (old @slots).pooled_space() {
     @reel.samples_gone_since(old @reel) <= 4_800 * (to / 4_800 - old @now / 4_800)
@@ -351,6 +368,11 @@ pub fn Recorder.advance_to(edit self, to: Sample) {
     invariant @reel.keeps_takes(old @reel) and @reel.rolls_on(old @reel)
     invariant @spare_space() - @bytes_arriving_by(to) >= (old self).spare_space() - arriving
     invariant if keeps_up { @can_keep_up_until(to) }
+    invariant every slot: Slot {
+      @spare_fast_space_in(slot) - @bytes_arriving_by(to)
+        >= (old self).spare_fast_space_in(slot) - arriving
+    }
+
     invariant @slots.pooled_space() <= (old @slots).pooled_space()
     invariant if @slots.pooled_space() == (old @slots).pooled_space() {
       @reel.samples_gone_since(old @reel) <= 4_800 * (@now / 4_800 - old @now / 4_800)
@@ -379,6 +401,16 @@ fn Recorder.write_at(edit self, sample: Sample) {
   claim @slots.pooled_space() <= (old @slots).pooled_space()
   claim if @slots.pooled_space() == (old @slots).pooled_space() {
     @reel.samples_gone_since(old @reel) <= 4_800
+  }
+
+  claim every slot: Slot {
+    @spare_fast_space_in(slot) >= (old self).spare_fast_space_in(slot) - arriving
+  }
+
+  claim before Slots.write_to(_, alone, waiting, _) {
+    waiting.space_needed() == 0 or every slot: Slot {
+      slot == alone or (old self).spare_fast_space_in(slot) < arriving
+    }
   }
 
   spec is_whole = (old self).is_on_time()
@@ -430,6 +462,20 @@ fn Recorder.write_buffer(edit self) {
   claim before Reel.lose(_, _, loss) { loss is not :no_card or (old self).spare_space() < 0 }
   claim @spare_fast_space() >= (old self).spare_fast_space()
   claim before Take.lose(_, _, _) { (old self).spare_fast_space() < 0 }
+
+  // A mirrored card that's fast enough never sits out. The other only takes sound alone once that
+  // card is full.
+  claim every slot: Slot {
+    @spare_fast_space_in(slot) >= (old self).spare_fast_space_in(slot)
+  }
+
+  claim before Slots.write_to(cards, alone, waiting, _) {
+    waiting.space_needed() == 0 or every slot: Slot {
+      slot == alone
+        or (cards.fast_mirror_space_in(slot, (old @reel).widest_sample()) == 0
+          and (old self).spare_fast_space_in(slot) < 0)
+    }
+  }
 
   // Two mirrored cards that keep up both take the oldest 100 ms of sound, or all that there is.
   spec is_whole =

@@ -944,6 +944,28 @@ test "a take from idle is whole on two cards that keep up, whatever came before"
   }
 }
 
+// The least speed at which a card is fast enough. This goes by the listings.
+fn Recorder.speed_needed(self) -> Bytes {
+  unfinished = @all_takes().filter(recording => not @is_done(recording.number))
+  144_000 * (unfinished.map(recording => recording.tracks.text().split(',').count()).max() else 0)
+}
+
+test "a mirror that only just keeps up is written all of every take, whatever befalls the other" (
+  prerecord: PrerecordSeconds,
+  steps: List<Step>,
+) {
+  (reliable, number) = each((Slot.a, 1), (Slot.b, 2))
+  var recorder = long_prerecord(prerecord, [1_000_000_000_000, 1_000_000_000_000], [])
+  for step in steps + [Step.stop, Step.wait(:longest)] {
+    recorder.slots.set_speed(reliable, recorder.speed_needed())
+    if step.slot() != reliable and step is not :mirror(_) { recorder.attempt(step) }
+  }
+
+  for recording in recorder.all_takes() {
+    expect recorder.written_to(number, recording.number) == recording.end - recording.start
+  }
+}
+
 // The cards that a listing gives for a piece if it's saved, lowest number first.
 fn Recorder.saved_on(self, place: Place) -> List<Int> {
   :on_cards(copies) = place else return []

@@ -205,6 +205,11 @@ pub spec fn Slots.fast_mirror_space(self, sample_size: Int) -> Int {
   }
 }
 
+// The usable space on this slot's card, if it's mirrored and fast enough.
+pub spec fn Slots.fast_mirror_space_in(self, slot: Slot, sample_size: Int) -> Int {
+  if @is_mirroring { @fast_space_in(slot, sample_size) } else { 0 }
+}
+
 // The slot that the next write goes to, unless it goes to both.
 pub fn Slots.target(self) -> Slot? {
   if @is_writable(@current) { return @current }
