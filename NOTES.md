@@ -1,7 +1,7 @@
 # Notes
 
 ## Open questions
-- **Should a long prerecord wait for the slower mirror, if that card keeps up?** For now it does, by rule 12. A prerecord of 20 seconds or more has waited over 20 seconds by its first write. Handled as today, it would go to the faster card alone, though both keep up. So both are written for as long as both keep up. The cost is that the buffer empties at the slower card's pace, which leaves less room if both cards then stall. The alternative is to give up the second copy of such a take's start.
+None.
 
 ## Rules that must always hold
 1. The pieces of my take meet exactly, from its first sample to its last. Any span that was lost is listed, in its place.
@@ -15,7 +15,7 @@
 9. Sound of a take that isn't done is never erased, unless its card has been out of the recorder since that sound was written.
 10. When no card is writing anything, or no take is rolling, I lose only the sound that doesn't fit the buffer.
 11. An app that's connected can send `STOP` and get its reply, however long it has been quiet.
-12. With mirroring on, a take that I roll from idle is written whole to both cards, if each can keep up throughout.
+12. With mirroring on, a card that can keep up throughout a take is written all of it, whatever the other card does.
 13. Mirroring never costs me sound while either card alone can keep up, and I can always record for the remaining time shown.
 14. A piece is listed as saved on exactly the cards that still hold it, so destroying one card never takes away sound that two held.
 15. When no card is writing anything, a stall costs me no more sound than it lasts, at 100 ms for each missed write.
@@ -32,8 +32,8 @@
 - With mirroring off, writing starts in slot A if it can, and stays in a slot until its card can't be written. Once sound has waited over 20 seconds, writing moves to the other card if that one is faster.
 - `MIRROR` gets `rolling` during a take, or else `draining` while one drains, even if it would change nothing. Going from on to off, writing starts again in slot A if it can. `ROLL` needs only one card either way.
 - With mirroring on, each write puts the same samples on both cards, as many as both have the speed and room for. When one fills, fails or is ejected, the other carries on alone from the next sample, even partway through a write, with the speed that it has left. A card that becomes writable joins at the next write, and earlier sound is never copied to it.
-- With mirroring on, once sound has waited over 20 seconds, only the faster card is written, until a write empties the buffer. Cards of equal speed stay together. The speeds are compared at each write, so a slower card that's inserted meanwhile sits out too.
-- That doesn't apply while both mirrored cards have kept up at every write since a `ROLL` from idle, even if more takes have rolled since. Each needs the speed of rule 5, and room for what's in the buffer. From the first write at which either doesn't, the 20 seconds apply as usual.
+- A mirrored card is fast enough if it has the speed of rule 5. A stopped take with no sound in it is done, so its tracks don't count. At any write where both cards are writable and fast enough, both are written, whatever the prerecord, their room, the sound's age or what came before. A card that was sitting out has then rejoined.
+- Otherwise, with mirroring on, once sound has waited over 20 seconds, only the faster card is written, until a write empties the buffer or both are fast enough. Cards of equal speed stay together. The speeds are compared at each write, so a card that's too slow and is inserted meanwhile sits out too.
 - Once a mirrored take that's rolling has 49,000 pieces, a card that's too slow for it sits out while the other is faster. That leaves 1,000 pieces for swaps and faults.
 - After each write, the smaller of two amounts is lost, oldest sound first: what's beyond 30 seconds in the buffer, and what the write fell short of saving 100 ms. If either is zero or less, nothing is lost. That holds whether a take is rolling or not, and with or without a card that can be written. So a prerecord can stretch the buffer to 60 seconds, and in a stall it only shrinks toward 30 after `STOP`. A mirrored sample counts once.
 - If sound is lost while a take is rolling, the write saved some and a card can still be written, 5 more seconds go with it, so that a slow card leaves usable pieces.

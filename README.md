@@ -93,14 +93,14 @@ Positions and lengths are in samples, at 48,000 a second since the server starte
 | `SIM FAIL A` | Makes that slot's card fail for good. Its sound can still be read. |
 | `SIM DESTROY card` | Destroys a card, in a slot or not. It has then failed, and all its sound is gone. |
 
-Sound goes into a 30-second buffer, which a prerecord may stretch to 60 seconds. It's written out every 100 ms. When a card fills, fails or is ejected, the other takes over at the next sample. With mirroring on, both cards get the same samples, at the pace of the slower one. Once sound has waited over 20 seconds, the faster card goes on alone until the buffer is empty, unless both cards have kept up ever since a `ROLL` from idle. NOTES.md has the finer rules and the quotas.
+Sound goes into a 30-second buffer, which a prerecord may stretch to 60 seconds. It's written out every 100 ms. When a card fills, fails or is ejected, the other takes over at the next sample. With mirroring on, both cards get the same samples, at the pace of the slower one. A card that writes 144kB a second for each track is fast enough, and never sits out. If the slower card isn't, then once sound has waited over 20 seconds, the faster one goes on alone until the buffer is empty. NOTES.md has the finer rules and the quotas.
 
 **A long prerecord leaves less room for a stall just after `ROLL`.** The prerecord goes into the same buffer, and stays there until it's written. With `PRERECORD 5`, the only card can stall for 25 seconds and lose nothing. With `PRERECORD 30` the buffer starts full, so a 2-second stall costs the first 2 seconds of the take. A card that writes too slowly then costs 5 more, and one that only just keeps up never wins the room back. A second card that keeps up still prevents any loss.
 
 ## What's proved
 The numbers are those of the rules in NOTES.md. The proofs are about the recorder's own functions, for calls that return. They start after a command has been parsed, and stop before its reply is worded.
 
-A card *keeps up* if it's in a slot, hasn't failed, has room for the sound that's buffered and still to come, and writes 144kB a second for each track of the widest take that isn't done.
+A card *keeps up* if it's in a slot, hasn't failed, has room for the sound that's buffered and still to come with 23 bytes to spare, and writes 144kB a second for each track of the widest take that isn't done.
 
 1. **Pieces.** A take's pieces, including the lost ones, run from its first sample to its last with no gap or overlap. Sound that's given up is listed as lost. Sound that's written is listed on the cards that took it, and each is charged for exactly those samples. No command drops a take from the list, or changes where its sound was written or lost. A saved piece can still be erased or destroyed, as in 14.
 2. **No repeats.** No sample is in two takes.
@@ -113,7 +113,7 @@ A card *keeps up* if it's in a slot, hasn't failed, has room for the sound that'
 9. **Unfinished takes.** A card that has taken sound of a take can't be erased until that take, and every take before it, has stopped and left the buffer. Only ejecting the card lifts that.
 10. **Losses.** A write gives up what's beyond 30 seconds in the buffer, or what it fell short of saving 100 ms if that's less. If it saved nothing, or no take is rolling, that's all, and at least 30 seconds stay in the buffer. Otherwise 5 more seconds go with a loss whose reason is `slow_card`.
 11. **Quiet apps** are only tested.
-12. **Two copies.** With mirroring on, from a `ROLL` from idle with any prerecord, and for as long as both cards keep up, no sound is lost, and none is written to one card alone. Once either stops keeping up, even sound that's already in the buffer may get just one copy.
+12. **A whole copy.** With mirroring on, for as long as one card keeps up, no sound is lost, and none is written to the other card alone. That holds for either slot, whatever the other card does, and whatever came before. A card that has the speed but not the room is written along with the other until it's full.
 13. **Mirroring costs no sound while one card keeps up.** 4 and 5 hold with mirroring on, where that card has to have the room by itself. If both cards stall, you can lose more than with mirroring off, since the slower one may have left the buffer fuller.
 14. **Losing a card.** A piece is listed as saved on exactly those of its cards that have been neither erased nor destroyed since. If none is left, it names them all. It's then `destroyed` if one was destroyed while it held the piece, and otherwise `erased`. Destroying a card takes away all of its sound and no other card's, so a piece that two cards held is still saved. That a card keeps its contents through swaps is only tested.
 15. **Stalls.** Over any span of time in which no card takes anything, at most 100 ms of sound is lost for each write, however far the buffer has stretched.
@@ -122,7 +122,7 @@ A card *keeps up* if it's in a slot, hasn't failed, has room for the sound that'
 - Parsing commands, calling the right function for each, and wording replies. That includes the `ERR` for a line that can't be parsed.
 - Each card has its own number and keeps its contents through swaps, so that over a whole shoot its used space matches its pieces, and just the erased or destroyed copies are shown as gone.
 - The totals on a take's line.
-- When a slow mirror sits out and rejoins, after a long prerecord or a short one, and how much the other card writes after one fills partway through a write.
+- When a mirror that's too slow sits out and rejoins, and how much the other card writes after one fills partway through a write.
 - That a slow mirror doesn't make a take stop by itself at 50,000 pieces, and that a take as long as `mirror_remaining` is whole on both cards.
 - The buffer's size, that its oldest sound goes first, and that it empties in the end.
 - That over a whole shoot, `take_not_done` is given just when the listings call for it, and after every other refusal.

@@ -28,11 +28,6 @@ fn carry_out(edit state: State, command: Command, now: MonotonicTime) -> Reply {
     state.recorder.spare_space() >= (old state).recorder.spare_space()
   }
 
-  // Only the passing of time can make a mirror fall behind.
-  claim if command is not :wait(_) and (old state).recorder.is_on_time() {
-    state.recorder.is_on_time()
-  }
-
   edit recorder = state.recorder
   match command {
     :status => return reply.status(recorder)

@@ -16,7 +16,8 @@ const write_interval = samples.per_second / card.writes_per_second
 const buffer_capacity = 30 * samples.per_second  // on each track
 
 // Once sound has waited this long for a slow card, a faster one in the other slot takes over.
-// With mirroring on, it's then written alone until it has emptied the buffer.
+// With mirroring on, it's then written alone until it has emptied the buffer, or both cards are
+// fast enough.
 const patience = 20 * samples.per_second
 
 // When a slow card lets the buffer overflow, this much more is given up. Otherwise every later
@@ -34,11 +35,7 @@ pub type Recorder {
   pub readonly generator: Generator = Generator.at_power_on(),
   pub slots: Slots = Slots(),
   pub readonly reel: Reel = Reel(),
-  is_catching_up: Bool = false,  // A slower mirror is sitting out until the buffer is empty.
-
-  // The last take that was rolled from idle had a prerecord long enough to use up the patience,
-  // and both mirrored cards have kept up ever since. So neither is to blame for the sound's age.
-  is_wait_excused: Bool = false,
+  is_catching_up: Bool = false,  // A mirror that's too slow is sitting out.
 }
   // No sample is dropped on the way to the buffer.
   claim if @reel.rolling is some(recording) {
@@ -48,9 +45,6 @@ pub type Recorder {
 
   // A card never sits out because of a take that's done.
   claim if @is_catching_up { @reel.samples_waiting() > 0 }
-
-  // Only ROLL can excuse a wait.
-  claim every method except [roll] { old @is_wait_excused or not @is_wait_excused }
 
   claim every method { @reel.keeps_takes(old @reel) }
 
@@ -131,12 +125,6 @@ pub fn Recorder.roll(edit self) -> Int {
   // Pressing the button takes nothing off the time that was shown.
   claim @remaining() >= (old self).remaining()
 
-  // A take that's rolled from idle starts out on time.
-  claim if not (old @reel).is_busy() or (old self).is_on_time() { @is_on_time() }
-
-  // A short prerecord never makes the recorder wait longer for a card.
-  claim if @prerecord_seconds < 20 and not old @is_wait_excused { not @is_wait_excused }
-
   claim if succeeds {
     @reel.rolling is some(recording)
       and recording.number == result
@@ -159,9 +147,7 @@ pub fn Recorder.roll(edit self) -> Int {
   if @tracks.sample_size() == 0 { fail Refusal.no_tracks }
   if @slots.target() is none { fail Refusal.no_card }
   if @reel.exceeded_quota() is some(refusal) { fail refusal }
-  start = @prerecord_start()
-  if not @reel.is_busy() { @is_wait_excused = @now - start + write_interval > patience }
-  @reel.roll(@tracks, @generator, start, @now)
+  @reel.roll(@tracks, @generator, @prerecord_start(), @now)
 }
 
 // Every track that's armed now has been listening since this sample.
@@ -296,27 +282,6 @@ spec fn Recorder.spare_fast_space_in(self, slot: Slot) -> Int {
   @slots.fast_mirror_space_in(slot, @reel.widest_sample()) - @reel.space_needed()
 }
 
-// The same, for each of two mirrored cards.
-spec fn Recorder.can_both_keep_up_until(self, sample: Int) -> Bool {
-  @spare_fast_mirror_space() >= @bytes_arriving_by(sample)
-}
-
-spec fn Recorder.spare_fast_mirror_space(self) -> Int {
-  @slots.fast_mirror_space(@reel.widest_sample()) - @reel.space_needed()
-}
-
-// No card is sitting out, and no sound has waited for longer than this unless that's excused.
-spec fn Recorder.lags_by_at_most(self, count: Int) -> Bool {
-  not @is_catching_up
-    and @reel.is_tidy()
-    and (@is_wait_excused or @reel.oldest_buffered() is not some(oldest) or @now - oldest <= count)
-}
-
-// The next write won't find that sound has waited too long for two cards that keep up.
-pub spec fn Recorder.is_on_time(self) -> Bool {
-  @lags_by_at_most(20 * 48_000 - 4_800 + @now % 4_800)
-}
-
 pub fn Recorder.advance_to(edit self, to: Sample) {
   require to >= @now
 
@@ -356,13 +321,6 @@ pub fn Recorder.advance_to(edit self, to: Sample) {
     @reel.samples_gone_since(old @reel) <= 4_800 * (to / 4_800 - old @now / 4_800)
   }
 
-  // If it's on time and both mirrored cards can keep up, all the sound that leaves the buffer goes
-  // to both. It's then still on time, so that carries over from one call to the next.
-  spec is_whole = (old self).is_on_time() and (old self).can_both_keep_up_until(to)
-  claim before Slots.write_to(_, _, waiting, _) { not is_whole or waiting.space_needed() == 0 }
-  claim before Take.lose(_, _, _) { not is_whole }
-  claim if is_whole { @is_on_time() }
-
   while @reel.is_busy() {
     invariant @now <= to and @tracks == old @tracks
     invariant @reel.keeps_takes(old @reel) and @reel.rolls_on(old @reel)
@@ -377,8 +335,6 @@ pub fn Recorder.advance_to(edit self, to: Sample) {
     invariant if @slots.pooled_space() == (old @slots).pooled_space() {
       @reel.samples_gone_since(old @reel) <= 4_800 * (@now / 4_800 - old @now / 4_800)
     }
-
-    invariant if is_whole { keeps_up and @is_on_time() and @can_both_keep_up_until(to) }
 
     next_write = (@now / write_interval + 1) * write_interval
     if next_write > to { break }
@@ -413,21 +369,14 @@ fn Recorder.write_at(edit self, sample: Sample) {
     }
   }
 
-  spec is_whole = (old self).is_on_time()
-    and (old self).can_both_keep_up_until(sample)
-    and sample == old @now - old @now % 4_800 + 4_800
-  claim @spare_fast_mirror_space() >= (old self).spare_fast_mirror_space() - arriving
-  claim before Slots.write_to(_, _, waiting, _) { not is_whole or waiting.space_needed() == 0 }
-  claim if is_whole { @is_on_time() }
-
   @listen_until(sample)
-  prove if is_whole {
-    @spare_fast_mirror_space() >= 0 and @lags_by_at_most(20 * 48_000)
+  prove @reel.samples_gone_since(old @reel) == 0
+  @write_buffer()
+  prove if @slots.pooled_space() == (old @slots).pooled_space() {
+    @reel.samples_gone_since(old @reel) <= 4_800
   }
 
-  @write_buffer()
   prove @now == sample and (old @reel.rolling is not none or @reel.rolling is none)
-  prove if is_whole { @lags_by_at_most(20 * 48_000 - 4_800) }
   if @reel.rolling is some(recording) and recording.is_too_fragmented() { _ = @reel.stop() }
 }
 
@@ -436,9 +385,11 @@ fn Recorder.listen_until(edit self, to: Sample) {
 
   claim @spare_space() >= (old self).spare_space() - (old self).bytes_arriving_by(to)
   claim @spare_fast_space() == (old self).spare_fast_space() - (old self).bytes_arriving_by(to)
-  claim @spare_fast_mirror_space()
-    == (old self).spare_fast_mirror_space() - (old self).bytes_arriving_by(to)
-  claim @reel.has_moved_on(0, old @reel)
+  claim @reel.samples_gone_since(old @reel) == 0
+  claim every slot: Slot {
+    @spare_fast_space_in(slot)
+      == (old self).spare_fast_space_in(slot) - (old self).bytes_arriving_by(to)
+  }
 
   @now = to
   @reel.record_until(to)
@@ -446,8 +397,8 @@ fn Recorder.listen_until(edit self, to: Sample) {
 
 // Whether the next write has to go to the faster card, if there is one.
 fn Recorder.needs_faster_card(self) -> Bool {
+  if @slots.are_both_fast_enough_for(@reel) { return false }
   if @is_catching_up { return true }
-  if @is_wait_excused { return false }
   if @reel.oldest_buffered() is some(oldest) and @now - oldest > patience { return true }
 
   // A slow mirror makes two pieces each time that it rejoins and drops out. Left to go on, it would
@@ -463,12 +414,13 @@ fn Recorder.write_buffer(edit self) {
   claim @spare_fast_space() >= (old self).spare_fast_space()
   claim before Take.lose(_, _, _) { (old self).spare_fast_space() < 0 }
 
-  // A mirrored card that's fast enough never sits out. The other only takes sound alone once that
-  // card is full.
   claim every slot: Slot {
     @spare_fast_space_in(slot) >= (old self).spare_fast_space_in(slot)
   }
 
+  // A mirrored card that's fast enough never sits out. The other only takes sound alone once that
+  // card is full.
+  claim if (old @slots).are_both_fast((old @reel).widest_sample()) { not @is_catching_up }
   claim before Slots.write_to(cards, alone, waiting, _) {
     waiting.space_needed() == 0 or every slot: Slot {
       slot == alone
@@ -476,13 +428,6 @@ fn Recorder.write_buffer(edit self) {
           and (old self).spare_fast_space_in(slot) < 0)
     }
   }
-
-  // Two mirrored cards that keep up both take the oldest 100 ms of sound, or all that there is.
-  spec is_whole =
-    (old self).spare_fast_mirror_space() >= 0 and (old self).lags_by_at_most(20 * 48_000)
-  claim @spare_fast_mirror_space() >= (old self).spare_fast_mirror_space()
-  claim before Slots.write_to(_, _, waiting, _) { not is_whole or waiting.space_needed() == 0 }
-  claim if is_whole { @lags_by_at_most(20 * 48_000 - 4_800) }
 
   // It only gives up what's beyond 30 seconds, or what the write fell short by if that's less.
   // 5 more seconds go if it saved sound while a take rolls.
@@ -515,7 +460,6 @@ fn Recorder.write_buffer(edit self) {
     }
   }
 
-  @is_wait_excused = @is_wait_excused and @slots.can_both_keep_up_with(@reel)
   only_faster = @needs_faster_card()
   if only_faster { @slots.prefer_faster() }
 
@@ -526,15 +470,10 @@ fn Recorder.write_buffer(edit self) {
   }
 
   prove @spare_fast_space() == (old self).spare_fast_space()
-  prove @spare_fast_mirror_space() == (old self).spare_fast_mirror_space()
-  prove if is_whole and @reel.space_needed() > 0 { not only_faster }
   written = @slots.write_from(edit @reel, only_faster)
   buffered = @reel.buffered()
   @is_catching_up = @slots.is_mirroring and only_faster and buffered > 0
   prove @spare_fast_space() >= (old self).spare_fast_space()
-  prove @spare_fast_mirror_space() >= (old self).spare_fast_mirror_space()
-  prove if is_whole { buffered == 0 or written >= 4_800 }
-  prove if is_whole { @lags_by_at_most(20 * 48_000 - 4_800) }
 
   // A prerecord can take the buffer past its capacity at a stroke. That's no fault of the cards,
   // so a write costs no more than it fell short by.

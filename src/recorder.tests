@@ -307,11 +307,11 @@ test "a card that's sitting out takes over, at its full speed, when the faster o
   var recorder = mirrored_recorder([3_000, 1_000_000_000], [20_000_000, 0])
   _ = recorder.roll()
   recorder.wait(20s)
-  recorder.slots.set_speed(:b, mono_second)
+  recorder.slots.set_speed(:b, mono_second / 2)
   recorder.wait(100ms)
   expect recorder.pieces(1)[..2] == [
     Piece { from: 0, to: 1_000, place: on_card(1) },
-    Piece { from: 1_000, to: 5_800, place: on_card(2) },
+    Piece { from: 1_000, to: 3_400, place: on_card(2) },
   ]
 }
 
@@ -319,19 +319,33 @@ test "the speeds are compared at each write, until one has emptied the buffer" {
   var recorder = mirrored_recorder([1_000_000_000, 1_000_000_000], [0, 0])
   _ = recorder.roll()
   recorder.wait(21s)
-  for (a, b) in [(5, 2), (2, 5), (5, 5), (5, 2)] {
-    recorder.slots.set_speed(:a, a * mono_second)
-    recorder.slots.set_speed(:b, b * mono_second)
-    recorder.wait(1s)
+  for (a, b) in [(5, 1), (1, 5), (1, 1), (5, 1)] {
+    recorder.slots.set_speed(:a, a * mono_second / 2)
+    recorder.slots.set_speed(:b, b * mono_second / 2)
+    recorder.wait(2s)
   }
 
   expect recorder.pieces(1) == [
     piece(0, 5, on_card(1)),
     piece(5, 10, on_card(2)),
-    piece(10, 15, on_both()),
-    piece(15, 20, on_card(1)),
-    piece(20, 25, :in_buffer),
+    piece(10, 11, on_both()),
+    piece(11, 16, on_card(1)),
+    piece(16, 29, :in_buffer),
   ]
+}
+
+test "a card rejoins as soon as it's fast enough, and is waited for if it slows again" {
+  var recorder = mirrored_recorder([1_000_000_000, 1_000_000_000], [0, 0])
+  _ = recorder.roll()
+  recorder.wait(21s)
+  recorder.slots.set_speed(:a, 5 * mono_second)
+  for speed in [0, mono_second, 0] {
+    recorder.slots.set_speed(:b, speed)
+    recorder.wait(1s)
+  }
+
+  expect recorder.pieces(1)
+    == [piece(0, 5, on_card(1)), piece(5, 6, on_both()), piece(6, 24, :in_buffer)]
 }
 
 test "a card sits out past STOP, and is back for a take that's rolled from idle" {
@@ -339,12 +353,12 @@ test "a card sits out past STOP, and is back for a take that's rolled from idle"
   _ = recorder.roll()
   recorder.wait(21s)
   _ = recorder.stop()
-  recorder.slots.set_speed(:b, mono_second)
+  recorder.slots.set_speed(:b, mono_second / 2)
   recorder.wait(39s)
   _ = recorder.roll()
-  recorder.wait(1m)
+  recorder.wait(10s)
   expect recorder.pieces(1) == [piece(0, 21, on_card(1))]
-  expect recorder.pieces(2) == [piece(55, 115, on_both()), piece(115, 120, :in_buffer)]
+  expect recorder.pieces(2) == [piece(55, 60, on_both()), piece(60, 70, :in_buffer)]
 }
 
 test "two slow cards of equal speed lose just what one would" {
@@ -412,9 +426,20 @@ test "a mirror with room for exactly a long take gets all of it" {
   expect recorder.pieces(1) == [piece(30, 70, on_both())]
 }
 
-test "a mirror that's a byte short of the speed or the room sits out a long prerecord" {
-  (capacity, speed) = each((1_000_000_000, mono_second - 1), (301 * 14_400 - 1, mono_second))
-  var recorder = long_prerecord(30, [1_000_000_000, capacity], [20_000_000, speed])
+test "one that's a byte short of the room gets all but the last sample" {
+  var recorder =
+    long_prerecord(30, [1_000_000_000, 40 * mono_second - 1], [20_000_000, mono_second])
+  recorder.wait(10s)
+  _ = recorder.stop()
+  recorder.wait(1m)
+  expect recorder.pieces(1) == [
+    Piece { from: 30 * second, to: 70 * second - 1, place: on_both() },
+    Piece { from: 70 * second - 1, to: 70 * second, place: on_card(1) },
+  ]
+}
+
+test "a mirror that's a byte short of the speed sits out a long prerecord" {
+  var recorder = long_prerecord(30, [1_000_000_000, 1_000_000_000], [20_000_000, mono_second - 1])
   recorder.wait(300ms)
   expect recorder.pieces(1) == [Piece { from: 30 * second, to: 2_894_400, place: on_card(1) }]
 }
@@ -439,12 +464,12 @@ test "so does one that's too slow for a wider take, whether that's rolling or ha
   expect recorder.pieces(1) == [piece(30, 60, on_card(1))]
 }
 
-test "once a card has stalled, a prerecord's length counts as waiting" {
+test "a prerecord's length counts as waiting for a card that's too slow" {
   seconds: PrerecordSeconds = each(10, 15, 20, 25)
   var recorder = long_prerecord(seconds, [1_000_000_000, 1_000_000_000], [0, 0])
   recorder.wait(1s * (26 - seconds))
   recorder.slots.set_speed(:a, 20_000_000)
-  recorder.slots.set_speed(:b, 2 * mono_second)
+  recorder.slots.set_speed(:b, mono_second - 1)
   recorder.wait(200ms)
   expect recorder.pieces(1).map(each => each.place) == [on_card(1)]
 }

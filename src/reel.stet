@@ -174,11 +174,16 @@ pub spec fn Reel.widest_sample(self) -> Int {
 
 spec fn widest_of(recordings: [Take]) -> Int {
   claim 0 <= result <= 24
-  claim every recording in recordings { recording.tracks.sample_size() <= result }
-  claim result == 0 or any recording in recordings { recording.tracks.sample_size() == result }
+  claim every recording in recordings { width_of(recording) <= result }
+  claim result == 0 or any recording in recordings { width_of(recording) == result }
 
   last = recordings.last() else return 0
-  max(widest_of(recordings[..recordings.size - 1]), last.tracks.sample_size())
+  max(widest_of(recordings[..recordings.size - 1]), width_of(last))
+}
+
+// A stopped take with no sound to write is done, even while it's in line behind one that isn't.
+spec fn width_of(stopped: Take) -> Int {
+  if stopped.buffered() > 0 { stopped.tracks.sample_size() } else { 0 }
 }
 
 pub fn Reel.buffered_bytes(self) -> Int {
@@ -195,7 +200,7 @@ pub fn Reel.bytes_per_second(self) -> Int {
   for index, recording in @draining {
     invariant widest == widest_of(@draining[..index])
 
-    widest = max(widest, recording.tracks.sample_size())
+    if recording.buffered() > 0 { widest = max(widest, recording.tracks.sample_size()) }
   }
 
   samples.per_second * max(widest, @rolling?.tracks.sample_size() else 0)
@@ -250,9 +255,8 @@ pub fn Reel.mark(edit self, note: Note) -> Int {
 pub fn Reel.stop(edit self) -> Int {
   proved require @rolling is not none
 
-  claim @space_needed() == (old self).space_needed()
+  claim @space_needed() == (old self).space_needed() and @samples_gone_since(old self) == 0
   claim @widest_sample() <= (old self).widest_sample()
-  claim @has_moved_on(0, old self)
 
   recording = @rolling.take() else panic("a take is rolling")
   number = recording.number
@@ -277,21 +281,6 @@ pub spec fn Reel.has_written(self, count: Int, before: Reel) -> Bool {
     and @samples_waiting() == before.samples_waiting() - count
     and 0 <= count <= before.space_needed() - @space_needed()
     and @widest_sample() <= before.widest_sample()
-    and @has_moved_on(count, before)
-}
-
-// The oldest sample that's waiting, if any, is at least this many samples later than it was.
-pub spec fn Reel.has_moved_on(self, count: Int, before: Reel) -> Bool {
-  (@is_tidy() or not before.is_tidy())
-    and (@oldest_buffered() is not some(oldest)
-      or (before.oldest_buffered() is some(was) and oldest >= was + count))
-}
-
-// The oldest take that's draining still has sound to write.
-pub spec fn Reel.is_tidy(self) -> Bool {
-  claim if result and @samples_waiting() == 0 { @draining.is_empty() }
-
-  @draining.is_empty() or @draining[0].buffered() > 0
 }
 
 // Writes up to `allowed` bytes to each of the cards, and returns how many samples that was.
@@ -299,7 +288,7 @@ pub fn Reel.write_to(edit self, edit cards: Destination, allowed: Bytes) -> Int 
   spec widest = (old self).widest_sample()
   claim cards.has_taken((old self).space_needed() - @space_needed(), old cards)
   claim result <= (old self).space_needed() - @space_needed() <= min(allowed, result * widest)
-  claim @keeps_recording(old self) and @has_moved_on(result, old self)
+  claim @keeps_recording(old self)
 
   // Each card remembers every take whose sound it got.
   claim every number: Int {
@@ -311,7 +300,6 @@ pub fn Reel.write_to(edit self, edit cards: Destination, allowed: Bytes) -> Int 
   claim result >= 0 and @samples_waiting() == (old self).samples_waiting() - result
   claim @widest_sample() <= widest
 
-  spec oldest = @oldest_buffered() else 0
   var budget: Bytes = allowed, written = 0
   for index, edit recording in @draining {
     invariant space_for(@draining) - budget == space_for(old @draining) - allowed
@@ -319,9 +307,6 @@ pub fn Reel.write_to(edit self, edit cards: Destination, allowed: Bytes) -> Int 
     invariant cards.has_taken(allowed - budget, old cards)
     invariant 0 <= written <= allowed - budget <= written * widest
     invariant space_for(@draining[..index]) == 0
-    invariant every i in 0..index { @draining[i].buffered() == 0 }
-    invariant every i in index..@draining.size { @draining[i].settled >= oldest + written }
-    invariant written == 0 or oldest + written <= @last_stop
     invariant every i, now in @draining {
       now.settled == (old @draining)[i].settled or cards.remembers(now.number)
     }
@@ -334,7 +319,6 @@ pub fn Reel.write_to(edit self, edit cards: Destination, allowed: Bytes) -> Int 
   prove space_for(@draining) == 0 or min(budget, cards.free()) < widest
   prove samples_in(@draining) + written == samples_in(old @draining)
   @finish_drained()
-  prove @has_moved_on(written, old self)
   if @draining.is_empty() and edit @rolling is some(recording) {
     written += recording.write_to(edit cards, edit budget)
   }
@@ -367,9 +351,6 @@ fn Reel.finish_drained(edit self) {
   claim @widest_sample() <= (old self).widest_sample()
   claim samples_in(@draining) == samples_in(old @draining)
   claim @draining.is_empty() == (space_for(old @draining) == 0)
-  claim @is_tidy() and @draining.size <= (old @draining).size
-  claim @draining.is_empty()
-    or @draining[0] == (old @draining)[(old @draining).size - @draining.size]
   claim every number: Int {
     @listed(number)?.settled == (old self).listed(number)?.settled
   }
@@ -377,8 +358,6 @@ fn Reel.finish_drained(edit self) {
   while @draining.size > 0 and @draining[0].buffered() == 0 {
     invariant space_for(@draining) == space_for(old @draining)
     invariant widest_of(@draining) <= widest_of(old @draining)
-    invariant @draining.size <= (old @draining).size
-    invariant @draining == (old @draining)[(old @draining).size - @draining.size..]
     invariant every number: Int {
       @listed(number)?.settled == (old self).listed(number)?.settled
     }

@@ -196,15 +196,6 @@ pub spec fn Slots.fast_space(self, sample_size: Int) -> Int {
   if @is_mirroring { max(a, b) } else { a + b }
 }
 
-// The usable space that's on both cards, if they're mirrored and fast enough.
-pub spec fn Slots.fast_mirror_space(self, sample_size: Int) -> Int {
-  if @is_mirroring {
-    min(@fast_space_in(:a, sample_size), @fast_space_in(:b, sample_size))
-  } else {
-    0
-  }
-}
-
 // The usable space on this slot's card, if it's mirrored and fast enough.
 pub spec fn Slots.fast_mirror_space_in(self, slot: Slot, sample_size: Int) -> Int {
   if @is_mirroring { @fast_space_in(slot, sample_size) } else { 0 }
@@ -221,7 +212,7 @@ pub spec fn Slots.is_target_fast(self, sample_size: Int) -> Bool {
 }
 
 pub spec fn Slots.are_both_fast(self, sample_size: Int) -> Bool {
-  @fast_mirror_space(sample_size) > 0
+  @fast_mirror_space_in(:a, sample_size) > 0 and @fast_mirror_space_in(:b, sample_size) > 0
 }
 
 // This lasts past the end of a take, until the buffer has drained.
@@ -256,15 +247,18 @@ pub fn Slots.has_slow_mirror(self, bytes_per_second: Int) -> Bool {
   @writes_both(only_faster: false) and min(@speed(:a), @speed(:b)) < bytes_per_second
 }
 
-// Whether two cards are mirrored, and each has the speed and the room for what's in the buffer.
-pub fn Slots.can_both_keep_up_with(self, reel: Reel) -> Bool {
-  claim result
-    == (@are_both_fast(reel.widest_sample())
-      and min(@free_in(:a), @free_in(:b)) >= reel.space_needed())
+// Whether two cards are mirrored, and each is fast enough for every take that isn't done.
+pub fn Slots.are_both_fast_enough_for(self, reel: Reel) -> Bool {
+  claim result == @are_both_fast(reel.widest_sample())
 
-  @writes_both(only_faster: false)
-    and not @has_slow_mirror(reel.bytes_per_second())
-    and min(@a?.free() else 0, @b?.free() else 0) >= reel.buffered_bytes()
+  @writes_both(only_faster: false) and not @has_slow_mirror(reel.bytes_per_second())
+}
+
+// Partway through a write, this slot's card can't be written. If there's still sound waiting, it
+// didn't have room for all that was in the buffer at the start.
+spec fn Slots.has_run_out(self, slot: Slot, reel: Reel, later: Slots, waiting: Reel) -> Bool {
+  not later.is_writable(slot)
+    and (waiting.space_needed() == 0 or @space_in(slot) < reel.space_needed())
 }
 
 // Makes one write from the buffer. If that fills a card, the other card carries on at once.
@@ -303,12 +297,20 @@ pub fn Slots.write_from(edit self, edit reel: Reel, only_faster: Bool) -> Int {
     reel.space_needed() == 0 or result >= 4_800
   }
 
-  // If two mirrored cards are both fast and have room, neither is written alone.
-  spec spare_on_both = (old self).fast_mirror_space(widest) - (old reel).space_needed()
-  spec both_keep_up = spare_on_both >= 0 and not only_faster
-  claim @fast_mirror_space(widest) - reel.space_needed() >= spare_on_both
-  claim if both_keep_up { reel.space_needed() == 0 or result >= 4_800 }
-  claim before Slots.write_to(_, _, waiting, _) { not both_keep_up or waiting.space_needed() == 0 }
+  // Nor does one fast mirror use up more of its own space than the buffered sound needed.
+  claim every slot: Slot {
+    @fast_mirror_space_in(slot, widest) - reel.space_needed()
+      >= (old self).fast_mirror_space_in(slot, widest) - (old reel).space_needed()
+  }
+
+  // A card is only written alone if it's the target of a write that isn't to both, or else if the
+  // other can't be written. One that had room for all of the buffer hasn't filled before the end.
+  claim before Slots.write_to(cards, alone, waiting, _) {
+    ((old self).target() == alone
+        and not (old self).writes_both(only_faster)
+        and cards.card_in(alone.other()) == (old self).card_in(alone.other()))
+      or (old self).has_run_out(alone.other(), old reel, cards, waiting)
+  }
 
   // Sound only goes to a card that counts as being written, unless this write fills that card.
   claim every slot: Slot {
@@ -343,6 +345,12 @@ fn Slots.write_in_turn(edit self, edit reel: Reel) -> Int {
         and (@target() == slot or @is_full(slot)))
   }
 
+  claim before Slots.write_to(cards, alone, waiting, _) {
+    ((old self).target() == alone
+        and cards.card_in(alone.other()) == (old self).card_in(alone.other()))
+      or (old self).has_run_out(alone.other(), old reel, cards, waiting)
+  }
+
   first = @target() else return 0
   var written = @write_to(first, edit reel)
   if @target() is some(second) and second != first { written += @write_to(second, edit reel) }
@@ -365,8 +373,8 @@ fn Slots.write_together(edit self, edit reel: Reel) -> Int {
   claim (old reel).space_needed() - reel.space_needed()
     == max(@taken_in(:a, old self), @taken_in(:b, old self))
   claim @taken_in(:a, old self) == @taken_in(:b, old self) or @is_full(:a) or @is_full(:b)
-  claim before Slots.write_to(_, _, left, _) {
-    left.space_needed() == 0 or (old self).mirror_space() < (old reel).space_needed()
+  claim before Slots.write_to(cards, alone, left, _) {
+    (old self).has_run_out(alone.other(), old reel, cards, left)
   }
 
   waiting = reel.buffered_bytes()
