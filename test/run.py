@@ -256,6 +256,18 @@ def stalled_readers_dont_hold_up_a_short_reply():
             client.do("STOP", "SIM WAIT 1s", "MIRROR on", "SIM DESTROY 1")
 
 
+def stop_is_answered_while_the_listing_behind_it_waits():
+    with server("--manual-time", memory="128M"):
+        client = Client()
+        client.do("ARM 1", "INSERT A NEW 1TB", "SIM SPEED A 1kB", "ROLL")
+        client.do("SIM WAIT 24h", "SIM WAIT 10h")
+        with stalled_readers("TAKE 1"):
+            sent = time.monotonic()
+            client.send("STOP\nTAKE 1")
+            assert client.receive() == "OK take=1"
+            assert time.monotonic() - sent < 5, "the reply to STOP waited for the listing"
+
+
 for check in [
     many_clients_share_one_recorder,
     a_full_server_keeps_quiet_apps_but_not_stuck_ones,
@@ -266,6 +278,7 @@ for check in [
     the_longest_wait_passes_with_the_most_takes_stuck,
     the_most_takes_and_cards_are_listed,
     stalled_readers_dont_hold_up_a_short_reply,
+    stop_is_answered_while_the_listing_behind_it_waits,
     marked_takes_wait_for_a_card_in_little_memory,
     commands_stay_quick_as_every_quota_fills,
 ]:
