@@ -19,6 +19,11 @@ pub const options: listener.Options = listener.Options {
 }
 
 pub fn handle_connection(edit connection: listener.Connection) {
+  // No reply waits for a later command. The listener may hold back what's sent, until a flush.
+  claim before run_line(_, _) {
+    after listener.Connection.send(_, _) returned _ { listener.Connection.flush called }
+  }
+
   loop {
     connection.mark_idle()  // A shutdown doesn't wait for a connection that is between requests.
     wait_for_command(edit connection)

@@ -268,6 +268,30 @@ def stop_is_answered_while_the_listing_behind_it_waits():
             assert time.monotonic() - sent < 5, "the reply to STOP waited for the listing"
 
 
+def no_kind_of_reply_waits_for_slow_commands_behind_it():
+    days = 100
+    for line, reply in [("STOP", "OK take=1"), ("ROLL", "ERR rolling"), ("TAKES 1", "OK 0")]:
+        with server("--manual-time"):
+            client, watcher = Client(), Client()
+            client.do("ARM 1", "INSERT A NEW 1GB", "SIM SPEED A 0", "ROLL", "SIM WAIT 1s")
+            client.send("\n".join([line] + ["SIM WAIT 24h"] * days))
+            assert client.receive() == reply
+            assert int(watcher.do("STATUS")["sample"]) < days * 24 * 3600 * 48_000, line
+
+
+def commands_still_run_if_their_sender_hangs_up_without_reading():
+    with server("--manual-time"):
+        client = Client()
+        client.do("ARM 1", "INSERT A NEW 1GB", "ROLL")
+        with socket.create_connection(("127.0.0.1", PORT)) as hasty:
+            hasty.sendall(b"MARK\nROLL\nTAKE 1\n" * 20 + b"STOP\n")
+
+        deadline = time.monotonic() + 10
+        while client.do("STATUS")["state"] == "rolling":
+            assert time.monotonic() < deadline, "the STOP was dropped"
+        assert len(client.list("TAKE 1")) == 1 + 20
+
+
 for check in [
     many_clients_share_one_recorder,
     a_full_server_keeps_quiet_apps_but_not_stuck_ones,
@@ -279,6 +303,8 @@ for check in [
     the_most_takes_and_cards_are_listed,
     stalled_readers_dont_hold_up_a_short_reply,
     stop_is_answered_while_the_listing_behind_it_waits,
+    no_kind_of_reply_waits_for_slow_commands_behind_it,
+    commands_still_run_if_their_sender_hangs_up_without_reading,
     marked_takes_wait_for_a_card_in_little_memory,
     commands_stay_quick_as_every_quota_fills,
 ]:
