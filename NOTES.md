@@ -19,6 +19,7 @@ None.
 13. Mirroring never costs me sound while either card alone can keep up, and I can always record for the remaining time shown.
 14. A piece is listed as saved on exactly the cards that still hold it, so destroying one card never takes away sound that two held.
 15. When no card is writing anything, a stall costs me no more sound than it lasts, at 100 ms for each missed write.
+16. No reply waits for a later command.
 
 ## Other rules
 - `ARM` and `CLOCK` are refused during a take. Each take keeps the tracks and the clock that it rolled with, and the clock is counted back over its prerecord.
@@ -48,5 +49,7 @@ None.
 - `ROLL` and `MARK` are refused once there are 200,000 takes, pieces and marks in all. Only a restart clears them.
 - A take stops by itself at 50,000 pieces, which takes over a day on a card that can't keep up. A draining take may go past that.
 - Silence between commands never closes a connection. That goes for one that hasn't sent a command yet too, even if the server is full. So quiet apps may fill the server, and a newcomer then gets `server_full`.
+- When memory is short, a long listing may wait, or be refused with `server_full`.
+- If an app sends several commands and hangs up without reading, those that the server has read still run. Any that were stuck behind an unread reply for a second or more don't.
 - A line that's empty or holds only white space, ASCII or not, gets `blank_line`, and the connection stays open. Like any line, it's too long if it's over 256 bytes.
 - There's no sign-in, and nothing outlives the server. Each start is a new recorder with empty slots.

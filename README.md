@@ -117,6 +117,7 @@ A card *keeps up* if it's in a slot, hasn't failed, has room for the sound that'
 13. **Mirroring costs no sound while one card keeps up.** 4 and 5 hold with mirroring on, where that card has to have the room by itself. If both cards stall, you can lose more than with mirroring off, since the slower one may have left the buffer fuller.
 14. **Losing a card.** A piece is listed as saved on exactly those of its cards that have been neither erased nor destroyed since. If none is left, it names them all. It's then `destroyed` if one was destroyed while it held the piece, and otherwise `erased`. Destroying a card takes away all of its sound and no other card's, so a piece that two cards held is still saved. That a card keeps its contents through swaps is only tested.
 15. **Stalls.** Over any span of time in which no card takes anything, at most 100 ms of sound is lost for each write, however far the buffer has stretched.
+16. **Replies.** Each reply is flushed to its connection before that connection's next command starts. That it then arrives at once, even when memory is short, is only tested.
 
 ## What's only tested
 - Parsing commands, calling the right function for each, and wording replies. That includes the `ERR` for a line that can't be parsed.
@@ -129,7 +130,7 @@ A card *keeps up* if it's in a slot, hasn't failed, has room for the sound that'
 - Which reason a loss gets when the cards are short of space, and how the losses add up when no card keeps up.
 - That timecode runs at the standard rates from where it was set, and drops the standard labels.
 - Marks, quotas, speed and memory, the passing of real time, and clients that act at the same time.
-- That a quiet app stays connected, which is rule 11.
+- That a quiet app stays connected, which is rule 11, and which commands still run after an app hangs up.
 
 ## What's checked as it runs
 Time never runs backward, no write goes to a failed card or past a card's end, a piece's two copies are on different cards, and no number overflows. If one of those checks failed, that command would be undone and its connection closed.

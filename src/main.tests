@@ -177,6 +177,19 @@ test "a client that doesn't read its replies still has a minute" with scenarios 
   })
 }
 
+test "a STOP that's stuck behind unread replies doesn't run once its client is gone"
+    with scenarios {
+  hangs_up = each(false, true)
+  with_server(() => {
+    run(["ARM 1", "INSERT A NEW 1GB", "ROLL"])
+    _ = write_bytes("deaf", "STATUS\n".repeat(500) + "STOP\n", 0s)
+    wait(30s)
+    if hangs_up { close("deaf") }
+    wait(2m)
+    expect status("state") == "rolling"
+  })
+}
+
 // ## Time
 
 fn sample() -> Int {

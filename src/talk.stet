@@ -1,15 +1,17 @@
 // Handles one connection: it reads each line, runs it, and sends the reply.
 import net
 import shared_state
+import tasks
 import server/listener
 import ./commands
-import ./protocol
+import ./protocol { Command }
 import ./refusal { Refusal }
 import ./reply { Reply }
 import ./state { Shared }
 
 const max_line_size = 256
 const memory_per_entry = 400  // About what it takes to list one piece or mark, in bytes.
+const stuck_after = 1s        // A write to a client that has hung up fails much sooner than this.
 
 pub const options: listener.Options = listener.Options {
   files_per_connection: 0,
@@ -25,6 +27,7 @@ pub fn handle_connection(edit connection: listener.Connection) {
   }
 
   loop {
+    flush_reply(edit connection)
     connection.mark_idle()  // A shutdown doesn't wait for a connection that is between requests.
     wait_for_command(edit connection)
     line = connection.read_line(max_line_size)
@@ -40,6 +43,31 @@ pub fn handle_connection(edit connection: listener.Connection) {
   }
 }
 
+// A client may send several commands and hang up without reading, and those that have arrived
+// still run. Those that were stuck behind an unread reply don't, since they may be out of date.
+fn flush_reply(edit connection: listener.Connection) {
+  started = Clock.monotonic()
+  connection.flush() catch reason {
+    if Clock.monotonic() - started < stuck_after { run_unanswered(connection.buffered()) }
+    fail reason
+  }
+}
+
+// A connection can't be read once a write has failed, so this takes the lines apart itself.
+fn run_unanswered(input: [u8]) {
+  lines = input.split('\n').list()
+  for line in lines[..lines.size - 1] {  // The last one hasn't ended.
+    if (line.strip_suffix("\r") else line).size > max_line_size { return }
+    if not tasks.yield_now() { return }
+    {
+      command = protocol.parse(line)
+      if command is not :show_take(_) { _ = run_command(command) }  // Nobody would read it.
+    } catch refusal {
+      if refusal is :unknown_command { return }
+    }
+  }
+}
+
 // A full server may give the place of a client that's stuck partway through a line to a newcomer,
 // but never that of a quiet one, even if it has yet to send its first command.
 fn wait_for_command(edit connection: listener.Connection) {
@@ -51,6 +79,10 @@ fn wait_for_command(edit connection: listener.Connection) {
 fn run_line(edit connection: listener.Connection, line: [u8]) -> Reply {
   command = protocol.parse(line)
   if command is :show_take(number) { connection.reserve_memory(memory_to_list(number)) }
+  run_command(command)
+}
+
+fn run_command(command: Command) -> Reply {
   shared_state.change(Shared, (state, _) => commands.run(edit state, command, Clock.monotonic()))
 }
 

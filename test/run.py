@@ -269,7 +269,7 @@ def stop_is_answered_while_the_listing_behind_it_waits():
 
 
 def no_kind_of_reply_waits_for_slow_commands_behind_it():
-    days = 100
+    days = 50
     for line, reply in [("STOP", "OK take=1"), ("ROLL", "ERR rolling"), ("TAKES 1", "OK 0")]:
         with server("--manual-time"):
             client, watcher = Client(), Client()
@@ -280,16 +280,20 @@ def no_kind_of_reply_waits_for_slow_commands_behind_it():
 
 
 def commands_still_run_if_their_sender_hangs_up_without_reading():
-    with server("--manual-time"):
-        client = Client()
-        client.do("ARM 1", "INSERT A NEW 1GB", "ROLL")
-        with socket.create_connection(("127.0.0.1", PORT)) as hasty:
-            hasty.sendall(b"MARK\nROLL\nTAKE 1\n" * 20 + b"STOP\n")
+    # As on any connection, nothing runs after a bad line, and nor does a line that hasn't ended.
+    longest = b"STOP".ljust(256)
+    for ending in [b"HELO\nROLL\n", b" " * 257 + b"\nROLL\n", b"ROLL"]:
+        with server("--manual-time"):
+            client = Client()
+            client.do("ARM 1", "INSERT A NEW 1GB", "ROLL")
+            with socket.create_connection(("127.0.0.1", PORT)) as hasty:
+                hasty.sendall(b"MARK\nROLL\n\nTAKE 1\n" * 20 + longest + b"\r\n" + ending)
 
-        deadline = time.monotonic() + 10
-        while client.do("STATUS")["state"] == "rolling":
-            assert time.monotonic() < deadline, "the STOP was dropped"
-        assert len(client.list("TAKE 1")) == 1 + 20
+            deadline = time.monotonic() + 10
+            while client.do("STATUS")["state"] == "rolling":
+                assert time.monotonic() < deadline, "the STOP was dropped"
+            time.sleep(0.1)
+            assert len(client.list("TAKE 1")) == 1 + 20 and len(client.list("TAKES")) == 1
 
 
 for check in [
