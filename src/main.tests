@@ -392,6 +392,19 @@ test "marks are listed after the pieces of their own take" with scenarios {
   })
 }
 
+test "pasted Hebrew is marked, and listed with its direction marks" with scenarios {
+  note = each("שלום\u{200F}", "\u{2068}דנה\u{2069} enters", "{"x".repeat(197)}\u{200F}")
+  with_server(() => {
+    run(["ARM 1", "INSERT A NEW 1GB", "ROLL"])
+    expect ask("MARK {note}") == "OK take=1 mark=1 sample=0 timecode=00:00:00:00"
+    for refused in ["a\tb", "a\u{85}b", "a\u{2028}b", "{"x".repeat(198)}\u{200F}"] {
+      expect ask("MARK {refused}") == "ERR bad_argument"
+    }
+
+    expect list("TAKE 1")[1..] == ["marked mark=1 sample=0 timecode=00:00:00:00 note={note}"]
+  })
+}
+
 test "a note that isn't UTF-8 is refused, and the STOP behind it still runs" with scenarios {
   with_server(() => {
     run(["ARM 1", "INSERT A NEW 1GB", "ROLL"])
