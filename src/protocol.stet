@@ -142,6 +142,28 @@ test "any line is parsed or refused" (line: List<u8>) {
   _ = parse(line) catch _ {}
 }
 
+// The library keeps the last of these ranges for bytes that aren't UTF-8.
+test "a note may hold any character but a control or a line break, and keeps it unchanged" {
+  for code in 0..=0x10FFFF {
+    c = Char.of(u32(code)) else continue
+    note = "a{c}b"
+    if code is 0..=0x1F | 0x7F..=0x9F | 0x2028 | 0x2029 | 0x10FE80..=0x10FEFF {
+      expect parse("MARK {note}") fails :bad_argument
+    } else {
+      expect parse("MARK {note}") is :mark(kept) and kept == note
+    }
+  }
+}
+
+test "a direction mark can be anywhere in a note" {
+  c = each(
+    "\u{61C}\u{200E}\u{200F}\u{202A}\u{202B}\u{202C}\u{202D}\u{202E}".char_list()
+      + "\u{2066}\u{2067}\u{2068}\u{2069}".char_list()
+  )
+  note = each("{c}", "{c}a", "a{c}", "{c} a {c}")
+  expect parse("MARK {note}") is :mark(kept) and kept == note
+}
+
 // An unknown command ends the connection, which is too much for a mistake in an argument.
 test "a command is known, whatever bytes its arguments are" (arguments: List<u8>) {
   verbs = "STATUS ARM PRERECORD CLOCK MIRROR ROLL MARK STOP TAKES TAKE INSERT EJECT ERASE CARDS SIM"

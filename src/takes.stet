@@ -17,6 +17,13 @@ const reserved_pieces = 1_000
 // A note ends a line of a listing, so it mustn't be able to start another.
 pub type Note = Text where it.size <= 200 and not it.chars.any(c => c.is_unsafe_to_print())
 
+// These are all the characters that Unicode or a common library ends a line at.
+pub proof fn note_is_one_line(note: Note) {
+  claim every c in note.chars {
+    Int(c) is not 0x0A..=0x0D | 0x1C..=0x1E | 0x85 | 0x2028 | 0x2029
+  }
+}
+
 pub data Mark { sample: Sample, note: Note }
 
 // Why samples didn't leave the buffer in time.
