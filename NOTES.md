@@ -20,6 +20,7 @@ None.
 14. A piece is listed as saved on exactly the cards that still hold it, so destroying one card never takes away sound that two held.
 15. When no card is writing anything, a stall costs me no more sound than it lasts, at 100 ms for each missed write.
 16. No reply waits for a later command.
+17. A note can never start another line of a listing.
 
 ## Other rules
 - `ARM` and `CLOCK` are refused during a take. Each take keeps the tracks and the clock that it rolled with, and the clock is counted back over its prerecord.

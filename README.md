@@ -81,7 +81,7 @@ Positions and lengths are in samples, at 48,000 a second since the server starte
 | `CLOCK HH:MM:SS:FF rate` | Sets the timecode. The rate is `23.976`, `24`, `25`, `29.97`, `29.97df` or `30`. Drop-frame is shown as `HH:MM:SS;FF`. |
 | `MIRROR on`, `MIRROR off` | Sets whether sound is written to both cards at once. It starts off, and can't be set while a take rolls or drains. |
 | `ROLL`, `STOP` | Starts or stops a take. It needs an armed track and a card that can be written. |
-| `MARK [note]` | Marks this moment of the rolling take, with up to 200 bytes of printable text. |
+| `MARK [note]` | Marks this moment of the rolling take, with up to 200 bytes of printable text. That may include the direction marks U+061C, U+200E, U+200F, U+202A to U+202E and U+2066 to U+2069, which count toward the 200 and are listed unchanged. |
 | `TAKES [after]` | Lists up to 1,000 takes, starting after that take number. |
 | `TAKE n` | Lists a take, then its pieces, then its marks. A piece is `saved`, `buffered`, `erased`, `destroyed` or `lost`, and a lost one has the reason `no_card` or `slow_card`. A saved piece names the cards that still hold it, as in `card=1,2`, and an erased or destroyed one names all that it was written to. The take's line counts the samples that are `lost`, `erased`, `mirrored` (still held by two cards) and `destroyed`. A note runs to the end of its line. |
 | `INSERT A NEW size` | Puts a blank card in slot `A` or `B`, and numbers it. A size is in bytes, or ends in `kB`, `MB`, `GB` or `TB`. |
@@ -118,6 +118,7 @@ A card *keeps up* if it's in a slot, hasn't failed, has room for the sound that'
 14. **Losing a card.** A piece is listed as saved on exactly those of its cards that have been neither erased nor destroyed since. If none is left, it names them all. It's then `destroyed` if one was destroyed while it held the piece, and otherwise `erased`. Destroying a card takes away all of its sound and no other card's, so a piece that two cards held is still saved. That a card keeps its contents through swaps is only tested.
 15. **Stalls.** Over any span of time in which no card takes anything, at most 100 ms of sound is lost for each write, however far the buffer has stretched.
 16. **Replies.** Each reply is flushed to its connection before that connection's next command starts. That it then arrives at once, even when memory is short, is only tested.
+17. **Notes.** No note holds a character that ends a line, in ASCII or Unicode. Which other characters are accepted, and that a listing gives the note unchanged, are only tested.
 
 ## What's only tested
 - Parsing commands, calling the right function for each, and wording replies. That includes the `ERR` for a line that can't be parsed.

@@ -15,7 +15,13 @@ const max_pieces = 50_000
 const reserved_pieces = 1_000
 
 // A note ends a line of a listing, so it mustn't be able to start another.
-pub type Note = Text where it.size <= 200 and not it.chars.any(c => c.is_unsafe_to_print())
+pub type Note = Text where it.size <= 200 and it.chars.all(c => may_be_in_note(c))
+
+// Hebrew and Arabic need the marks that set the direction of text, and those can't end a line.
+fn may_be_in_note(c: Char) -> Bool {
+  not c.is_unsafe_to_print()
+    or Int(c) is 0x061C | 0x200E | 0x200F | 0x202A..=0x202E | 0x2066..=0x2069
+}
 
 // These are all the characters that Unicode or a common library ends a line at.
 pub proof fn note_is_one_line(note: Note) {
