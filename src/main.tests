@@ -61,6 +61,23 @@ test "a line that isn't a command closes the connection" with scenarios {
   })
 }
 
+test "a tab after a command's name counts as a space, and the connection stays open"
+    with scenarios {
+  with_server(() => {
+    run(["INSERT A NEW 1GB"])
+    for line in ["ARM\t1,2", "SIM\tWAIT 1s"] { expect ask(line) == "OK" }
+    run(["ROLL"])
+    expect ask("MARK\tdoor") == "OK take=1 mark=1 sample=48000 timecode=00:00:01:00"
+    run(["MARK שלום\u{200F}", "MARK \u{2068}דנה\u{2069} enters"])
+    expect list("TAKE 1")[2..] == [
+      "marked mark=1 sample=48000 timecode=00:00:01:00 note=door",
+      "marked mark=2 sample=48000 timecode=00:00:01:00 note=שלום\u{200F}",
+      "marked mark=3 sample=48000 timecode=00:00:01:00 note=\u{2068}דנה\u{2069} enters",
+    ]
+    expect status("tracks") == "1,2" and not has_hung_up("app")
+  })
+}
+
 test "blank lines are refused, and the STOP behind them still runs" with scenarios {
   with_server(() => {
     run(["ARM 1", "INSERT A NEW 1GB", "ROLL"])
