@@ -166,8 +166,17 @@ test "a direction mark can be anywhere in a note" {
 
 // An unknown command ends the connection, which is too much for a mistake in an argument.
 test "a command is known, whatever bytes its arguments are" (arguments: List<u8>) {
+  gap = each(" ", "\t")
   verbs = "STATUS ARM PRERECORD CLOCK MIRROR ROLL MARK STOP TAKES TAKE INSERT EJECT ERASE CARDS SIM"
   for verb in verbs.words() {
-    _ = parse(concat([verb, " ", arguments])) catch refusal { expect refusal == :bad_argument }
+    _ = parse(concat([verb, gap, arguments])) catch refusal { expect refusal == :bad_argument }
   }
+}
+
+test "any run of spaces and tabs around a command's words means what one space does" {
+  gap = each("\t", "  ", " \t", "\t ", "\t\t")
+  commands = "STATUS;ARM 1,2;PRERECORD 3;CLOCK 10:00:00:00 25;MIRROR on;ROLL;MARK door;STOP;"
+    + "TAKES 1;TAKE 1;INSERT A NEW 1GB;INSERT A 1;EJECT A;ERASE 1;CARDS;"
+    + "SIM WAIT 1s;SIM SPEED A 0;SIM FAIL A;SIM DESTROY 1"
+  for line in commands.split(';') { expect parse(" {line} ".replace(" ", gap)) == parse(line) }
 }
