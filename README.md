@@ -69,7 +69,7 @@ On a fresh server, this take goes to both cards. Card 1 is destroyed a minute in
     saved from=2880000 to=4320000 in=00:01:00:00 out=00:01:30:00 card=2
 
 ## The protocol
-A command is one line, of up to 256 bytes. The reply is `OK` with any `name=value` fields, or `ERR reason`, and then nothing has changed. src/refusal.stet lists the reasons. A listing is `OK n` and then n lines. A blank line gets `ERR blank_line`. An app may be quiet between commands for as long as it likes. The server closes a connection after `unknown_command`, `line_too_long` or `server_full`, or if the client stops for a minute partway through a line or with a reply stuck unread. The recorder carries on.
+A command is one line, of up to 256 bytes, with spaces or tabs between its words. The reply is `OK` with any `name=value` fields, or `ERR reason`, and then nothing has changed. src/refusal.stet lists the reasons. A listing is `OK n` and then n lines. A blank line gets `ERR blank_line`. An app may be quiet between commands for as long as it likes. The server closes a connection after `unknown_command`, `line_too_long` or `server_full`, or if the client stops for a minute partway through a line or with a reply stuck unread. The recorder carries on.
 
 Positions and lengths are in samples, at 48,000 a second since the server started. A sample takes 3 bytes on each armed track. A span includes `from` but not `to`, and `in` and `out` are their timecodes.
 

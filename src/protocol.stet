@@ -31,11 +31,14 @@ pub type Command =
   | destroy(card: Int)
   | set_speed(Slot, bytes_per_second: Bytes)
 
+const space_or_tab = ascii_set(" \t")
+
 pub fn parse(line: [u8]) -> Command {
   text = line.utf8_lossy()
   if text.is_blank() { fail Refusal.blank_line }
-  (verb, rest) = text.trim().cut(' ')
-  command = parse_arguments(verb, rest else "") else fail Refusal.bad_argument
+  trimmed = text.trim()
+  verb_end = trimmed.bytes.find_in(space_or_tab) else trimmed.size
+  command = parse_arguments(trimmed[..verb_end], trimmed[verb_end..]) else fail Refusal.bad_argument
 
   // The verb was known, so any bytes that aren't UTF-8 are in an argument.
   if line.utf8() is none { fail Refusal.bad_argument }
@@ -135,6 +138,7 @@ expect parse("MARK  she said  “no” ") == :mark("she said  “no”")
 expect parse("MARK {each("a\rb", "a\u{2028}b", "x".repeat(201))}") fails :bad_argument
 expect parse(each("", " ", "\t \r", "\u{B}\u{C}", "\u{A0}\u{3000}")) fails :blank_line
 expect parse(each("status", "EAT pears", " . ", "\u{0}")) fails :unknown_command
+expect parse(each("EAT\tpears", "ARM\r1", "ARM\u{C}1")) fails :unknown_command
 expect parse([' ', 0xA0]) fails :unknown_command
 expect parse(concat(["STOP", [0xE9]])) fails :unknown_command
 
