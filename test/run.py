@@ -166,6 +166,17 @@ def the_longest_wait_passes_with_the_most_takes_stuck():
         assert client.do("STATUS")["buffered"] == "48000"
 
 
+def the_fullest_buffer_stalls_for_a_day_on_both_cards():
+    with server("--manual-time"):
+        client = Client()
+        client.do("ARM 1,2,3,4,5,6,7,8", "MIRROR on", "INSERT A NEW 1000TB", "INSERT B NEW 1000TB")
+        client.do("SIM SPEED A 0", "SIM SPEED B 0", "PRERECORD 30")
+        client.do(*["ROLL", "SIM WAIT 300ms", "STOP"] * 99, "SIM WAIT 1m", "ROLL")
+        buffered = client.do("STATUS")["buffered"]
+        assert client.do("SIM WAIT 24h", "STATUS")["buffered"] == buffered == str(597 * 4800)
+        assert sum(int(fields(line)["lost"]) for line in client.list("TAKES")) == 24 * 3600 * 48_000
+
+
 def the_most_takes_and_cards_are_listed():
     with server("--manual-time"):
         client = Client()
@@ -304,6 +315,7 @@ for check in [
     the_largest_mirrored_take_survives_losing_a_card,
     the_longest_prerecord_is_mirrored_for_a_day,
     the_longest_wait_passes_with_the_most_takes_stuck,
+    the_fullest_buffer_stalls_for_a_day_on_both_cards,
     the_most_takes_and_cards_are_listed,
     stalled_readers_dont_hold_up_a_short_reply,
     stop_is_answered_while_the_listing_behind_it_waits,
