@@ -397,7 +397,10 @@ fn Recorder.listen_until(edit self, to: Sample) {
 
 // Whether the next write has to go to the faster card, if there is one.
 fn Recorder.needs_faster_card(self) -> Bool {
-  if @slots.are_both_fast_enough_for(@reel) { return false }
+  @has_run_out_of_patience() and not @slots.are_both_fast_enough_for(@reel)
+}
+
+fn Recorder.has_run_out_of_patience(self) -> Bool {
   if @is_catching_up { return true }
   if @reel.oldest_buffered() is some(oldest) and @now - oldest > patience { return true }
 

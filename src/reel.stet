@@ -192,18 +192,13 @@ pub fn Reel.buffered_bytes(self) -> Int {
   @draining.sum(recording => recording.buffered_bytes()) + (@rolling?.buffered_bytes() else 0)
 }
 
-// How fast a card has to write, to keep up with every take that's rolling or draining.
-pub fn Reel.bytes_per_second(self) -> Int {
-  claim result == 48_000 * @widest_sample()
+// Whether a card of this speed can keep up with every take that's rolling or draining.
+pub fn Reel.is_fast_enough(self, bytes_per_second: Bytes) -> Bool {
+  claim result == (bytes_per_second >= 48_000 * @widest_sample())
 
-  var widest = 0
-  for index, recording in @draining {
-    invariant widest == widest_of(@draining[..index])
-
-    if recording.buffered() > 0 { widest = max(widest, recording.tracks.sample_size()) }
-  }
-
-  samples.per_second * max(widest, @rolling?.tracks.sample_size() else 0)
+  widest = bytes_per_second / samples.per_second
+  (@rolling?.tracks.sample_size() else 0) <= widest
+    and @draining.all(stopped => stopped.buffered() == 0 or stopped.tracks.sample_size() <= widest)
 }
 
 pub fn Reel.oldest_buffered(self) -> Sample? { @draining.first()?.settled else @rolling?.settled }

@@ -251,7 +251,7 @@ pub fn Slots.has_slow_mirror(self, bytes_per_second: Int) -> Bool {
 pub fn Slots.are_both_fast_enough_for(self, reel: Reel) -> Bool {
   claim result == @are_both_fast(reel.widest_sample())
 
-  @writes_both(only_faster: false) and not @has_slow_mirror(reel.bytes_per_second())
+  @writes_both(only_faster: false) and reel.is_fast_enough(min(@speed(:a), @speed(:b)))
 }
 
 // Partway through a write, this slot's card can't be written. If there's still sound waiting, it
