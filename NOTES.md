@@ -1,7 +1,7 @@
 # Notes
 
 ## Open questions
-None.
+- **Should the extra 5 seconds go at every slow write while the buffer is stretched?** For now they do, until it's back within 30 seconds. So a slow card can cost far more than a stalled one. With 50 seconds in the buffer and one track rolling, half a second at 72kB loses 25.25 seconds, where a stall that long loses 0.5. The alternative is to give up the 5 seconds only when the buffer isn't stretched, which would leave slivers while it is.
 
 ## Rules that must always hold
 1. The pieces of my take meet exactly, from its first sample to its last. Any span that was lost is listed, in its place.

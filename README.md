@@ -97,7 +97,7 @@ Sound goes into a 30-second buffer, which a prerecord may stretch to 60 seconds.
 
 **A long prerecord leaves less room for a stall just after `ROLL`.** The prerecord goes into the same buffer, and stays there until it's written. With `PRERECORD 5`, the only card can stall for 25 seconds and lose nothing. With `PRERECORD 30` the buffer starts full, so a 2-second stall costs the first 2 seconds of the take. A card that writes too slowly then costs 5 more, and one that only just keeps up never wins the room back. A second card that keeps up still prevents any loss.
 
-While no card is writing anything, a stall costs no more sound than it lasts. Mind these limits too:
+While no card is writing anything, a stall costs no more sound than it lasts. A card that writes too slowly costs 5 more seconds at each write that overflows the buffer. Mind these limits too:
 - **A stall pushes out an earlier take first,** since the oldest sound in the buffer is what goes.
 - **A mirror can use up the room for a stall.** One that's barely fast enough keeps the buffer full after a long prerecord or a stall. One that has stalled holds sound back from the other card for up to 20 seconds.
 - **`writing` and the remaining times ignore speed,** so watch a take's `mirrored` and `lost`.
