@@ -104,7 +104,7 @@ While no card is writing anything, a stall costs no more sound than it lasts. A 
 - **`STOP` and `ERASE` aren't safe to repeat blindly.** A repeat may stop or erase a newer take, so check `STATUS` and `TAKES` if you missed the reply.
 
 ## What's proved
-The numbers are those of the rules in NOTES.md. The proofs are about the recorder's own functions, for calls that return. They start after a command has been parsed, and stop before its reply is worded.
+The numbers are those of the rules in NOTES.md. The proofs are about calls that return. Apart from 16 and 17, they're about the recorder's own functions, so they start after a command has been parsed, and stop before its reply is worded.
 
 A card *keeps up* if it's in a slot, hasn't failed, has room for the sound that's buffered and still to come with 23 bytes to spare, and writes 144kB a second for each track of the widest take that isn't done.
 
