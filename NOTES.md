@@ -1,8 +1,5 @@
 # Notes
 
-## Open questions
-- **Should the extra 5 seconds go at every slow write while the buffer is stretched?** For now they do, until it's back within 30 seconds. So a slow card can cost far more than a stalled one. With 50 seconds in the buffer and one track rolling, half a second at 72kB loses 25.25 seconds, where a stall that long loses 0.5. The alternative is to give up the 5 seconds only when the buffer isn't stretched, which would leave slivers while it is.
-
 ## Rules that must always hold
 1. The pieces of my take meet exactly, from its first sample to its last. Any span that was lost is listed, in its place.
 2. No sample is recorded twice, in one take or in two. A second copy isn't a repeat: each sample is still in one piece of one take.
@@ -38,7 +35,7 @@
 - Otherwise, with mirroring on, once sound has waited over 20 seconds, only the faster card is written, until a write empties the buffer or both are fast enough. Cards of equal speed stay together. The speeds are compared at each write, so a card that's too slow and is inserted meanwhile sits out too.
 - Once a mirrored take that's rolling has 49,000 pieces, a card that's too slow for it sits out while the other is faster. That leaves 1,000 pieces for swaps and faults.
 - After each write, the smaller of two amounts is lost, oldest sound first: what's beyond 30 seconds in the buffer, and what the write fell short of saving 100 ms. If either is zero or less, nothing is lost. That holds whether a take is rolling or not, and with or without a card that can be written. So a prerecord can stretch the buffer to 60 seconds, and in a stall it only shrinks toward 30 after `STOP`. A mirrored sample counts once.
-- If sound is lost while a take is rolling, the write saved some and a card can still be written, 5 more seconds go with it, so that a slow card leaves usable pieces.
+- If sound is lost while a take is rolling, the write saved some and a card can still be written, 5 more seconds go with it, so that a slow card leaves usable pieces. They go at every such write, even in a stretched buffer.
 - A card counts as being written from `ROLL` until the buffer has drained, if it's the one that writing has reached, and isn't full or failed. With mirroring on, every writable card in a slot counts, even one that's sitting out. It can still be ejected, and keeps what it holds.
 - A failed card keeps what it held, and can't be erased. A destroyed card holds nothing, for good, and in every other way it's a failed card.
 - A new piece begins when the set of cards taking sound changes, or when one of them has been erased. Which slot each is in doesn't matter, and pieces never merge afterward.
