@@ -61,6 +61,20 @@ test "a line that isn't a command closes the connection" with scenarios {
   })
 }
 
+test "a line may have 256 bytes and no more, whichever way it ends" with scenarios {
+  ending = each("\n", "\r\n")
+  with_server(() => {
+    run(["ARM 1"])
+    refused = write_bytes("chatty", "{"ARM 2".pad_end(257)}{ending}", 1s)
+    expect refused.bytes() == "ERR line_too_long\n" and refused.is_closed()
+    expect status("tracks") == "1"
+
+    accepted = write_bytes("app", "{"ARM 2".pad_end(256)}{ending}", 1s)
+    expect accepted.bytes() == "OK\n" and not accepted.is_closed()
+    expect status("tracks") == "2"
+  })
+}
+
 test "a tab after a command's name counts as a space, and the connection stays open"
     with scenarios {
   with_server(() => {
@@ -262,6 +276,20 @@ test "the clock takes every rate, and starts its frame at the very sample" with 
   })
 }
 
+test "drop-frame timecode runs on through midnight and a change of card" with scenarios {
+  with_server(() => {
+    run(["ARM 1", "INSERT A NEW 288kB", "INSERT B NEW 1GB", "CLOCK 23:59:58:00 29.97df", "ROLL"])
+    run(["SIM WAIT 96096"])
+    expect ask("MARK") == "OK take=1 mark=1 sample=96096 timecode=00:00:00;00"
+    run(["SIM WAIT 2882880", "STOP", "SIM WAIT 1s"])
+    expect list("TAKE 1")[1..] == [
+      "saved from=0 to=96000 in=23:59:58;00 out=23:59:59;29 card=1",
+      "saved from=96000 to=2978976 in=23:59:59;29 out=00:01:00;02 card=2",
+      "marked mark=1 sample=96096 timecode=00:00:00;00 note=",
+    ]
+  })
+}
+
 // ## Cards
 
 test "a card that's full or has failed is still so when it's put back" with scenarios {
@@ -273,6 +301,27 @@ test "a card that's full or has failed is still so when it's put back" with scen
       "card=2 slot=A state=failed capacity=1000000000 free=1000000000",
     ]
     expect status("remaining") == "0" and status("writing") == "none"
+  })
+}
+
+test "a card keeps its speed when it's moved and erased" with scenarios {
+  with_server(() => {
+    run(["ARM 1", "INSERT A NEW 1GB", "SIM SPEED A 72kB", "EJECT A", "INSERT B 1", "ERASE 1"])
+    run(["ROLL", "SIM WAIT 10s"])
+    expect pieces(1) == ["saved from=0 to=240000 card=1", "buffered from=240000 to=480000"]
+  })
+}
+
+test "a card is full with 23 bytes free, and ready with 24" with scenarios {
+  with_server(() => {
+    run(["ARM 1", "INSERT A NEW 23"])
+    expect list("CARDS") == ["card=1 slot=A state=full capacity=23 free=23"]
+    expect ask("ROLL") == "ERR no_card"
+    run(["INSERT B NEW 24"])
+    expect list("CARDS")[1] == "card=2 slot=B state=ready capacity=24 free=24"
+    run(["ROLL", "SIM WAIT 100ms"])
+    expect pieces(1) == ["saved from=0 to=8 card=2", "buffered from=8 to=4800"]
+    expect status("state") == "rolling" and status("writing") == "none"
   })
 }
 
@@ -654,6 +703,18 @@ test "the remaining time follows the armed tracks and the cards that work" with 
   })
 }
 
+test "a prerecord that's set during a take is only held back once that take stops" with scenarios {
+  with_server(() => {
+    run(["ARM 1", "INSERT A NEW 14400kB", "SIM WAIT 60s", "ROLL", "SIM WAIT 10s"])
+    expect status("remaining") == "4079992"
+    expect ask("PRERECORD 30") == "OK" and status("remaining") == "4079992"
+    run(["STOP"])
+    expect status("remaining") == "2639992"
+    run(["SIM WAIT 60s", "ROLL"])
+    expect list("TAKES").map(line => "{line.words().list()[2]}") == ["from=2640000", "from=4800000"]
+  })
+}
+
 // ## Mirroring
 
 fn with_mirroring(scenario: fn()) {
@@ -983,6 +1044,18 @@ test "a wide take that's done, with no sound in it, doesn't make a mirror too sl
   })
 }
 
+test "a mirror that's too slow for a wider take rejoins as soon as that take is done"
+    with scenarios {
+  with_mirroring(() => {
+    insert_two_big_cards()
+    run(["ARM 1,2", "SIM SPEED A 0", "SIM SPEED B 0", "ROLL", "SIM WAIT 21s", "STOP"])
+    run(["ARM 1", "ROLL", "SIM SPEED A 576kB", "SIM SPEED B 144kB", "SIM WAIT 20s"])
+    expect pieces(1) == ["saved from=0 to=1008000 card=1"]
+    expect pieces(2)
+      == ["saved from=1008000 to=1464000 card=1,2", "buffered from=1464000 to=1968000"]
+  })
+}
+
 // Both mirrored cards have stalled for 25 seconds, and card 1 has just recovered.
 fn after_a_long_stall(scenario: fn()) {
   with_mirroring(() => {
@@ -1068,6 +1141,30 @@ test "a slow write costs a stretched buffer what it fell short by, and 5 seconds
       "saved from=0 to=2400 card=1",
       "lost from=2400 to=244800 reason=slow_card",
       "buffered from=244800 to=960000",
+    ]
+  })
+}
+
+test "every slow write costs a stretched buffer the 5 seconds" with scenarios {
+  with_stretched_buffer(() => {
+    run(["SIM SPEED A 72kB", "SIM WAIT 500ms"])
+    expect list("TAKE 1")[0].starts_with("take=1 state=done ")
+    expect totals(1).starts_with("lost=950400 ")
+    expect pieces(1) == [
+      "saved from=0 to=2400 card=1",
+      "lost from=2400 to=244800 reason=slow_card",
+      "saved from=244800 to=247200 card=1",
+      "lost from=247200 to=489600 reason=slow_card",
+      "saved from=489600 to=492000 card=1",
+      "lost from=492000 to=734400 reason=slow_card",
+      "saved from=734400 to=736800 card=1",
+      "lost from=736800 to=960000 reason=slow_card",
+    ]
+    expect pieces(2) == [
+      "lost from=2400000 to=2419200 reason=slow_card",
+      "saved from=2419200 to=2421600 card=1",
+      "lost from=2421600 to=2664000 reason=slow_card",
+      "buffered from=2664000 to=3864000",
     ]
   })
 }

@@ -290,6 +290,17 @@ def no_kind_of_reply_waits_for_slow_commands_behind_it():
             assert int(watcher.do("STATUS")["sample"]) < days * 24 * 3600 * 48_000, line
 
 
+def send_and_hang_up(commands):
+    with socket.create_connection(("127.0.0.1", PORT)) as hasty:
+        hasty.sendall(commands)
+
+
+def wait_for_stop(client):
+    deadline = time.monotonic() + 10
+    while client.do("STATUS")["state"] == "rolling":
+        assert time.monotonic() < deadline, "the STOP was dropped"
+
+
 def commands_still_run_if_their_sender_hangs_up_without_reading():
     # As on any connection, nothing runs after a bad line, and nor does a line that hasn't ended.
     longest = b"STOP".ljust(256)
@@ -297,14 +308,25 @@ def commands_still_run_if_their_sender_hangs_up_without_reading():
         with server("--manual-time"):
             client = Client()
             client.do("ARM 1", "INSERT A NEW 1GB", "ROLL")
-            with socket.create_connection(("127.0.0.1", PORT)) as hasty:
-                hasty.sendall(b"MARK\nROLL\n\nTAKE 1\n" * 20 + longest + b"\r\n" + ending)
-
-            deadline = time.monotonic() + 10
-            while client.do("STATUS")["state"] == "rolling":
-                assert time.monotonic() < deadline, "the STOP was dropped"
+            send_and_hang_up(b"MARK\nROLL\n\nTAKE 1\n" * 20 + longest + b"\r\n" + ending)
+            wait_for_stop(client)
             time.sleep(0.1)
             assert len(client.list("TAKE 1")) == 1 + 20 and len(client.list("TAKES")) == 1
+
+
+def a_sender_that_hangs_up_still_marks_and_stops_behind_its_listings():
+    with server("--manual-time"):
+        client = Client()
+        client.do("ARM 1", "INSERT A NEW 1GB", "ROLL")
+        send_and_hang_up(b"STATUS\nTAKES\nCARDS\nARM 9\nSIM WAIT 1s\nMARK\tcut\nSTOP\n")
+        wait_for_stop(client)
+
+        take, *rest = client.list("TAKE 1")
+        assert fields(take)["state"] == "done", take
+        assert rest == [
+            "saved from=0 to=48000 in=00:00:00:00 out=00:00:01:00 card=1",
+            "marked mark=1 sample=48000 timecode=00:00:01:00 note=cut",
+        ], rest
 
 
 for check in [
@@ -321,6 +343,7 @@ for check in [
     stop_is_answered_while_the_listing_behind_it_waits,
     no_kind_of_reply_waits_for_slow_commands_behind_it,
     commands_still_run_if_their_sender_hangs_up_without_reading,
+    a_sender_that_hangs_up_still_marks_and_stops_behind_its_listings,
     marked_takes_wait_for_a_card_in_little_memory,
     commands_stay_quick_as_every_quota_fills,
 ]:
