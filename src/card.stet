@@ -1,4 +1,5 @@
 // One memory card. It counts bytes, and leaves it to the takes to say what's on it.
+import ./stated
 import ./tracks
 
 pub const writes_per_second = 10
@@ -47,16 +48,16 @@ pub fn Card.is_writable(self) -> Bool { not @has_failed and @free() >= tracks.ma
 // The bytes that it's sure to take before it's full, whichever tracks they're from.
 pub fn Card.usable_space(self) -> Bytes {
   claim result <= @free() and (result > 0) == @is_writable()
-  claim result == if @has_failed { 0 } else { max(@capacity - @used - 23, 0) }
+  claim result == if @has_failed { 0 } else { max(@capacity - @used - stated.spare_bytes, 0) }
 
   if @is_writable() { @free() - (tracks.max_sample_size - 1) } else { 0 }
 }
 
 pub fn Card.bytes_per_write(self) -> Bytes { @bytes_per_second / writes_per_second }
 
-// It can write 48,000 samples of this size in a second.
+// It can write samples of this size as fast as they arrive.
 pub spec fn Card.is_fast_enough(self, sample_size: Int) -> Bool {
-  @bytes_per_second >= 48_000 * sample_size
+  @bytes_per_second >= stated.second * sample_size
 }
 
 pub fn Card.write(edit self, bytes: Bytes, take_number: Int) {

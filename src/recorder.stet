@@ -5,15 +5,18 @@ import ./reel { Reel }
 import ./refusal { Refusal }
 import ./samples { Sample }
 import ./slots { Slot, Slots }
+import ./stated
 import ./takes { Note, Take }
 import ./timecode { Generator, Timecode }
-import ./tracks { Tracks }
+import ./tracks { Tracks, track_count }
 
 // The buffer is written out at fixed positions, so what happens to a take doesn't depend on how
 // often anyone looks at the recorder.
 const write_interval = samples.per_second / card.writes_per_second
 
-const buffer_capacity = 30 * samples.per_second  // on each track
+// A write that falls short loses sound while the buffer holds more than this on each track.
+// A prerecord can stretch the buffer to twice as much.
+const overflow_threshold = 30 * samples.per_second
 
 // Once sound has waited this long for a slow card, a faster one in the other slot takes over.
 // With mirroring on, it's then written alone until it has emptied the buffer, or both cards are
@@ -30,7 +33,10 @@ pub type PrerecordSeconds = Int where 0 <= it <= 30
 pub type Recorder {
   pub readonly now: Sample = 0,  // The next sample that the microphones will deliver.
   pub readonly tracks: Tracks = Tracks.empty(),
-  armed_at: [Sample; 8] = [0; 8],  // When each track was last armed. Track 1 is at index 0.
+
+  // When each track was last armed. Track 1 is at index 0.
+  armed_at: [Sample; track_count] = [0; track_count],
+
   pub readonly prerecord_seconds: PrerecordSeconds = 5,
   pub readonly generator: Generator = Generator.at_power_on(),
   pub slots: Slots = Slots(),
@@ -52,9 +58,9 @@ pub type Recorder {
   claim every method except [stop] { @reel.rolls_on(old @reel) }
 
   // `armed_at` is exactly the last moment at which each track went from disarmed to armed.
-  claim every track in 1..=8 { @armed_at[track - 1] <= @now }
+  claim every track in 1..=stated.track_count { @armed_at[track - 1] <= @now }
   claim every method {
-    every track in 1..=8 {
+    every track in 1..=stated.track_count {
       @armed_at[track - 1]
         == if @tracks.has(track) and not (old @tracks).has(track) {
           old @now
@@ -84,7 +90,7 @@ pub fn Recorder.arm(edit self, tracks: Tracks) {
   claim if succeeds { @tracks == tracks }
 
   @check_not_rolling()
-  for track in 1..=8 {
+  for track in 1..=track_count {
     if tracks.has(track) and not @tracks.has(track) { @armed_at[track - 1] = @now }
   }
 
@@ -133,7 +139,7 @@ pub fn Recorder.roll(edit self) -> Int {
 
   // The take has just those samples of the prerecord that all of its own tracks heard, and that
   // come after the take before it.
-  spec wanted = (old @now) - (old @prerecord_seconds) * 48_000
+  spec wanted = (old @now) - (old @prerecord_seconds) * stated.second
   claim if succeeds and @reel.rolling is some(recording) {
     every sample: Int {
       (sample >= recording.start)
@@ -152,13 +158,13 @@ pub fn Recorder.roll(edit self) -> Int {
 
 // Every track that's armed now has been listening since this sample.
 spec fn Recorder.was_heard(self, sample: Int) -> Bool {
-  every track in 1..=8 { not @tracks.has(track) or @armed_at[track - 1] <= sample }
+  every track in 1..=stated.track_count { not @tracks.has(track) or @armed_at[track - 1] <= sample }
 }
 
 // Where a take would begin if it rolled now.
 fn Recorder.prerecord_start(self) -> Sample {
   var start = max(@now - @prerecord_seconds * samples.per_second, @reel.last_stop)
-  for track in 1..=8 {
+  for track in 1..=track_count {
     if @tracks.has(track) { start = max(start, @armed_at[track - 1]) }
   }
 
@@ -224,7 +230,7 @@ pub spec fn Recorder.spare_space(self) -> Int { @slots.usable_space() - @reel.sp
 // whole prerecord, so that it's the time from the button on.
 pub fn Recorder.remaining(self) -> Int {
   // That much of the armed tracks fits on the cards, on top of the buffer and the prerecord.
-  spec held_back = if @reel.rolling is none { @prerecord_seconds * 48_000 } else { 0 }
+  spec held_back = if @reel.rolling is none { @prerecord_seconds * stated.second } else { 0 }
   claim result >= 0
   claim result == 0 or (result + held_back) * @tracks.sample_size() <= @spare_space()
 
@@ -240,7 +246,7 @@ pub fn Recorder.remaining(self) -> Int {
 
 // The same, for the space that's on both cards.
 pub fn Recorder.mirror_remaining(self) -> Int {
-  spec held_back = if @reel.rolling is none { @prerecord_seconds * 48_000 } else { 0 }
+  spec held_back = if @reel.rolling is none { @prerecord_seconds * stated.second } else { 0 }
   spec spare = @slots.mirror_space() - @reel.space_needed()
   claim result >= 0
   claim result == 0 or (result + held_back) * @tracks.sample_size() <= spare
@@ -318,7 +324,8 @@ pub fn Recorder.advance_to(edit self, to: Sample) {
 
   // If no card takes anything, each write that was missed costs 100 ms of sound at most.
   claim if @slots.pooled_space() == (old @slots).pooled_space() {
-    @reel.samples_gone_since(old @reel) <= 4_800 * (to / 4_800 - old @now / 4_800)
+    @reel.samples_gone_since(old @reel)
+      <= stated.write_interval * (to / stated.write_interval - old @now / stated.write_interval)
   }
 
   while @reel.is_busy() {
@@ -333,7 +340,8 @@ pub fn Recorder.advance_to(edit self, to: Sample) {
 
     invariant @slots.pooled_space() <= (old @slots).pooled_space()
     invariant if @slots.pooled_space() == (old @slots).pooled_space() {
-      @reel.samples_gone_since(old @reel) <= 4_800 * (@now / 4_800 - old @now / 4_800)
+      @reel.samples_gone_since(old @reel)
+        <= stated.write_interval * (@now / stated.write_interval - old @now / stated.write_interval)
     }
 
     next_write = (@now / write_interval + 1) * write_interval
@@ -344,7 +352,7 @@ pub fn Recorder.advance_to(edit self, to: Sample) {
   @listen_until(to)
 }
 
-// Records up to the moment of a write, and makes it.
+// Records up to the moment of a write, makes it, and stops a take that now has too many pieces.
 fn Recorder.write_at(edit self, sample: Sample) {
   require sample >= @now
 
@@ -356,7 +364,7 @@ fn Recorder.write_at(edit self, sample: Sample) {
   claim before Take.lose(_, _, _) { (old self).spare_fast_space() < arriving }
   claim @slots.pooled_space() <= (old @slots).pooled_space()
   claim if @slots.pooled_space() == (old @slots).pooled_space() {
-    @reel.samples_gone_since(old @reel) <= 4_800
+    @reel.samples_gone_since(old @reel) <= stated.write_interval
   }
 
   claim every slot: Slot {
@@ -373,7 +381,7 @@ fn Recorder.write_at(edit self, sample: Sample) {
   prove @reel.samples_gone_since(old @reel) == 0
   @write_buffer()
   prove if @slots.pooled_space() == (old @slots).pooled_space() {
-    @reel.samples_gone_since(old @reel) <= 4_800
+    @reel.samples_gone_since(old @reel) <= stated.write_interval
   }
 
   prove @now == sample and (old @reel.rolling is not none or @reel.rolling is none)
@@ -436,30 +444,31 @@ fn Recorder.write_buffer(edit self) {
   // 5 more seconds go if it saved sound while a take rolls.
   claim before Reel.lose(losing, count, loss) {
     saved = (old @reel).samples_waiting() - losing.samples_waiting()
-    due = min(losing.samples_waiting() - 30 * 48_000, 4_800 - saved)
+    due = min(losing.samples_waiting() - stated.full_buffer, stated.write_interval - saved)
     may_shred = saved > 0 and losing.rolling is not none and loss is :slow_card
-    due > 0 and count == due + (if may_shred { 5 * 48_000 } else { 0 })
+    due > 0 and count == due + (if may_shred { stated.extra_loss } else { 0 })
   }
 
   // A buffer that's over 30 seconds always makes room for the next 100 ms.
-  claim @reel.samples_waiting() <= max((old @reel).samples_waiting() - 4_800, 30 * 48_000)
+  claim @reel.samples_waiting()
+    <= max((old @reel).samples_waiting() - stated.write_interval, stated.full_buffer)
 
   // If no card took anything, or no take is rolling, a loss leaves a full buffer behind.
   claim if Reel.lose called
       and (@reel.rolling is none or @slots.pooled_space() == (old @slots).pooled_space()) {
-    @reel.samples_waiting() >= 30 * 48_000
+    @reel.samples_waiting() >= stated.full_buffer
   }
 
   // A write that no card took anything from costs no more than 100 ms of sound.
   claim @slots.pooled_space() <= (old @slots).pooled_space()
   claim if @slots.pooled_space() == (old @slots).pooled_space() {
-    @reel.samples_gone_since(old @reel) <= 4_800
+    @reel.samples_gone_since(old @reel) <= stated.write_interval
   }
 
   // A card that has just taken sound counts as being written, until it's full or there's no more.
   claim every slot: Slot {
     if @slots.card_in(slot) is some(inserted) and (old @slots).card_in(slot) != inserted {
-      @is_being_written(slot) or inserted.free() < 24 or not @reel.is_busy()
+      @is_being_written(slot) or inserted.free() < stated.widest_sample or not @reel.is_busy()
     }
   }
 
@@ -467,7 +476,7 @@ fn Recorder.write_buffer(edit self) {
   if only_faster { @slots.prefer_faster() }
 
   // Patience runs out before the buffer does, so by then it's the turn of a card that keeps up.
-  prove if @reel.samples_waiting() > buffer_capacity and @spare_fast_space() >= 0 {
+  prove if @reel.samples_waiting() > overflow_threshold and @spare_fast_space() >= 0 {
     (only_faster and @slots.is_target_fast(@reel.widest_sample()))
       or (not only_faster and @slots.are_both_fast(@reel.widest_sample()))
   }
@@ -478,9 +487,9 @@ fn Recorder.write_buffer(edit self) {
   @is_catching_up = @slots.is_mirroring and only_faster and buffered > 0
   prove @spare_fast_space() >= (old self).spare_fast_space()
 
-  // A prerecord can take the buffer past its capacity at a stroke. That's no fault of the cards,
+  // A prerecord can take the buffer past the threshold at a stroke. That's no fault of the cards,
   // so a write costs no more than it fell short by.
-  overflow = min(buffered - buffer_capacity, write_interval - written)
+  overflow = min(buffered - overflow_threshold, write_interval - written)
   if overflow <= 0 { return }
   prove @reel.space_needed() > 0
   prove if (old self).spare_fast_space() >= 0 { @slots.target() is not none }

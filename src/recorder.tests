@@ -698,11 +698,11 @@ fn Recorder.lost(self) -> Int {
 fn expect_cards_match_pieces(recorder: Recorder) {
   var listed = List.filled(recorder.slots.card_count, 0)
   for recording in recorder.all_takes() {
-    track_count = recording.tracks.text().split(',').count()
+    armed_count = recording.tracks.text().split(',').count()
     for each in recording.pieces() {
       for volume in each.place.volumes() {
         if recorder.slots.fate_of(volume) is :erased { continue }
-        listed[volume.card - 1] += (each.to - each.from) * track_count * 3
+        listed[volume.card - 1] += (each.to - each.from) * armed_count * 3
       }
     }
   }

@@ -5,6 +5,7 @@ import ./card { Bytes }
 import ./copies { Destination }
 import ./refusal { Refusal }
 import ./samples { Sample }
+import ./stated
 import ./takes { Loss, Note, Take }
 import ./timecode { Generator }
 import ./tracks { Tracks }
@@ -173,7 +174,7 @@ pub spec fn Reel.widest_sample(self) -> Int {
 }
 
 spec fn widest_of(recordings: [Take]) -> Int {
-  claim 0 <= result <= 24
+  claim 0 <= result <= stated.widest_sample
   claim every recording in recordings { width_of(recording) <= result }
   claim result == 0 or any recording in recordings { width_of(recording) == result }
 
@@ -194,7 +195,7 @@ pub fn Reel.buffered_bytes(self) -> Int {
 
 // Whether a card of this speed can keep up with every take that's rolling or draining.
 pub fn Reel.is_fast_enough(self, bytes_per_second: Bytes) -> Bool {
-  claim result == (bytes_per_second >= 48_000 * @widest_sample())
+  claim result == (bytes_per_second >= stated.second * @widest_sample())
 
   widest = bytes_per_second / samples.per_second
   (@rolling?.tracks.sample_size() else 0) <= widest
@@ -291,7 +292,9 @@ pub fn Reel.write_to(edit self, edit cards: Destination, allowed: Bytes) -> Int 
   }
 
   // It writes until the buffer is empty, a card is full or another sample might not be allowed.
-  claim @space_needed() == 0 or cards.free() < 24 or allowed < (result + 1) * widest
+  claim @space_needed() == 0
+    or cards.free() < stated.widest_sample
+    or allowed < (result + 1) * widest
   claim result >= 0 and @samples_waiting() == (old self).samples_waiting() - result
   claim @widest_sample() <= widest
 

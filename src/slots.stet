@@ -3,6 +3,7 @@ import ./card { Bytes, Card, Fate, Volume, max_cards }
 import ./copies { Copies, Destination }
 import ./reel { Reel }
 import ./refusal { Refusal }
+import ./stated
 
 pub table Slot | label: Str {
   a            | "A"
@@ -138,7 +139,11 @@ pub fn Slots.usable_space(self) -> Int {
   // cards don't pool their room.
   spec free = @free_in(:a) + @free_in(:b)
   spec most = max(@free_in(:a), @free_in(:b))
-  claim if @is_mirroring { result == max(most - 23, 0) } else { free - 2 * 23 <= result <= free }
+  claim if @is_mirroring {
+    result == max(most - stated.spare_bytes, 0)
+  } else {
+    free - 2 * stated.spare_bytes <= result <= free
+  }
 
   a = @space_in(:a)
   b = @space_in(:b)
@@ -147,7 +152,8 @@ pub fn Slots.usable_space(self) -> Int {
 
 // The bytes of sound that are sure to fit on both cards.
 pub fn Slots.mirror_space(self) -> Int {
-  claim result == if @is_mirroring { max(min(@free_in(:a), @free_in(:b)) - 23, 0) } else { 0 }
+  claim result
+    == if @is_mirroring { max(min(@free_in(:a), @free_in(:b)) - stated.spare_bytes, 0) } else { 0 }
 
   if @is_mirroring { min(@space_in(:a), @space_in(:b)) } else { 0 }
 }
@@ -162,7 +168,7 @@ spec fn Slots.free_in(self, slot: Slot) -> Int {
 }
 
 spec fn Slots.is_full(self, slot: Slot) -> Bool {
-  @card_in(slot) is some(card) and card.capacity - card.used < 24
+  @card_in(slot) is some(card) and card.capacity - card.used < stated.widest_sample
 }
 
 // The same card is in this slot, with this many more bytes on it.
@@ -289,12 +295,12 @@ pub fn Slots.write_from(edit self, edit reel: Reel, only_faster: Bool) -> Int {
   spec spare = (old self).fast_space(widest) - (old reel).space_needed()
   claim @fast_space(widest) - reel.space_needed() >= spare
   claim if spare >= 0 and (old self).is_target_fast(widest) and (only_faster or not @is_mirroring) {
-    reel.space_needed() == 0 or result >= 4_800
+    reel.space_needed() == 0 or result >= stated.write_interval
   }
 
   // So do two fast cards that are written together, if either has room.
   claim if spare >= 0 and (old self).are_both_fast(widest) and not only_faster {
-    reel.space_needed() == 0 or result >= 4_800
+    reel.space_needed() == 0 or result >= stated.write_interval
   }
 
   // Nor does one fast mirror use up more of its own space than the buffered sound needed.
@@ -336,7 +342,7 @@ fn Slots.write_in_turn(edit self, edit reel: Reel) -> Int {
   claim (old reel).space_needed() - reel.space_needed()
     == @taken_in(:a, old self) + @taken_in(:b, old self)
   claim if (old self).is_target_fast(widest) {
-    reel.space_needed() == 0 or result >= 4_800 or @fast_space(widest) == 0
+    reel.space_needed() == 0 or result >= stated.write_interval or @fast_space(widest) == 0
   }
 
   claim every slot: Slot {
@@ -366,7 +372,7 @@ fn Slots.write_together(edit self, edit reel: Reel) -> Int {
   claim reel.has_written(result, old reel)
   claim @only_took_sound(:a, old self) and @only_took_sound(:b, old self)
   claim if (old self).fast_space_in(:a, widest) > 0 and (old self).fast_space_in(:b, widest) > 0 {
-    reel.space_needed() == 0 or result >= 4_800 or @target() is none
+    reel.space_needed() == 0 or result >= stated.write_interval or @target() is none
   }
 
   // One card gets all the sound that left the buffer, and so does the other unless it fills.
@@ -385,7 +391,7 @@ fn Slots.write_together(edit self, edit reel: Reel) -> Int {
     spec was_fast = (old self).fast_space_in(survivor, widest) > 0
     alone = @write_to(survivor, edit reel, spent)
     prove if was_fast and reel.space_needed() > 0 and not @is_full(survivor) {
-      written + alone >= 4_800
+      written + alone >= stated.write_interval
     } by {
       share_a_write(written, alone, widest, narrowed, spent)
     }
@@ -399,9 +405,9 @@ fn Slots.write_together(edit self, edit reel: Reel) -> Int {
 // The two parts of a fast card's write add up to 100 ms of sound.
 proof fn share_a_write(together: Int, alone: Int, widest: Int, narrowed: Int, spent: Int) {
   require alone >= 0 and 0 <= narrowed <= widest and spent <= together * widest
-  require 4_800 * widest - spent < (alone + 1) * narrowed
+  require stated.write_interval * widest - spent < (alone + 1) * narrowed
 
-  claim together + alone >= 4_800
+  claim together + alone >= stated.write_interval
 }
 
 fn Slots.write_to_both(edit self, edit reel: Reel) -> Int {
@@ -411,7 +417,7 @@ fn Slots.write_to_both(edit self, edit reel: Reel) -> Int {
     and @has_taken(:b, (old reel).space_needed() - reel.space_needed(), old self)
   claim (old reel).space_needed() - reel.space_needed() <= result * widest
   claim if (old self).fast_space_in(:a, widest) > 0 and (old self).fast_space_in(:b, widest) > 0 {
-    reel.space_needed() == 0 or @is_full(:a) or @is_full(:b) or result >= 4_800
+    reel.space_needed() == 0 or @is_full(:a) or @is_full(:b) or result >= stated.write_interval
   }
 
   // Each card remembers every take whose sound it got.
@@ -440,7 +446,7 @@ fn Slots.write_to(edit self, slot: Slot, edit reel: Reel, spent: Bytes = 0) -> I
     or (@card_in(slot) is some(card) and card.bytes_per_write() - spent < (result + 1) * widest)
 
   claim if (old self).fast_space_in(slot, widest) > 0 and spent == 0 {
-    reel.space_needed() == 0 or @is_full(slot) or result >= 4_800
+    reel.space_needed() == 0 or @is_full(slot) or result >= stated.write_interval
   }
 
   // The card that's left in the slot remembers every take whose sound it got.

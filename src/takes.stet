@@ -3,6 +3,7 @@ import ./card { Bytes }
 import ./copies { Copies, Destination }
 import ./refusal { Refusal }
 import ./samples { Sample }
+import ./stated
 import ./timecode { Generator }
 import ./tracks { Tracks }
 
@@ -129,7 +130,7 @@ pub fn Take.pieces(self) -> List<Piece> {
 pub fn Take.entry_count(self) -> Int { 1 + @marks.size + @history.size }
 
 pub fn Take.is_too_fragmented(self) -> Bool {
-  claim result == (@history.size >= 50_000)
+  claim result == (@history.size >= stated.max_pieces)
 
   @history.size >= max_pieces
 }

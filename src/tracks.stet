@@ -1,6 +1,7 @@
 // Which of the recorder's tracks are armed.
+import ./stated
 
-const track_count = 8
+pub const track_count = 8
 const bytes_per_track = 3  // Samples have 24 bits.
 
 pub const max_sample_size = track_count * bytes_per_track
@@ -8,16 +9,17 @@ pub const max_sample_size = track_count * bytes_per_track
 type TrackNumber = Int where 1 <= it <= track_count
 
 // Track 1 is at index 0.
-pub type Tracks { is_armed: [Bool; 8] }
+pub type Tracks { is_armed: [Bool; track_count] }
 
-pub fn Tracks.empty() -> Tracks { Tracks { is_armed: [false; 8] } }
+pub fn Tracks.empty() -> Tracks { Tracks { is_armed: [false; track_count] } }
 
-pub fn Tracks.has(self, track: Int) -> Bool { 1 <= track <= 8 and @is_armed[track - 1] }
+pub fn Tracks.has(self, track: Int) -> Bool { 1 <= track <= track_count and @is_armed[track - 1] }
 
 // The bytes that one sample takes, across all of these tracks.
 pub fn Tracks.sample_size(self) -> Int {
   claim 0 <= result <= max_sample_size
-  claim result == 3 * [1, 2, 3, 4, 5, 6, 7, 8].count(track => @has(track))
+  claim result
+    == stated.bytes_per_track * range_list(1, stated.track_count + 1).count(track => @has(track))
 
   @is_armed.count(is_armed => is_armed) * bytes_per_track
 }
