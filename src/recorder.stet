@@ -284,7 +284,7 @@ spec fn Recorder.spare_fast_space(self) -> Int {
 }
 
 // The same, for one mirrored card by itself.
-spec fn Recorder.spare_fast_space_in(self, slot: Slot) -> Int {
+spec fn Recorder.spare_fast_mirror_space_in(self, slot: Slot) -> Int {
   @slots.fast_mirror_space_in(slot, @reel.widest_sample()) - @reel.space_needed()
 }
 
@@ -313,12 +313,12 @@ pub fn Recorder.advance_to(edit self, to: Sample) {
   // A mirrored card that can keep up gets all the sound that leaves the buffer, whatever the other
   // card does. None is lost, and none is written to the other alone.
   claim before Take.lose(_, _, _) {
-    every slot: Slot { (old self).spare_fast_space_in(slot) < arriving }
+    every slot: Slot { (old self).spare_fast_mirror_space_in(slot) < arriving }
   }
 
   claim before Slots.write_to(_, alone, waiting, _) {
     waiting.space_needed() == 0 or every slot: Slot {
-      slot == alone or (old self).spare_fast_space_in(slot) < arriving
+      slot == alone or (old self).spare_fast_mirror_space_in(slot) < arriving
     }
   }
 
@@ -334,8 +334,8 @@ pub fn Recorder.advance_to(edit self, to: Sample) {
     invariant @spare_space() - @bytes_arriving_by(to) >= (old self).spare_space() - arriving
     invariant if keeps_up { @can_keep_up_until(to) }
     invariant every slot: Slot {
-      @spare_fast_space_in(slot) - @bytes_arriving_by(to)
-        >= (old self).spare_fast_space_in(slot) - arriving
+      @spare_fast_mirror_space_in(slot) - @bytes_arriving_by(to)
+        >= (old self).spare_fast_mirror_space_in(slot) - arriving
     }
 
     invariant @slots.pooled_space() <= (old @slots).pooled_space()
@@ -368,12 +368,12 @@ fn Recorder.write_at(edit self, sample: Sample) {
   }
 
   claim every slot: Slot {
-    @spare_fast_space_in(slot) >= (old self).spare_fast_space_in(slot) - arriving
+    @spare_fast_mirror_space_in(slot) >= (old self).spare_fast_mirror_space_in(slot) - arriving
   }
 
   claim before Slots.write_to(_, alone, waiting, _) {
     waiting.space_needed() == 0 or every slot: Slot {
-      slot == alone or (old self).spare_fast_space_in(slot) < arriving
+      slot == alone or (old self).spare_fast_mirror_space_in(slot) < arriving
     }
   }
 
@@ -395,28 +395,30 @@ fn Recorder.listen_until(edit self, to: Sample) {
   claim @spare_fast_space() == (old self).spare_fast_space() - (old self).bytes_arriving_by(to)
   claim @reel.samples_gone_since(old @reel) == 0
   claim every slot: Slot {
-    @spare_fast_space_in(slot)
-      == (old self).spare_fast_space_in(slot) - (old self).bytes_arriving_by(to)
+    @spare_fast_mirror_space_in(slot)
+      == (old self).spare_fast_mirror_space_in(slot) - (old self).bytes_arriving_by(to)
   }
 
   @now = to
   @reel.record_until(to)
 }
 
-// Whether the next write has to go to the faster card, if there is one.
+// Whether the next write has to go to the faster card, if there is one. A slower mirror then sits
+// out. Speed is asked about last, since that goes through every take in the buffer, and a long wait
+// makes nearly a million writes.
 fn Recorder.needs_faster_card(self) -> Bool {
-  @has_run_out_of_patience() and not @slots.are_both_fast_enough_for(@reel)
+  (@is_catching_up or @has_run_out_of_patience() or @must_save_pieces())
+    and not @slots.are_both_fast_enough_for(@reel)
 }
 
 fn Recorder.has_run_out_of_patience(self) -> Bool {
-  if @is_catching_up { return true }
-  if @reel.oldest_buffered() is some(oldest) and @now - oldest > patience { return true }
+  @reel.oldest_buffered() is some(oldest) and @now - oldest > patience
+}
 
-  // A slow mirror makes two pieces each time that it rejoins and drops out. Left to go on, it would
-  // stop a take that the other card can keep up with.
-  @reel.rolling is some(recording)
-    and recording.is_short_of_pieces()
-    and @slots.has_slow_mirror(samples.per_second * @tracks.sample_size())
+// A slow mirror makes two pieces each time that it rejoins and drops out. Left to go on, it would
+// stop a take that the other card can keep up with.
+fn Recorder.must_save_pieces(self) -> Bool {
+  @reel.rolling is some(recording) and recording.is_short_of_pieces() and @slots.mirrors_two_cards()
 }
 
 fn Recorder.write_buffer(edit self) {
@@ -426,7 +428,7 @@ fn Recorder.write_buffer(edit self) {
   claim before Take.lose(_, _, _) { (old self).spare_fast_space() < 0 }
 
   claim every slot: Slot {
-    @spare_fast_space_in(slot) >= (old self).spare_fast_space_in(slot)
+    @spare_fast_mirror_space_in(slot) >= (old self).spare_fast_mirror_space_in(slot)
   }
 
   // A mirrored card that's fast enough never sits out. The other only takes sound alone once that
@@ -436,7 +438,7 @@ fn Recorder.write_buffer(edit self) {
     waiting.space_needed() == 0 or every slot: Slot {
       slot == alone
         or (cards.fast_mirror_space_in(slot, (old @reel).widest_sample()) == 0
-          and (old self).spare_fast_space_in(slot) < 0)
+          and (old self).spare_fast_mirror_space_in(slot) < 0)
     }
   }
 

@@ -26,12 +26,14 @@ fn Slots.is_in_use(self, slot: Slot) -> Bool {
   if @is_mirroring { @is_writable(slot) } else { @target() == slot }
 }
 
+// Mirroring is on, and both cards can be written.
+pub fn Slots.mirrors_two_cards(self) -> Bool {
+  @is_mirroring and @is_writable(:a) and @is_writable(:b)
+}
+
 // Whether the next write puts the same samples on both cards. Those of equal speed always do.
 fn Slots.writes_both(self, only_faster: Bool) -> Bool {
-  @is_mirroring
-    and @is_writable(:a)
-    and @is_writable(:b)
-    and (not only_faster or @speed(:a) == @speed(:b))
+  @mirrors_two_cards() and (not only_faster or @speed(:a) == @speed(:b))
 }
 
 // Moves to the other slot if its card is faster. A tie stays put, to spare the take a split.
@@ -43,16 +45,11 @@ fn Slots.speed(self, slot: Slot) -> Bytes {
   if @card_in(slot) is some(card) and card.is_writable() { card.bytes_per_second } else { 0 }
 }
 
-// Whether two cards are mirrored, and one of them can't write this many bytes in a second.
-pub fn Slots.has_slow_mirror(self, bytes_per_second: Int) -> Bool {
-  @writes_both(only_faster: false) and min(@speed(:a), @speed(:b)) < bytes_per_second
-}
-
 // Whether two cards are mirrored, and each is fast enough for every take that isn't done.
 pub fn Slots.are_both_fast_enough_for(self, reel: Reel) -> Bool {
   claim result == @are_both_fast(reel.widest_sample())
 
-  @writes_both(only_faster: false) and reel.is_fast_enough(min(@speed(:a), @speed(:b)))
+  @mirrors_two_cards() and reel.is_fast_enough(min(@speed(:a), @speed(:b)))
 }
 
 // ## Terms for claims
