@@ -36,6 +36,12 @@ pub fn Destination.free(self) -> Bytes {
   if @mirror is some(mirror) { min(@card.free(), mirror.free()) } else { @card.free() }
 }
 
+// The bytes that each of its cards has the speed for in one write.
+pub fn Destination.bytes_per_write(self) -> Bytes {
+  own = @card.bytes_per_write()
+  if @mirror is some(mirror) { min(own, mirror.bytes_per_write()) } else { own }
+}
+
 pub fn Destination.write(edit self, bytes: Bytes, take_number: Int) {
   @card.write(bytes, take_number)
   if edit @mirror is some(mirror) { mirror.write(bytes, take_number) }

@@ -27,7 +27,7 @@ claim never uses Take.write_to except [Recorder.advance_to]
 claim never uses Take.lose except [Recorder.advance_to]
 
 // Nor is there a way around the claims on what a card remembers, or on how much is given up.
-claim never uses Take.write_to except [Slots.write_to, Slots.write_to_both]
+claim never uses Take.write_to except [Slots.write_to]
 claim never uses Take.lose except [Recorder.write_buffer]
 
 data Options is cli.Cli {

@@ -316,9 +316,9 @@ pub fn Recorder.advance_to(edit self, to: Sample) {
     every slot: Slot { (old self).spare_fast_mirror_space_in(slot) < arriving }
   }
 
-  claim before Slots.write_to(_, alone, waiting, _) {
+  claim before Slots.write_to(_, recipients, waiting, _) {
     waiting.space_needed() == 0 or every slot: Slot {
-      slot == alone or (old self).spare_fast_mirror_space_in(slot) < arriving
+      recipients.has(slot) or (old self).spare_fast_mirror_space_in(slot) < arriving
     }
   }
 
@@ -371,9 +371,9 @@ fn Recorder.write_at(edit self, sample: Sample) {
     @spare_fast_mirror_space_in(slot) >= (old self).spare_fast_mirror_space_in(slot) - arriving
   }
 
-  claim before Slots.write_to(_, alone, waiting, _) {
+  claim before Slots.write_to(_, recipients, waiting, _) {
     waiting.space_needed() == 0 or every slot: Slot {
-      slot == alone or (old self).spare_fast_mirror_space_in(slot) < arriving
+      recipients.has(slot) or (old self).spare_fast_mirror_space_in(slot) < arriving
     }
   }
 
@@ -434,9 +434,9 @@ fn Recorder.write_buffer(edit self) {
   // A mirrored card that's fast enough never sits out. The other only takes sound alone once that
   // card is full.
   claim if (old @slots).are_both_fast((old @reel).widest_sample()) { not @is_catching_up }
-  claim before Slots.write_to(cards, alone, waiting, _) {
+  claim before Slots.write_to(cards, recipients, waiting, _) {
     waiting.space_needed() == 0 or every slot: Slot {
-      slot == alone
+      recipients.has(slot)
         or (cards.fast_mirror_space_in(slot, (old @reel).widest_sample()) == 0
           and (old self).spare_fast_mirror_space_in(slot) < 0)
     }

@@ -1,6 +1,11 @@
 // One write from the buffer, to one card or both.
 part of slots
 
+// The cards that get the same samples.
+pub type Recipients = only(Slot) | both
+
+pub spec fn Recipients.has(self, slot: Slot) -> Bool { self is :both or self == :only(slot) }
+
 // Makes one write from the buffer. If that fills a card, the other card carries on at once.
 // With `only_faster`, the card that `prefer_faster` chose doesn't wait for a slower mirror.
 // Returns how many samples were written.
@@ -45,11 +50,11 @@ pub fn Slots.write_from(edit self, edit reel: Reel, only_faster: Bool) -> Int {
 
   // A card is only written alone if it's the target of a write that isn't to both, or else if the
   // other can't be written. One that had room for all of the buffer hasn't filled before the end.
-  claim before Slots.write_to(cards, alone, waiting, _) {
-    ((old self).target() == alone
-        and not (old self).writes_both(only_faster)
-        and cards.card_in(alone.other()) == (old self).card_in(alone.other()))
-      or (old self).has_run_out(alone.other(), old reel, cards, waiting)
+  claim before Slots.write_to(cards, recipients, waiting, _) {
+    if recipients is :only(alone) {
+      ((old self).is_first_turn(alone, cards) and not (old self).writes_both(only_faster))
+        or (old self).has_run_out(alone.other(), old reel, cards, waiting)
+    }
   }
 
   // Sound only goes to a card that counts as being written, unless this write fills that card.
@@ -85,15 +90,17 @@ fn Slots.write_in_turn(edit self, edit reel: Reel) -> Int {
         and (@target() == slot or @is_full(slot)))
   }
 
-  claim before Slots.write_to(cards, alone, waiting, _) {
-    ((old self).target() == alone
-        and cards.card_in(alone.other()) == (old self).card_in(alone.other()))
-      or (old self).has_run_out(alone.other(), old reel, cards, waiting)
+  claim before Slots.write_to(cards, recipients, waiting, _) {
+    recipients is :only(alone)
+      and ((old self).is_first_turn(alone, cards)
+        or (old self).has_run_out(alone.other(), old reel, cards, waiting))
   }
 
   first = @target() else return 0
-  var written = @write_to(first, edit reel)
-  if @target() is some(second) and second != first { written += @write_to(second, edit reel) }
+  var written = @write_to(:only(first), edit reel)
+  if @target() is some(second) and second != first {
+    written += @write_to(:only(second), edit reel)
+  }
 
   written
 }
@@ -105,7 +112,7 @@ fn Slots.write_together(edit self, edit reel: Reel) -> Int {
   spec widest = (old reel).widest_sample()
   claim reel.has_written(result, old reel)
   claim @only_took_sound(:a, old self) and @only_took_sound(:b, old self)
-  claim if (old self).fast_space_in(:a, widest) > 0 and (old self).fast_space_in(:b, widest) > 0 {
+  claim if (old self).are_fast(:both, widest) {
     reel.space_needed() == 0 or result >= stated.write_interval or @target() is none
   }
 
@@ -113,17 +120,18 @@ fn Slots.write_together(edit self, edit reel: Reel) -> Int {
   claim (old reel).space_needed() - reel.space_needed()
     == max(@taken_in(:a, old self), @taken_in(:b, old self))
   claim @taken_in(:a, old self) == @taken_in(:b, old self) or @is_full(:a) or @is_full(:b)
-  claim before Slots.write_to(cards, alone, left, _) {
-    (old self).has_run_out(alone.other(), old reel, cards, left)
+  claim before Slots.write_to(cards, recipients, waiting, _) {
+    recipients is not :only(alone)
+      or (old self).has_run_out(alone.other(), old reel, cards, waiting)
   }
 
-  waiting = reel.buffered_bytes()
-  var written = @write_to_both(edit reel)
+  bytes_before = reel.buffered_bytes()
+  var written = @write_to(:both, edit reel)
   if @target() is some(survivor) and not @is_writable(survivor.other()) {
-    spent = waiting - reel.buffered_bytes()
+    spent = bytes_before - reel.buffered_bytes()
     spec narrowed = reel.widest_sample()
     spec was_fast = (old self).fast_space_in(survivor, widest) > 0
-    alone = @write_to(survivor, edit reel, spent)
+    alone = @write_to(:only(survivor), edit reel, spent)
     prove if was_fast and reel.space_needed() > 0 and not @is_full(survivor) {
       written + alone >= stated.write_interval
     } by {
@@ -144,61 +152,78 @@ proof fn share_a_write(together: Int, alone: Int, widest: Int, narrowed: Int, sp
   claim together + alone >= stated.write_interval
 }
 
-fn Slots.write_to_both(edit self, edit reel: Reel) -> Int {
+// Writes as much as the slowest of these cards can, after the `spent` bytes that it has already
+// taken in this write. Returns how many samples that was.
+fn Slots.write_to(edit self, recipients: Recipients, edit reel: Reel, spent: Bytes = 0) -> Int {
   spec widest = (old reel).widest_sample()
   claim reel.has_written(result, old reel)
-  claim @has_taken(:a, (old reel).space_needed() - reel.space_needed(), old self)
-    and @has_taken(:b, (old reel).space_needed() - reel.space_needed(), old self)
   claim (old reel).space_needed() - reel.space_needed() <= result * widest
-  claim if (old self).fast_space_in(:a, widest) > 0 and (old self).fast_space_in(:b, widest) > 0 {
-    reel.space_needed() == 0 or @is_full(:a) or @is_full(:b) or result >= stated.write_interval
-  }
 
-  // Each card remembers every take whose sound it got.
-  claim every number: Int {
-    if reel.listed(number)?.settled != (old reel).listed(number)?.settled {
-      @a is some(a) and a.uncopied_take >= number and @b is some(b) and b.uncopied_take >= number
+  // Each of them is charged for the sound that left the buffer, and any other card is left alone.
+  claim every slot: Slot {
+    if recipients.has(slot) {
+      @has_taken(slot, (old reel).space_needed() - reel.space_needed(), old self)
+    } else {
+      @card_in(slot) == (old self).card_in(slot)
     }
   }
 
-  (some(card), some(mirror)) = (@a, @b) else panic("both slots have a card")
-  var cards = Destination { card, mirror }
-  written = reel.write_to(edit cards, min(card.bytes_per_write(), mirror.bytes_per_write()))
-  @a = cards.card
-  @b = cards.mirror
-  written
-}
-
-// Writes to one card, with the speed that it has left after `spent` bytes of this write.
-fn Slots.write_to(edit self, slot: Slot, edit reel: Reel, spent: Bytes = 0) -> Int {
-  spec widest = (old reel).widest_sample()
-  claim reel.has_written(result, old reel)
-  claim @has_taken(slot, (old reel).space_needed() - reel.space_needed(), old self)
-  claim @card_in(slot.other()) == (old self).card_in(slot.other()) and @current == slot
-  claim reel.space_needed() == 0
-    or @is_full(slot)
-    or (@card_in(slot) is some(card) and card.bytes_per_write() - spent < (result + 1) * widest)
-
-  claim if (old self).fast_space_in(slot, widest) > 0 and spent == 0 {
-    reel.space_needed() == 0 or @is_full(slot) or result >= stated.write_interval
-  }
-
-  // The card that's left in the slot remembers every take whose sound it got.
-  claim every number: Int {
-    if reel.listed(number)?.settled != (old reel).listed(number)?.settled {
+  // Each of them remembers every take whose sound it got.
+  claim every number: Int, slot: Slot {
+    if reel.listed(number)?.settled != (old reel).listed(number)?.settled and recipients.has(slot) {
       @card_in(slot) is some(card) and card.uncopied_take >= number
     }
   }
 
-  card = @card_in(slot) else panic("the target slot has a card")
-  var cards = Destination { card }
-  written = reel.write_to(edit cards, card.bytes_per_write() - spent)
-  @put(slot, cards.card)
-  @current = slot
+  // It goes on until the buffer is empty, or a card is out of room or out of speed.
+  claim if recipients is :only(slot) {
+    @current == slot
+      and (reel.space_needed() == 0
+        or @is_full(slot)
+        or (@card_in(slot) is some(card)
+          and card.bytes_per_write() - spent < (result + 1) * widest))
+  }
+
+  // So cards that are fast enough take all that arrives between two writes, if they can.
+  claim if spent == 0 and (old self).are_fast(recipients, widest) {
+    reel.space_needed() == 0 or @is_one_full(recipients) or result >= stated.write_interval
+  }
+
+  var cards = @destination(recipients)
+  written = reel.write_to(edit cards, cards.bytes_per_write() - spent)
+  match recipients {
+    :only(slot) => {
+      @put(slot, cards.card)
+      @current = slot
+    }
+    :both => (@a, @b) = (cards.card, cards.mirror)
+  }
+
   written
 }
 
+fn Slots.destination(self, recipients: Recipients) -> Destination {
+  match recipients {
+    :only(slot) => Destination { card: @card_in(slot) else panic("the target slot has a card") }
+    :both => {
+      (some(card), some(mirror)) = (@a, @b) else panic("both slots have a card")
+      Destination { card, mirror }
+    }
+  }
+}
+
 // ## Terms for claims
+
+// Each of these cards can be written, and is fast enough for samples of this size.
+spec fn Slots.are_fast(self, recipients: Recipients, sample_size: Int) -> Bool {
+  every slot: Slot {
+    not recipients.has(slot) or @fast_space_in(slot, sample_size) > 0
+  }
+}
+
+spec fn Slots.is_one_full(self, recipients: Recipients) -> Bool {
+  any slot: Slot { recipients.has(slot) and @is_full(slot) }
+}
 
 // The same card is in this slot, with this many more bytes on it.
 spec fn Slots.has_taken(self, slot: Slot, bytes: Int, before: Slots) -> Bool {
@@ -214,6 +239,11 @@ spec fn Slots.only_took_sound(self, slot: Slot, before: Slots) -> Bool {
 
 spec fn Slots.taken_in(self, slot: Slot, before: Slots) -> Int {
   before.free_in(slot) - @free_in(slot)
+}
+
+// A write began with this slot as its target, and has yet to touch the other card.
+spec fn Slots.is_first_turn(self, slot: Slot, later: Slots) -> Bool {
+  @target() == slot and later.card_in(slot.other()) == @card_in(slot.other())
 }
 
 // Partway through a write, this slot's card can't be written. If there's still sound waiting, it
