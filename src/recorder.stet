@@ -1,4 +1,6 @@
-// The recorder and its rules.
+// The recorder, and the rules of the crew's commands. Its parts have what it does between them.
+part recorder/time, recorder/writing
+
 import shared_state { Visitor }
 import ./card
 import ./reel { Reel }
@@ -9,24 +11,6 @@ import ./stated
 import ./takes { Note, Take }
 import ./timecode { Generator, Timecode }
 import ./tracks { Tracks, track_count }
-
-// The buffer is written out at fixed positions, so what happens to a take doesn't depend on how
-// often anyone looks at the recorder.
-const write_interval = samples.per_second / card.writes_per_second
-
-// A write that falls short loses sound while the buffer holds more than this on each track.
-// A prerecord can stretch the buffer to twice as much.
-const overflow_threshold = 30 * samples.per_second
-
-// Once sound has waited this long for a slow card, a faster one in the other slot takes over.
-// With mirroring on, it's then written alone until it has emptied the buffer, or both cards are
-// fast enough.
-const patience = 20 * samples.per_second
-
-// When a slow card lets the buffer overflow, this much more is given up. Otherwise every later
-// write would overflow too, and the take would be shredded into useless slivers. That can't happen
-// if the card writes nothing, or no more sound is coming.
-const slow_card_relief = 5 * samples.per_second
 
 pub type PrerecordSeconds = Int where 0 <= it <= 30
 
@@ -264,242 +248,4 @@ fn Recorder.remaining_in(self, space: Int) -> Int {
   if sample_size == 0 { return 0 }
   prerecord = if @reel.rolling is none { @prerecord_seconds * samples.per_second } else { 0 }
   max((space - @reel.buffered_bytes()) / sample_size - prerecord, 0)
-}
-
-// ## Time
-
-// What it means that the cards can keep up. Those that work, and are fast enough for every take in
-// the buffer, have room for all that's in it and all that will arrive by then. With mirroring on,
-// one of them has that room alone. It asks nothing of the other card, or of which is being written.
-spec fn Recorder.can_keep_up_until(self, sample: Int) -> Bool {
-  @spare_fast_space() >= @bytes_arriving_by(sample)
-}
-
-spec fn Recorder.bytes_arriving_by(self, sample: Int) -> Int {
-  if @reel.rolling is none { 0 } else { (sample - @now) * @tracks.sample_size() }
-}
-
-spec fn Recorder.spare_fast_space(self) -> Int {
-  @slots.fast_space(@reel.widest_sample()) - @reel.space_needed()
-}
-
-// The same, for one mirrored card by itself.
-spec fn Recorder.spare_fast_mirror_space_in(self, slot: Slot) -> Int {
-  @slots.fast_mirror_space_in(slot, @reel.widest_sample()) - @reel.space_needed()
-}
-
-pub fn Recorder.advance_to(edit self, to: Sample) {
-  require to >= @now
-
-  claim @now == to
-
-  // Within the time that was shown, nothing is lost for want of space, and the rest still fits.
-  spec is_promised =
-    (old @reel).rolling is not none and old @now < to <= old @now + (old self).remaining()
-  claim before Reel.lose(_, _, loss) { not (is_promised and loss is :no_card) }
-  claim if is_promised { @spare_space() >= 0 }
-
-  // That carries over from one call to the next, and on past STOP. The spare space only falls by
-  // the sound that arrives, and while there is some, nothing is lost for want of space.
-  spec arriving = (old self).bytes_arriving_by(to)
-  spec fits = (old self).spare_space() >= arriving
-  claim @spare_space() >= (old self).spare_space() - arriving
-  claim before Reel.lose(_, _, loss) { not (fits and loss is :no_card) }
-
-  // While the cards can keep up, no sound is lost for any reason.
-  spec keeps_up = (old self).can_keep_up_until(to)
-  claim before Take.lose(_, _, _) { not keeps_up }
-
-  // A mirrored card that can keep up gets all the sound that leaves the buffer, whatever the other
-  // card does. None is lost, and none is written to the other alone.
-  claim before Take.lose(_, _, _) {
-    every slot: Slot { (old self).spare_fast_mirror_space_in(slot) < arriving }
-  }
-
-  claim before Slots.write_to(_, recipients, waiting, _) {
-    waiting.space_needed() == 0 or every slot: Slot {
-      recipients.has(slot) or (old self).spare_fast_mirror_space_in(slot) < arriving
-    }
-  }
-
-  // If no card takes anything, each write that was missed costs 100 ms of sound at most.
-  claim if @slots.pooled_space() == (old @slots).pooled_space() {
-    @reel.samples_gone_since(old @reel)
-      <= stated.write_interval * (to / stated.write_interval - old @now / stated.write_interval)
-  }
-
-  while @reel.is_busy() {
-    invariant @now <= to and @tracks == old @tracks
-    invariant @reel.keeps_takes(old @reel) and @reel.rolls_on(old @reel)
-    invariant @spare_space() - @bytes_arriving_by(to) >= (old self).spare_space() - arriving
-    invariant if keeps_up { @can_keep_up_until(to) }
-    invariant every slot: Slot {
-      @spare_fast_mirror_space_in(slot) - @bytes_arriving_by(to)
-        >= (old self).spare_fast_mirror_space_in(slot) - arriving
-    }
-
-    invariant @slots.pooled_space() <= (old @slots).pooled_space()
-    invariant if @slots.pooled_space() == (old @slots).pooled_space() {
-      @reel.samples_gone_since(old @reel)
-        <= stated.write_interval * (@now / stated.write_interval - old @now / stated.write_interval)
-    }
-
-    next_write = (@now / write_interval + 1) * write_interval
-    if next_write > to { break }
-    @write_at(next_write)
-  }
-
-  @listen_until(to)
-}
-
-// Records up to the moment of a write, makes it, and stops a take that now has too many pieces.
-fn Recorder.write_at(edit self, sample: Sample) {
-  require sample >= @now
-
-  spec arriving = (old self).bytes_arriving_by(sample)
-  claim @now == sample and (old @reel.rolling is not none or @reel.rolling is none)
-  claim @spare_space() >= (old self).spare_space() - arriving
-  claim @spare_fast_space() >= (old self).spare_fast_space() - arriving
-  claim before Reel.lose(_, _, loss) { loss is not :no_card or (old self).spare_space() < arriving }
-  claim before Take.lose(_, _, _) { (old self).spare_fast_space() < arriving }
-  claim @slots.pooled_space() <= (old @slots).pooled_space()
-  claim if @slots.pooled_space() == (old @slots).pooled_space() {
-    @reel.samples_gone_since(old @reel) <= stated.write_interval
-  }
-
-  claim every slot: Slot {
-    @spare_fast_mirror_space_in(slot) >= (old self).spare_fast_mirror_space_in(slot) - arriving
-  }
-
-  claim before Slots.write_to(_, recipients, waiting, _) {
-    waiting.space_needed() == 0 or every slot: Slot {
-      recipients.has(slot) or (old self).spare_fast_mirror_space_in(slot) < arriving
-    }
-  }
-
-  @listen_until(sample)
-  prove @reel.samples_gone_since(old @reel) == 0
-  @write_buffer()
-  prove if @slots.pooled_space() == (old @slots).pooled_space() {
-    @reel.samples_gone_since(old @reel) <= stated.write_interval
-  }
-
-  prove @now == sample and (old @reel.rolling is not none or @reel.rolling is none)
-  if @reel.rolling is some(recording) and recording.is_too_fragmented() { _ = @reel.stop() }
-}
-
-fn Recorder.listen_until(edit self, to: Sample) {
-  require to >= @now
-
-  claim @spare_space() >= (old self).spare_space() - (old self).bytes_arriving_by(to)
-  claim @spare_fast_space() == (old self).spare_fast_space() - (old self).bytes_arriving_by(to)
-  claim @reel.samples_gone_since(old @reel) == 0
-  claim every slot: Slot {
-    @spare_fast_mirror_space_in(slot)
-      == (old self).spare_fast_mirror_space_in(slot) - (old self).bytes_arriving_by(to)
-  }
-
-  @now = to
-  @reel.record_until(to)
-}
-
-// Whether the next write has to go to the faster card, if there is one. A slower mirror then sits
-// out. Speed is asked about last, since that goes through every take in the buffer, and a long wait
-// makes nearly a million writes.
-fn Recorder.needs_faster_card(self) -> Bool {
-  (@is_catching_up or @has_run_out_of_patience() or @must_save_pieces())
-    and not @slots.are_both_fast_enough_for(@reel)
-}
-
-fn Recorder.has_run_out_of_patience(self) -> Bool {
-  @reel.oldest_buffered() is some(oldest) and @now - oldest > patience
-}
-
-// A slow mirror makes two pieces each time that it rejoins and drops out. Left to go on, it would
-// stop a take that the other card can keep up with.
-fn Recorder.must_save_pieces(self) -> Bool {
-  @reel.rolling is some(recording) and recording.is_short_of_pieces() and @slots.mirrors_two_cards()
-}
-
-fn Recorder.write_buffer(edit self) {
-  claim @spare_space() >= (old self).spare_space() and @reel.keeps_recording(old @reel)
-  claim before Reel.lose(_, _, loss) { loss is not :no_card or (old self).spare_space() < 0 }
-  claim @spare_fast_space() >= (old self).spare_fast_space()
-  claim before Take.lose(_, _, _) { (old self).spare_fast_space() < 0 }
-
-  claim every slot: Slot {
-    @spare_fast_mirror_space_in(slot) >= (old self).spare_fast_mirror_space_in(slot)
-  }
-
-  // A mirrored card that's fast enough never sits out. The other only takes sound alone once that
-  // card is full.
-  claim if (old @slots).are_both_fast((old @reel).widest_sample()) { not @is_catching_up }
-  claim before Slots.write_to(cards, recipients, waiting, _) {
-    waiting.space_needed() == 0 or every slot: Slot {
-      recipients.has(slot)
-        or (cards.fast_mirror_space_in(slot, (old @reel).widest_sample()) == 0
-          and (old self).spare_fast_mirror_space_in(slot) < 0)
-    }
-  }
-
-  // It only gives up what's beyond 30 seconds, or what the write fell short by if that's less.
-  // 5 more seconds go if it saved sound while a take rolls.
-  claim before Reel.lose(losing, count, loss) {
-    saved = (old @reel).samples_waiting() - losing.samples_waiting()
-    due = min(losing.samples_waiting() - stated.full_buffer, stated.write_interval - saved)
-    may_shred = saved > 0 and losing.rolling is not none and loss is :slow_card
-    due > 0 and count == due + (if may_shred { stated.extra_loss } else { 0 })
-  }
-
-  // A buffer that's over 30 seconds always makes room for the next 100 ms.
-  claim @reel.samples_waiting()
-    <= max((old @reel).samples_waiting() - stated.write_interval, stated.full_buffer)
-
-  // If no card took anything, or no take is rolling, a loss leaves a full buffer behind.
-  claim if Reel.lose called
-      and (@reel.rolling is none or @slots.pooled_space() == (old @slots).pooled_space()) {
-    @reel.samples_waiting() >= stated.full_buffer
-  }
-
-  // A write that no card took anything from costs no more than 100 ms of sound.
-  claim @slots.pooled_space() <= (old @slots).pooled_space()
-  claim if @slots.pooled_space() == (old @slots).pooled_space() {
-    @reel.samples_gone_since(old @reel) <= stated.write_interval
-  }
-
-  // A card that has just taken sound counts as being written, until it's full or there's no more.
-  claim every slot: Slot {
-    if @slots.card_in(slot) is some(inserted) and (old @slots).card_in(slot) != inserted {
-      @is_being_written(slot) or inserted.free() < stated.widest_sample or not @reel.is_busy()
-    }
-  }
-
-  only_faster = @needs_faster_card()
-  if only_faster { @slots.prefer_faster() }
-
-  // Patience runs out before the buffer does, so by then it's the turn of a card that keeps up.
-  prove if @reel.samples_waiting() > overflow_threshold and @spare_fast_space() >= 0 {
-    (only_faster and @slots.is_target_fast(@reel.widest_sample()))
-      or (not only_faster and @slots.are_both_fast(@reel.widest_sample()))
-  }
-
-  prove @spare_fast_space() == (old self).spare_fast_space()
-  written = @slots.write_from(edit @reel, only_faster)
-  buffered = @reel.buffered()
-  @is_catching_up = @slots.is_mirroring and only_faster and buffered > 0
-  prove @spare_fast_space() >= (old self).spare_fast_space()
-
-  // A prerecord can take the buffer past the threshold at a stroke. That's no fault of the cards,
-  // so a write costs no more than it fell short by.
-  overflow = min(buffered - overflow_threshold, write_interval - written)
-  if overflow <= 0 { return }
-  prove @reel.space_needed() > 0
-  prove if (old self).spare_fast_space() >= 0 { @slots.target() is not none }
-  prove if (old self).spare_fast_space() >= 0 { written >= write_interval }
-  if @slots.target() is none {
-    @reel.lose(overflow, :no_card)
-  } else {
-    relief = if @reel.rolling is not none and written > 0 { slow_card_relief } else { 0 }
-    @reel.lose(overflow + relief, :slow_card)
-  }
 }
