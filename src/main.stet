@@ -7,6 +7,7 @@ import tasks
 import server/listener
 import ./card { Card }
 import ./recorder { Recorder }
+import ./reel { Reel }
 import ./slots { Slots }
 import ./state { Shared }
 import ./takes { Take }
@@ -26,8 +27,11 @@ claim never uses Card.count_as_copied except [Slots.eject]
 claim never uses Take.write_to except [Recorder.advance_to]
 claim never uses Take.lose except [Recorder.advance_to]
 
-// Nor is there a way around the claims on what a card remembers, or on how much is given up.
+// Nor is there a way around the claims on what a card remembers, on which cards are written,
+// or on when sound is given up and how much.
 claim never uses Take.write_to except [Slots.write_to]
+claim never uses Take.write_to except [Recorder.write_to_cards]
+claim never uses Take.lose except [Reel.lose]
 claim never uses Take.lose except [Recorder.write_buffer]
 
 data Options is cli.Cli {

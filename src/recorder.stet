@@ -6,9 +6,9 @@ import ./card
 import ./reel { Reel }
 import ./refusal { Refusal }
 import ./samples { Sample }
-import ./slots { Slot, Slots }
+import ./slots { Recipients, Slot, Slots }
 import ./stated
-import ./takes { Note, Take }
+import ./takes { Loss, Note }
 import ./timecode { Generator, Timecode }
 import ./tracks { Tracks, track_count }
 

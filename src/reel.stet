@@ -120,8 +120,15 @@ pub fn Reel.buffered(self) -> Int {
   @draining.sum(recording => recording.buffered()) + (@rolling?.buffered() else 0)
 }
 
+// This is quicker than counting it, when many takes are waiting.
+pub fn Reel.has_buffered_sound(self) -> Bool {
+  claim result == (@samples_waiting() > 0)
+
+  @draining.any(recording => recording.buffered() > 0) or (@rolling?.buffered() else 0) > 0
+}
+
 pub spec fn Reel.samples_waiting(self) -> Int {
-  claim result >= 0
+  claim 0 <= result <= @space_needed()
 
   // The buffer can't hold more sound than has arrived since its oldest sample.
   claim if @oldest_buffered() is some(oldest) {

@@ -38,6 +38,11 @@ fn Slots.writes_both(self, only_faster: Bool) -> Bool {
 
 // Moves to the other slot if its card is faster. A tie stays put, to spare the take a split.
 pub fn Slots.prefer_faster(edit self) {
+  // If either card is fast enough, it's then the turn of one that is.
+  claim every sample_size: Int {
+    @fast_space(sample_size) == 0 or @is_target_fast(sample_size)
+  }
+
   if @speed(@current.other()) > @speed(@current) { @current = @current.other() }
 }
 

@@ -39,7 +39,15 @@ spec fn Slots.is_full(self, slot: Slot) -> Bool {
 }
 
 // This falls whenever either card takes any sound.
-pub spec fn Slots.pooled_space(self) -> Int { @space_in(:a) + @space_in(:b) }
+spec fn Slots.pooled_space(self) -> Int { @space_in(:a) + @space_in(:b) }
+
+pub spec fn Slots.took_sound_since(self, before: Slots) -> Bool {
+  @pooled_space() < before.pooled_space()
+}
+
+pub spec fn Slots.took_nothing_since(self, before: Slots) -> Bool {
+  @pooled_space() == before.pooled_space()
+}
 
 // The usable space on just the cards that are fast enough for samples of this size.
 pub spec fn Slots.fast_space(self, sample_size: Int) -> Int {

@@ -22,7 +22,7 @@ pub fn Slots.write_from(edit self, edit reel: Reel, only_faster: Bool) -> Int {
     }
 
   // Any sound that's saved takes up space.
-  claim if result > 0 { @pooled_space() < (old self).pooled_space() }
+  claim @took_sound_since(old self) or (@took_nothing_since(old self) and result == 0)
 
   // Writing never uses up more space than the buffered sound needed.
   claim @usable_space() - reel.space_needed()
@@ -153,8 +153,14 @@ proof fn share_a_write(together: Int, alone: Int, widest: Int, narrowed: Int, sp
 }
 
 // Writes as much as the slowest of these cards can, after the `spent` bytes that it has already
-// taken in this write. Returns how many samples that was.
-fn Slots.write_to(edit self, recipients: Recipients, edit reel: Reel, spent: Bytes = 0) -> Int {
+// taken in this write. Returns how many samples that was. It's inlined so that each caller gets
+// the code for just its own recipients.
+inline fn Slots.write_to(
+  edit self,
+  recipients: Recipients,
+  edit reel: Reel,
+  spent: Bytes = 0,
+) -> Int {
   spec widest = (old reel).widest_sample()
   claim reel.has_written(result, old reel)
   claim (old reel).space_needed() - reel.space_needed() <= result * widest
