@@ -31,6 +31,11 @@ pub type Command =
   | destroy(card: Int)
   | set_speed(Slot, bytes_per_second: Bytes)
 
+// Whether its reply is all that it's for.
+pub fn Command.is_query(self) -> Bool {
+  self is :status | :list_takes(_) | :show_take(_) | :list_cards
+}
+
 const space_or_tab = ascii_set(" \t")
 
 pub fn parse(line: [u8]) -> Command {

@@ -22,64 +22,69 @@ pub const options: listener.Options = listener.Options {
 
 pub fn handle_connection(edit connection: listener.Connection) {
   // No reply waits for a later command. The listener may hold back what's sent, until a flush.
-  claim before run_line(_, _) {
+  claim before run_line(_, _, _) {
     after listener.Connection.send(_, _) returned _ { listener.Connection.flush called }
   }
 
+  // A client may send several commands and hang up without reading. Those that have arrived still
+  // run, with no replies.
+  var has_hung_up = false
   loop {
-    flush_reply(edit connection)
-    connection.mark_idle()  // A shutdown doesn't wait for a connection that is between requests.
-    wait_for_command(edit connection)
-    line = connection.read_line(max_line_size)
-    answer = run_line(edit connection, line) catch Refusal(refusal) {
-      connection.send("ERR {refusal.name}\n")
+    if not has_hung_up { has_hung_up = flush_reply(edit connection) is :hung_up }
+    line = if has_hung_up { leftover_line(edit connection) } else { wait_for_line(edit connection) }
+    run_line(edit connection, line, has_hung_up) catch Refusal(refusal) {
+      if not has_hung_up { connection.send("ERR {refusal.name}\n") }
 
       // The client may be speaking another protocol, so its later lines mustn't run as commands.
       if refusal is :unknown_command { return }
-      continue
     }
-
-    send_reply(edit connection, answer)
   }
 }
 
-// A client may send several commands and hang up without reading, and those that have arrived
-// still run. Those that were stuck behind an unread reply don't, since they may be out of date.
-fn flush_reply(edit connection: listener.Connection) {
+type Delivery = sent | hung_up
+
+// This fails if the reply was stuck unread, since the commands behind it may be out of date.
+fn flush_reply(edit connection: listener.Connection) -> Delivery {
   started = Clock.monotonic()
   connection.flush() catch reason {
-    if Clock.monotonic() - started < stuck_after { run_unanswered(connection.buffered()) }
-    fail reason
+    if Clock.monotonic() - started >= stuck_after { fail reason }
+    return :hung_up
   }
-}
 
-// A connection can't be read once a write has failed, so this takes the lines apart itself.
-fn run_unanswered(input: [u8]) {
-  lines = input.split('\n').list()
-  for line in lines[..lines.size - 1] {  // The last one hasn't ended.
-    if (line.strip_suffix("\r") else line).size > max_line_size { return }
-    if not tasks.yield_now() { return }
-    {
-      command = protocol.parse(line)
-      if command is not :show_take(_) { _ = run_command(command) }  // Nobody would read it.
-    } catch refusal {
-      if refusal is :unknown_command { return }
-    }
-  }
+  :sent
 }
 
 // A full server may give the place of a client that's stuck partway through a line to a newcomer,
 // but never that of a quiet one, even if it has yet to send its first command.
-fn wait_for_command(edit connection: listener.Connection) {
+fn wait_for_line(edit connection: listener.Connection) -> List<u8> {
+  connection.mark_idle()  // A shutdown doesn't wait for a connection that is between requests.
   connection.evict_when_full = :never
   _ = connection.peek(1)
   connection.evict_when_full = options.evict_when_full
+  connection.read_line(max_line_size)
 }
 
-fn run_line(edit connection: listener.Connection, line: [u8]) -> Reply {
+// `read_line` refuses once a write has failed, so this does its job on the input that had arrived.
+// It ends the connection where `read_line` would have waited or failed.
+fn leftover_line(edit connection: listener.Connection) -> List<u8> {
+  input = connection.buffered()
+  end = input.find('\n') else fail listener.EndReason.aborted
+  line = copy (input[..end].strip_suffix("\r") else input[..end])
+  if line.size > max_line_size or not tasks.yield_now() { fail listener.EndReason.aborted }
+  connection.skip(end + 1)
+  line
+}
+
+fn run_line(edit connection: listener.Connection, line: [u8], has_hung_up: Bool) {
   command = protocol.parse(line)
+  if has_hung_up {
+    // Nobody would read a query's reply, and no memory could be reserved for a long one.
+    if not command.is_query() { _ = run_command(command) }
+    return
+  }
+
   if command is :show_take(number) { connection.reserve_memory(memory_to_list(number)) }
-  run_command(command)
+  send_reply(edit connection, run_command(command))
 }
 
 fn run_command(command: Command) -> Reply {
