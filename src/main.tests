@@ -184,7 +184,7 @@ test "an app can be quiet before its first command, or after a refusal" with sce
 // Whether the server has closed the connection, once all that it sent has been read.
 fn has_hung_up(connection: Str) -> Bool { write_bytes(connection, "", 1s).is_closed() }
 
-test "a client that stops partway through a line still has a minute" with scenarios {
+test "a client that stops partway through a line is cut off after a minute" with scenarios {
   sent = each("S", "STATUS\nSTO", " ")
   has_spoken = each(false, true)
   with_server(() => {
@@ -198,7 +198,7 @@ test "a client that stops partway through a line still has a minute" with scenar
   })
 }
 
-test "a client that doesn't read its replies still has a minute" with scenarios {
+test "a client that doesn't read its replies is cut off after a minute" with scenarios {
   (pause, is_cut_off) = each((55s, false), (65s, true))
   with_server(() => {
     run(["ARM 1", "INSERT A NEW 1GB", "ROLL", "MARK {"x".repeat(200)}"])
@@ -711,7 +711,7 @@ test "a prerecord that's set during a take is only held back once that take stop
     run(["STOP"])
     expect status("remaining") == "2639992"
     run(["SIM WAIT 60s", "ROLL"])
-    expect list("TAKES").map(line => "{line.words().list()[2]}") == ["from=2640000", "from=4800000"]
+    expect starts() == ["from=2640000", "from=4800000"]
   })
 }
 
@@ -731,6 +731,9 @@ fn pieces(number: Int) -> List<Text> {
   list("TAKE {number}")[1..]
     .map(line => line.words().filter(word => word.cut('=').0 is not "in" | "out").join(" "))
 }
+
+// Where each take starts.
+fn starts() -> List<Text> { list("TAKES").map(line => "{line.words().list()[2]}") }
 
 // The totals that end a take's line.
 fn totals(number: Int) -> Text {
@@ -803,7 +806,7 @@ test "copying one card of a mirrored take doesn't let the other be erased" with 
   })
 }
 
-test "a short stall costs no copy" with scenarios {
+test "a mirror's short stall costs no copy" with scenarios {
   with_mirroring(() => {
     insert_two_big_cards()
     run(["SIM SPEED B 0", "ROLL", "SIM WAIT 15s", "STOP"])
@@ -949,8 +952,7 @@ test "a long prerecord stops at the last take, or where a track was armed" with 
     ])
     run(["SIM WAIT 18s", "ROLL", "SIM WAIT 2s", "STOP"])
     run(["SIM WAIT 40s", "ARM 1,2", "SIM WAIT 15s", "ROLL"])
-    expect list("TAKES").map(line => "{line.words().list()[2]}")
-      == ["from=0", "from=960000", "from=3840000"]
+    expect starts() == ["from=0", "from=960000", "from=3840000"]
   })
 }
 
@@ -976,9 +978,8 @@ test "a prerecord of 30 seconds leaves no room for a stall" with scenarios {
 }
 
 test "a prerecord can stretch the buffer to 60 seconds" with scenarios {
-  with_server(() => {
-    run(["ARM 1", "INSERT A NEW 1GB", "PRERECORD 30", "SIM SPEED A 0", "ROLL", "SIM WAIT 30s"])
-    run(["STOP", "SIM WAIT 30s", "SIM SPEED A 144kB", "ROLL"])
+  with_stretched_buffer(30s, 30s, () => {
+    run(["SIM SPEED A 144kB"])
     expect status("buffered") == "2880000"
     run(["SIM WAIT 40s"])
     expect status("buffered") == "2880000"
@@ -1072,7 +1073,7 @@ test "a mirror that's fast enough again gets all the sound that waited" with sce
   })
 }
 
-test "one that's a byte a second too slow sits out until the buffer is empty" with scenarios {
+test "a mirror that's a byte a second too slow sits out until the buffer is empty" with scenarios {
   after_a_long_stall(() => {
     run(["SIM SPEED B 143999", "SIM WAIT 1s"])
     expect pieces(1) == [
@@ -1086,9 +1087,8 @@ test "one that's a byte a second too slow sits out until the buffer is empty" wi
 // ## Stalls in a stretched buffer
 
 test "a missed write costs 100 ms, however far the buffer has stretched" with scenarios {
-  with_server(() => {
-    run(["ARM 1", "INSERT A NEW 1GB", "PRERECORD 30", "SIM SPEED A 0", "ROLL", "SIM WAIT 30s"])
-    run(["STOP", "SIM WAIT 30s", "SIM SPEED A 144kB", "ROLL", "SIM WAIT 10m"])
+  with_stretched_buffer(30s, 30s, () => {
+    run(["SIM SPEED A 144kB", "SIM WAIT 10m"])
     run(["SIM SPEED A 0", "SIM WAIT 100ms"])
     expect pieces(2) == [
       "saved from=1440000 to=28800000 card=1",
@@ -1099,17 +1099,18 @@ test "a missed write costs 100 ms, however far the buffer has stretched" with sc
   })
 }
 
-// Take 1 has 20 seconds waiting for a stalled card, and take 2 has just rolled with 30 more.
-fn with_stretched_buffer(scenario: fn()) {
+// Take 1 has left this much sound waiting for a stalled card. After the pause, take 2 has just
+// rolled with 30 seconds more.
+fn with_stretched_buffer(waiting: Duration, pause: Duration, scenario: fn()) {
   with_server(() => {
-    run(["ARM 1", "INSERT A NEW 1GB", "PRERECORD 30", "SIM SPEED A 0", "ROLL", "SIM WAIT 20s"])
-    run(["STOP", "SIM WAIT 60s", "ROLL"])
+    run(["ARM 1", "INSERT A NEW 1GB", "PRERECORD 30", "SIM SPEED A 0", "ROLL"])
+    run(["SIM WAIT {waiting}", "STOP", "SIM WAIT {pause}", "ROLL"])
     scenario()
   })
 }
 
 test "a stall pushes out an earlier take only as fast as time passes" with scenarios {
-  with_stretched_buffer(() => {
+  with_stretched_buffer(20s, 60s, () => {
     run(["SIM WAIT 100ms"])
     expect list("TAKE 1")[0].starts_with("take=1 state=draining ")
     expect pieces(1) == ["lost from=0 to=4800 reason=slow_card", "buffered from=4800 to=960000"]
@@ -1123,7 +1124,7 @@ test "a stall pushes out an earlier take only as fast as time passes" with scena
 }
 
 test "with no card, a stretched buffer shrinks to 30 seconds after STOP" with scenarios {
-  with_stretched_buffer(() => {
+  with_stretched_buffer(20s, 60s, () => {
     run(["STOP", "EJECT A", "SIM WAIT 5s"])
     expect pieces(1) == ["lost from=0 to=240000 reason=no_card", "buffered from=240000 to=960000"]
     expect status("buffered") == "2160000"
@@ -1135,7 +1136,7 @@ test "with no card, a stretched buffer shrinks to 30 seconds after STOP" with sc
 }
 
 test "a slow write costs a stretched buffer what it fell short by, and 5 seconds" with scenarios {
-  with_stretched_buffer(() => {
+  with_stretched_buffer(20s, 60s, () => {
     run(["SIM SPEED A 72kB", "SIM WAIT 100ms"])
     expect pieces(1) == [
       "saved from=0 to=2400 card=1",
@@ -1145,8 +1146,8 @@ test "a slow write costs a stretched buffer what it fell short by, and 5 seconds
   })
 }
 
-test "every slow write costs a stretched buffer the 5 seconds" with scenarios {
-  with_stretched_buffer(() => {
+test "every slow write costs a stretched buffer 5 more seconds" with scenarios {
+  with_stretched_buffer(20s, 60s, () => {
     run(["SIM SPEED A 72kB", "SIM WAIT 500ms"])
     expect list("TAKE 1")[0].starts_with("take=1 state=done ")
     expect totals(1).starts_with("lost=950400 ")

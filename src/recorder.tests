@@ -1,8 +1,7 @@
 import ./card { Bytes, Volume }
-import ./copies { Copies }
-import ./takes { Piece, Place, Take }
+import ./takes { Piece, Place, Take, on_both, on_card }
 
-const second = samples.per_second
+const second = stated.second
 const mono_second = 3 * second  // in bytes
 
 fn Recorder.arm_tracks(edit self, word: Str) { @arm(tracks.parse(word) else panic("bad tracks")) }
@@ -22,10 +21,6 @@ fn mono_recorder(capacities: [Bytes]) -> Recorder {
   for index, capacity in capacities { _ = recorder.slots.insert_new(Slot.all[index], capacity) }
   recorder
 }
-
-fn unerased(number: Int) -> Volume { Volume { card: u16(number), erasures: 0 } }
-
-fn on_card(number: Int) -> Place { :on_cards(Copies { first: unerased(number) }) }
 
 // A piece between two whole seconds.
 fn piece(from: Int, to: Int, place: Place) -> Piece {
@@ -244,7 +239,7 @@ test "a card at half speed loses a few long spans, and not many short ones" {
   ]
 }
 
-test "the 5 seconds go once a card is fast enough to write a single sample" {
+test "an overflow costs 5 more seconds once a card is fast enough to write a single sample" {
   (speed, lost) = each((0, 4_800), (29, 4_800), (30, 4_799 + 5 * second))
   var recorder = mono_recorder([60 * mono_second])
   recorder.slots.set_speed(:a, 0)
@@ -255,7 +250,7 @@ test "the 5 seconds go once a card is fast enough to write a single sample" {
   expect recorder.lost() == lost
 }
 
-test "a write that fills the only card doesn't cost the 5 seconds" {
+test "a write that fills the only card doesn't cost 5 more seconds" {
   var recorder = mono_recorder([300])
   recorder.slots.set_speed(:a, 0)
   _ = recorder.roll()
@@ -268,14 +263,9 @@ test "a write that fills the only card doesn't cost the 5 seconds" {
 test "a write that fills the only card costs a stretched buffer just what it fell short by" {
   (room, lost) = each((4_799, 1), (4_800, 0), (4_801, 0))
   var recorder = mono_recorder([3 * room])
-  recorder.set_prerecord(30)
-  recorder.slots.set_speed(:a, 0)
   _ = recorder.roll()
-  recorder.wait(30s)
-  _ = recorder.stop()
-  recorder.wait(30s)
+  recorder.stretch_buffer(30)
   recorder.slots.set_speed(:a, 20_000_000)
-  _ = recorder.roll()
   recorder.wait(100ms)
   expect recorder.slots.target() is none and recorder.lost() == lost
 }
@@ -288,10 +278,6 @@ fn mirrored_recorder(capacities: [Bytes], speeds: [Bytes]) -> Recorder {
   recorder.set_mirroring(true)
   for index, speed in speeds { recorder.slots.set_speed(Slot.all[index], speed) }
   recorder
-}
-
-fn on_both() -> Place {
-  :on_cards(Copies { first: unerased(1), second: unerased(2) })
 }
 
 test "a stalled mirror is waited for until sound is over 20 seconds old" {
@@ -315,7 +301,7 @@ test "a card that's sitting out takes over, at its full speed, when the faster o
   ]
 }
 
-test "the speeds are compared at each write, until one has emptied the buffer" {
+test "mirrors' speeds are compared at each write, until one has emptied the buffer" {
   var recorder = mirrored_recorder([1_000_000_000, 1_000_000_000], [0, 0])
   _ = recorder.roll()
   recorder.wait(21s)
@@ -395,7 +381,7 @@ test "a prerecord of any length goes whole to two cards that keep up" {
   expect recorder.pieces(1) == [piece(60 - seconds, 120, on_both())]
 }
 
-test "so does one that's cut short at about 20 seconds, wherever the first write falls" {
+test "a prerecord that's cut short at about 20 seconds goes to both cards, wherever a write falls" {
   var recorder = mirrored_recorder([1_000_000_000, 1_000_000_000], [20_000_000, mono_second])
   recorder.set_prerecord(30)
   start = each(0, 1, 4_799)
@@ -408,7 +394,7 @@ test "so does one that's cut short at about 20 seconds, wherever the first write
   expect recorder.pieces(1).map(each => each.place) == [on_both(), :in_buffer]
 }
 
-test "a take that rolls while a long prerecord drains goes to both cards too" {
+test "a take that rolls while a long prerecord drains goes to both cards" {
   var recorder = long_prerecord(30, [1_000_000_000, 1_000_000_000], [20_000_000, mono_second])
   _ = recorder.stop()
   recorder.wait(1s)
@@ -426,7 +412,7 @@ test "a mirror with room for exactly a long take gets all of it" {
   expect recorder.pieces(1) == [piece(30, 70, on_both())]
 }
 
-test "one that's a byte short of the room gets all but the last sample" {
+test "a mirror that's a byte short of the room gets all but the last sample" {
   var recorder =
     long_prerecord(30, [1_000_000_000, 40 * mono_second - 1], [20_000_000, mono_second])
   recorder.wait(10s)
@@ -453,7 +439,7 @@ test "a mirror that stalls behind a long prerecord sits out at once, and costs n
     == [piece(30, 35, on_both()), Piece { from: 35 * second, to: 3_134_400, place: on_card(1) }]
 }
 
-test "so does one that's too slow for a wider take, whether that's rolling or has stopped" {
+test "a mirror that's too slow for a wider take sits out, whether that take rolls or has stopped" {
   var recorder = long_prerecord(30, [1_000_000_000, 1_000_000_000], [20_000_000, mono_second])
   _ = recorder.stop()
   recorder.arm_tracks("1,2")
@@ -732,7 +718,7 @@ test "the log and the cards agree after every step" (speed: Speed, steps: List<S
   }
 }
 
-test "it makes no difference how often anyone looks" (speed: Speed, steps: List<Step>) {
+test "takes come out the same, however often anyone looks" (speed: Speed, steps: List<Step>) {
   var ignored = rolling_recorder([9_000_001, 5_000_000], speed)
   var watched = copy ignored
   for step in steps {
@@ -742,23 +728,6 @@ test "it makes no difference how often anyone looks" (speed: Speed, steps: List<
   }
 
   expect watched.all_takes() == ignored.all_takes()
-}
-
-test "whatever befalls slot A, nothing is lost while B just keeps up" (
-  speed: Speed,
-  steps: List<Step>,
-) {
-  var recorder = rolling_recorder([9_000_001, 1_000_000_000_000], speed)
-  recorder.slots.set_speed(:b, 8 * mono_second)
-  for step in steps {
-    if step is :swap(:b, _) | :eject(:b) | :break_card(:b) | :set_speed(:b, _) { continue }
-    if step is :destroy(:b) { continue }
-    recorder.attempt(step)
-  }
-
-  recorder.attempt(:stop)
-  recorder.wait(1m)
-  expect recorder.lost() == 0 and recorder.reel.buffered() == 0
 }
 
 fn Step.slot(self) -> Slot? {
@@ -784,7 +753,8 @@ test "nothing is lost while either slot keeps up, though they change places" (
     _ = recorder.slots.insert_new(stretch.reliable, 1_000_000_000_000)
     recorder.slots.set_speed(stretch.reliable, 8 * mono_second)
     for step in stretch.steps {
-      if step.slot() != stretch.reliable { recorder.attempt(step) }
+      is_harmless = step.slot() != stretch.reliable or step is :erase(_) | :reinsert_first(_)
+      if is_harmless { recorder.attempt(step) }
     }
   }
 
@@ -802,21 +772,20 @@ test "only a prerecord takes the buffer past 30 seconds, and only by its own len
   for step in steps {
     recorder.set_prerecord(prerecord)
     recorder.attempt(step)
-    since_write = recorder.now % 4_800
+    since_write = recorder.now % stated.write_interval
     expect recorder.reel.buffered() <= (30 + prerecord) * second + since_write
   }
 }
 
-// A stalled card has left 30 seconds in the buffer, and a prerecord has just added this many more.
-fn stretched_recorder(prerecord: PrerecordSeconds) -> Recorder {
-  var recorder = rolling_recorder([9_000_001, 5_000_000], :stalled)
-  recorder.slots.set_speed(:b, 0)
-  recorder.set_prerecord(prerecord)
-  recorder.wait(30s)
-  _ = recorder.stop()
-  recorder.wait(30s)
-  _ = recorder.roll()
-  recorder
+// The cards stall until the rolling take has left 30 seconds in the buffer, and then another take
+// rolls with this prerecord.
+fn Recorder.stretch_buffer(edit self, prerecord: PrerecordSeconds) {
+  for slot in Slot.all { @attempt(:set_speed(slot, :stalled)) }
+  @set_prerecord(prerecord)
+  @wait(30s)
+  _ = @stop()
+  @wait(30s)
+  _ = @roll()
 }
 
 fn Recorder.written(self) -> Int {
@@ -828,18 +797,19 @@ test "a write loses what's beyond 30 seconds, or what it fell short by if that's
   speed: Speed,
   steps: List<Step>,
 ) {
-  var recorder = stretched_recorder(prerecord)
+  var recorder = rolling_recorder([9_000_001, 5_000_000], :stalled)
+  recorder.stretch_buffer(prerecord)
   for step in [Step.set_speed(:a, speed)] + steps {
     recorder.attempt(step)
     earlier = recorder
-    recorder.advance_to((recorder.now / 4_800 + 1) * 4_800)
+    recorder.advance_to((recorder.now / stated.write_interval + 1) * stated.write_interval)
 
     saved = recorder.written() - earlier.written()
     lost = recorder.lost() - earlier.lost()
-    due = min(recorder.reel.buffered() + lost - 30 * second, 4_800 - saved)
+    due = min(recorder.reel.buffered() + lost - stated.full_buffer, stated.write_interval - saved)
     may_shred =
       saved > 0 and recorder.reel.rolling is not none and recorder.slots.target() is not none
-    expect lost == if due <= 0 { 0 } else if may_shred { due + 5 * second } else { due }
+    expect lost == if due <= 0 { 0 } else if may_shred { due + stated.extra_loss } else { due }
   }
 }
 
@@ -849,14 +819,15 @@ test "a stall costs no more sound than it lasts, after any shoot" (
   steps: List<Step>,
   stall: Pause,
 ) {
-  var recorder = stretched_recorder(prerecord)
+  var recorder = rolling_recorder([9_000_001, 5_000_000], :stalled)
+  recorder.stretch_buffer(prerecord)
   for step in [Step.set_speed(:a, speed)] + steps {
     recorder.attempt(step)
     var stalled = copy recorder
     for slot in Slot.all { stalled.attempt(:set_speed(slot, :stalled)) }
     stalled.attempt(:wait(stall))
-    missed_writes = stalled.now / 4_800 - recorder.now / 4_800
-    expect stalled.lost() - recorder.lost() <= missed_writes * 4_800
+    missed_writes = stalled.now / stated.write_interval - recorder.now / stated.write_interval
+    expect stalled.lost() - recorder.lost() <= missed_writes * stated.write_interval
   }
 }
 
@@ -869,7 +840,8 @@ test "a card that's filling up can't be erased" (speed: Speed, steps: List<Step>
     if not recorder.reel.is_busy() { continue }
     for slot in Slot.all {
       inserted = recorder.slots.card_in(slot) else continue
-      if inserted.used != earlier.slots.card_in(slot)?.used and inserted.free() >= 24 {
+      if inserted.used != earlier.slots.card_in(slot)?.used
+          and inserted.free() >= stated.widest_sample {
         expect recorder.erase(inserted.number) fails :card_being_written
       }
     }

@@ -2,7 +2,12 @@ import ./card { Card, Volume }
 
 fn unerased(number: Int) -> Volume { Volume { card: u16(number), erasures: 0 } }
 
-fn on_card(number: Int) -> Place { :on_cards(Copies { first: unerased(number) }) }
+pub fn on_card(number: Int) -> Place { :on_cards(Copies { first: unerased(number) }) }
+
+// On cards 1 and 2.
+pub fn on_both() -> Place {
+  :on_cards(Copies { first: unerased(1), second: unerased(2) })
+}
 
 // A stereo take, whose samples are 6 bytes each.
 fn stereo_take(start: Sample, end: Sample) -> Take {
@@ -45,11 +50,7 @@ test "two cards take the samples that both have room for, as one piece in either
   expect recording.write_to(edit cards, edit budget) == 7
   expect cards.card.used == 60 and cards.mirror?.used == 60 and budget == 1000 - 42
   expect recording.pieces() == [
-    Piece {
-      from: 100,
-      to: 110,
-      place: :on_cards(Copies { first: unerased(1), second: unerased(2) }),
-    },
+    Piece { from: 100, to: 110, place: on_both() },
     Piece { from: 110, to: 200, place: :in_buffer },
   ]
 }
