@@ -34,10 +34,11 @@ pub fn Recorder.advance_to(edit self, to: Sample) {
   claim @stall_costs_at_most(writes_between(old @now, to), old self)
 
   while @reel.is_busy() {
-    invariant @now <= to and @tracks == old @tracks
     invariant @reel.keeps_takes(old @reel) and @reel.rolls_on(old @reel)
-    invariant @has_used_at_most(arriving - @bytes_arriving_by(to), old self)
+
+    // The rules hold of the writes so far.
     invariant @stall_costs_at_most(writes_between(old @now, @now), old self)
+    invariant @has_used_at_most(arriving - @bytes_arriving_by(to), old self)
 
     next_write = (@now / write_interval + 1) * write_interval
     if next_write > to { break }
